@@ -11,6 +11,8 @@ pub data Label {
 
 pub fn Label.sheets(self) -> Int { Int(@last) - @first + 1 }
 
+pub fn Label.holds(self, sheet: u32) -> Bool { @first <= sheet <= @last }
+
 // Returns the labels of the two boxes that this one is divided into.
 pub fn Label.halves(self) -> (Label, Label) {
   require @first < @last

@@ -1,0 +1,195 @@
+// The central record of every box: where it came from, what it was divided into, and its scans.
+// The tally is worked out from this record whenever it's wanted, so there's no running total that a
+// late result could leave wrong.
+import ./county { Batch }
+import ./labels { Label }
+import ./scans { Scan, Scans, Verdict }
+
+pub type BoxId = index of Ledger.boxes
+
+// A box keeps its entry after it's divided, since a result for it may still be on the network.
+pub data Entry { label: Label, scans: Scans, parts: (BoxId, BoxId)? = none }
+
+pub type Ledger { pub readonly intake: List<Batch>, pub readonly boxes: List<Entry> }
+  // The first boxes are the batches as they came in.
+  claim @intake.size <= @boxes.size
+  claim every at, batch in @intake { is_whole_batch(@boxes[at].label, at, batch) }
+  claim every box in @boxes { box.scans.expected_sheets == box.label.sheets() }
+  claim every at, box in @boxes {
+    if box.parts is some((front, back)) {
+      at < Int(front) < @boxes.size
+        and at < Int(back) < @boxes.size
+        and labels.is_divided_into(box.label, @boxes[front].label, @boxes[back].label)
+    }
+  }
+
+spec fn is_whole_batch(label: Label, at: Int, batch: Batch) -> Bool {
+  label.batch == at
+    and label.layout == batch.layout
+    and label.first == 1
+    and label.last == batch.sheets
+}
+
+fn Entry.new(label: Label) -> Entry { Entry { label, scans: Scans.new(label.sheets()) } }
+
+pub fn Ledger.new(intake: [Batch]) -> Ledger {
+  claim result.intake == intake
+
+  var boxes = List<Entry>()
+  for at, batch in intake {
+    name = "{batch.number}"
+    boxes.push(Entry.new(Label {
+      name,
+      batch: at,
+      layout: batch.layout,
+      first: 1,
+      last: batch.sheets,
+    }))
+  }
+
+  Ledger { intake: copy intake, boxes }
+}
+
+pub fn Ledger.divide(edit self, id: BoxId) -> (BoxId, BoxId) {
+  require @boxes[id].parts is none and @boxes[id].label.sheets() >= 2
+
+  parts = (BoxId(@boxes.size), BoxId(@boxes.size + 1))
+  (front, back) = @boxes[id].label.halves()
+  @boxes.push(Entry.new(front))
+  @boxes.push(Entry.new(back))
+  @boxes[id].parts = parts
+  parts
+}
+
+pub fn Ledger.record(edit self, id: BoxId, scan: Scan) -> Verdict { @boxes[id].scans.record(scan) }
+
+pub fn Ledger.is_scanned(self, id: BoxId) -> Bool { @boxes[id].scans.accepted is not none }
+
+// Says whether the scans of this box, or of its parts, cover all of its sheets.
+pub fn Ledger.is_covered(self, id: BoxId) -> Bool {
+  claim result == @has_cover(id)
+  claim terminates
+  decreases @boxes.size - Int(id)
+
+  @is_scanned(id)
+    or (@boxes[id].parts is some((front, back)) and @is_covered(front) and @is_covered(back))
+}
+
+// Returns the boxes that stand for this one in the tally, in the order of their sheets. Each is
+// counted if it has an accepted scan, and is outstanding if not.
+//
+// Boxes are never put back together, so scans of the parts are always later than a scan of the
+// whole. They replace it only once they cover it, and then all at once.
+pub fn Ledger.standing_for(self, id: BoxId) -> List<BoxId> {
+  claim terminates
+  decreases @boxes.size - Int(id)
+  spec whole = @boxes[id].label
+
+  claim every box in result { Int(id) <= Int(box) < @boxes.size }
+
+  // Each sheet of the box is in exactly one of them, and they hold no other sheets.
+  claim every batch: Int {
+    every sheet: u32 {
+      @times_listed(result, batch, sheet)
+        == if batch == whole.batch and whole.holds(sheet) { 1 } else { 0 }
+    }
+  }
+
+  // A scan of the whole stands until its parts cover it, and no longer. Either way, a box that's
+  // covered has no sheet left outstanding.
+  claim result.has(id)
+    == if @boxes[id].parts is some((front, back)) {
+      @is_scanned(id) and not (@has_cover(front) and @has_cover(back))
+    } else {
+      true
+    }
+
+  claim @has_cover(id) == result.all(box => @is_scanned(box))
+
+  (front, back) = @boxes[id].parts else return [id]
+  if @is_scanned(id) and not (@is_covered(front) and @is_covered(back)) { return [id] }
+
+  @standing_for(front) + @standing_for(back)
+}
+
+// Returns the boxes that stand for the whole intake, in its order.
+pub fn Ledger.standing(self) -> List<BoxId> {
+  claim every box in result { Int(box) < @boxes.size }
+
+  // Every sheet in the intake record is in exactly one of these boxes, and they hold no others.
+  claim every batch: Int {
+    every sheet: u32 {
+      @times_listed(result, batch, sheet) == if has_sheet(@intake, batch, sheet) { 1 } else { 0 }
+    }
+  }
+
+  // A box and its own subdivisions are never both among them.
+  claim every whole in result {
+    every part in result { not @is_subdivision(part, whole) }
+  }
+
+  var boxes = List<BoxId>()
+  for next in 0..@intake.size {
+    invariant every box in boxes { Int(box) < @boxes.size }
+    invariant every batch: Int {
+      every sheet: u32 {
+        @times_listed(boxes, batch, sheet)
+          == if batch < next and has_sheet(@intake, batch, sheet) { 1 } else { 0 }
+      }
+    }
+
+    boxes.append(@standing_for(BoxId(next)))
+  }
+
+  prove every whole in boxes {
+    every part in boxes { not @is_subdivision(part, whole) }
+  } by {
+    subdivision_repeats_a_sheet(self, boxes, part, whole)
+  }
+
+  boxes
+}
+
+pub spec fn has_sheet(intake: [Batch], batch: Int, sheet: u32) -> Bool {
+  0 <= batch < intake.size and 1 <= sheet <= intake[batch].sheets
+}
+
+// How many of these boxes hold this sheet of this batch.
+pub spec fn Ledger.times_listed(self, ids: [BoxId], batch: Int, sheet: u32) -> Int {
+  ids.count(
+    id => @boxes.get(Int(id)) is some(box) and box.label.batch == batch and box.label.holds(sheet)
+  )
+}
+
+// What `is_covered` means, for claims.
+pub spec fn Ledger.has_cover(self, id: BoxId) -> Bool {
+  decreases max(@boxes.size - Int(id), 0)
+
+  box = @boxes.get(Int(id)) else return false
+  box.scans.accepted is not none
+    or (box.parts is some((front, back)) and @has_cover(front) and @has_cover(back))
+}
+
+// Says whether `part` came from `whole`, by one division or by several.
+pub spec fn Ledger.is_subdivision(self, part: BoxId, whole: BoxId) -> Bool {
+  decreases max(@boxes.size - Int(whole), 0)
+  claim if result {
+    Int(part) < @boxes.size
+      and Int(whole) < Int(part)
+      and is_within(@boxes[part].label, @boxes[whole].label)
+  }
+
+  box = @boxes.get(Int(whole)) else return false
+  (front, back) = box.parts else return false
+  part == front or part == back or @is_subdivision(part, front) or @is_subdivision(part, back)
+}
+
+spec fn is_within(part: Label, whole: Label) -> Bool {
+  part.batch == whole.batch and whole.first <= part.first and part.last <= whole.last
+}
+
+proof fn subdivision_repeats_a_sheet(ledger: Ledger, ids: [BoxId], part: BoxId, whole: BoxId) {
+  claim if ids.has(part) and ids.has(whole) and ledger.is_subdivision(part, whole) {
+    ledger.times_listed(ids, ledger.boxes[part].label.batch, ledger.boxes[part].label.first) >= 2
+  }
+}

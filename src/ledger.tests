@@ -1,0 +1,86 @@
+fn one_batch(sheets: county.Positive) -> Ledger {
+  Ledger.new([Batch { number: 12, layout: "town", sheets }])
+}
+
+fn Ledger.scan(edit self, id: BoxId, ticket: Int, missed: Int = 0) {
+  _ = @record(id, Scan { ticket, sheets: @boxes[id].label.sheets() - missed, votes: Map() })
+}
+
+// Names the boxes that stand, with a question mark after each that's outstanding.
+fn Ledger.summary(self) -> Text {
+  @standing().map(id => @boxes[id].label.name + if @is_scanned(id) { "" } else { "?" }).join(" ")
+}
+
+const whole = BoxId(0)
+
+test "the parts of an unscanned batch count as they come in" {
+  var ledger = one_batch(10)
+  expect ledger.summary() == "12?"
+  (front, back) = ledger.divide(whole)
+  expect ledger.summary() == "12.1? 12.2?"
+  ledger.scan(back, 3)
+  expect ledger.summary() == "12.1? 12.2"
+  ledger.scan(front, 2)
+  expect ledger.summary() == "12.1 12.2"
+}
+
+test "a late scan of the whole batch counts alone, until the parts cover it" {
+  var ledger = one_batch(10)
+  (front, back) = ledger.divide(whole)
+  (third, fourth) = ledger.divide(back)
+  ledger.scan(front, 2)
+  ledger.scan(whole, 1)
+  expect ledger.summary() == "12"
+  ledger.scan(third, 4)
+  ledger.scan(fourth, 5, missed: 1)
+  expect ledger.summary() == "12"
+  ledger.scan(fourth, 6)
+  expect ledger.summary() == "12.1 12.2.1 12.2.2"
+}
+
+test "a scan of the whole batch that comes after its parts changes nothing" {
+  var ledger = one_batch(2)
+  (front, back) = ledger.divide(whole)
+  ledger.scan(front, 2)
+  ledger.scan(back, 3)
+  ledger.scan(whole, 1)
+  expect ledger.summary() == "12.1 12.2"
+}
+
+test "an empty intake has nothing outstanding" { expect Ledger.new([]).summary() == "" }
+
+type Step = divide(u8) | scan(u8) | misfeed(u8)
+
+test "a counted sheet stays counted, and the order of results doesn't matter" (steps: List<Step>) {
+  var ledger = one_batch(9), unscanned = one_batch(9), counted = Set<Int>()
+  var results = List<(BoxId, Int, Int)>()
+  for ticket, step in steps {
+    match step {
+      :divide(pick) => {
+        id = BoxId(Int(pick) % ledger.boxes.size)
+        if ledger.boxes[id].parts is none and ledger.boxes[id].label.sheets() >= 2 {
+          expect ledger.divide(id) == unscanned.divide(id)
+        }
+      }
+      :scan(pick) | :misfeed(pick) => {
+        id = BoxId(Int(pick) % ledger.boxes.size)
+        missed = if step is :misfeed(_) { 1 } else { 0 }
+        ledger.scan(id, ticket, missed)
+        results.push((id, ticket, missed))
+      }
+    }
+
+    var now_counted = Set<Int>()
+    for id in ledger.standing().filter(id => ledger.is_scanned(id)) {
+      for sheet in ledger.boxes[id].label.first..=ledger.boxes[id].label.last {
+        expect now_counted.add(sheet)
+      }
+    }
+
+    expect now_counted.has_all(counted)
+    counted = now_counted
+  }
+
+  for (id, ticket, missed) in results.reversed() { unscanned.scan(id, ticket, missed) }
+  expect unscanned.summary() == ledger.summary()
+}
