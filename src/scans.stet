@@ -76,3 +76,13 @@ pub fn Scans.record(edit self, scan: Scan) -> Verdict {
   @replaced.push(earlier)
   :replaces
 }
+
+pub fn votes_for(votes: Votes, choice: Choice) -> Int { votes.get(choice) else 0 }
+
+pub fn add_votes(edit total: Votes, more: Votes) {
+  claim every choice: Choice {
+    votes_for(total, choice) == votes_for(old total, choice) + votes_for(more, choice)
+  }
+
+  for choice, count in more { total.get_or_insert(choice, 0) += count }
+}

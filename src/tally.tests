@@ -1,0 +1,58 @@
+import ./county { Batch }
+
+const first = BoxId(0)
+const second = BoxId(1)
+
+fn two_batches() -> Ledger {
+  Ledger.new([1, 2].map(number => Batch { number: u32(number), layout: "town", sheets: 10 }))
+}
+
+fn votes(yes: Int, no: Int) -> Votes {
+  Map.of_pairs([
+    (Choice { contest: 0, candidate: 0 }, yes),
+    (Choice { contest: 0, candidate: 1 }, no),
+  ])
+}
+
+fn Ledger.scan(edit self, id: BoxId, ticket: Int, yes: Int, no: Int) {
+  _ = @record(id, Scan { ticket, sheets: yes + no, votes: votes(yes, no) })
+}
+
+fn problems(book: Ledger) -> List<(Int, Problem)> {
+  discrepancies(book).map(found => (found.scan.ticket, found.problem))
+}
+
+test "a wrong count adds nothing, and stays up for review after a good rescan" {
+  var book = two_batches()
+  book.scan(first, 1, 6, 4)
+  book.scan(second, 2, 8, 1)
+  expect Tally.of(book) == Tally { counted: [first], outstanding: [second], votes: votes(6, 4) }
+  expect problems(book) == [(2, :wrong_count)]
+
+  book.scan(second, 3, 8, 2)
+  expect Tally.of(book) == Tally { counted: [first, second], outstanding: [], votes: votes(14, 6) }
+  expect problems(book) == [(2, :wrong_count)]
+}
+
+test "a rescan that reads other votes replaces them, and is pointed out" {
+  var book = two_batches()
+  book.scan(first, 1, 6, 4)
+  book.scan(first, 2, 7, 3)
+  book.scan(first, 3, 7, 3)
+  expect Tally.of(book).votes == votes(7, 3)
+  expect problems(book) == [(1, :different_votes)]
+}
+
+test "a rescan in parts is compared with the whole only once it's complete" {
+  var book = two_batches()
+  book.scan(first, 1, 6, 4)
+  (front, back) = book.divide(first)
+  book.scan(front, 2, 4, 1)
+  expect Tally.of(book).votes == votes(6, 4) and problems(book) == []
+
+  book.scan(back, 3, 3, 2)
+  expect Tally.of(book).votes == votes(7, 3) and problems(book) == [(1, :different_votes)]
+
+  book.scan(back, 4, 2, 3)
+  expect Tally.of(book).votes == votes(6, 4) and problems(book) == [(3, :different_votes)]
+}
