@@ -1,0 +1,132 @@
+// The rules that the central node follows. It knows only the county's setup and what scanners
+// report, and it acts only by the actions that it returns.
+import ./county { County, ScannerId }
+import ./ledger { BoxId, Ledger }
+import ./messages { Report, time_to_scan }
+import ./scans { Scan, Verdict }
+import ./tickets { Register, Ticket }
+
+// A scanner is given one box to scan and one to start next.
+const boxes_per_scanner = 2
+
+// One wrong count may be a misfeed. After this many, the box is left for a person.
+const max_wrong_counts = 2
+
+pub type Reason = next_on_shelf | wrong_count
+
+pub type Action =
+  | deliver(Ticket, Reason)                // Staff carry a box to a scanner.
+  | confirm(Ticket, sheets: Int, Verdict)  // A scanner is told that its result has arrived.
+
+pub type Place =
+  | shelf  // It hasn't been sent anywhere yet.
+  | out(ticket: Int)
+  | returned
+
+// What the central node knows of one scanner.
+data Station { open_tickets: List<Int> = [] }
+
+pub type Central {
+  pub readonly book: Ledger,
+  pub readonly register: Register,
+  pub readonly places: SideTable<BoxId, Place>,
+  shelves: Map<Text, Deque<BoxId>>,  // by layout, each in the order of the intake record
+  stations: SideTable<ScannerId, Station>,
+  actions: List<Action> = [],
+}
+
+pub fn Central.new(setup: County) -> Central {
+  book = Ledger.new(setup.intake)
+  var shelves = Map<Text, Deque<BoxId>>()
+  for id: BoxId, box in book.boxes {
+    shelves.get_or_insert(box.label.layout, Deque()).push_back(id)
+  }
+
+  Central {
+    book,
+    register: Register.new(setup.scanners),
+    places: SideTable.filled(book.boxes, Place.shelf),
+    shelves,
+    stations: SideTable.filled(setup.scanners, Station {}),
+  }
+}
+
+pub fn Central.receive(edit self, report: Report) -> List<Action> {
+  if report is :scanned(scan) { @record(scan) }
+  replace(edit @actions, [])
+}
+
+pub fn Central.tick(edit self) -> List<Action> {
+  @fill_from_shelves()
+  replace(edit @actions, [])
+}
+
+// Says whether there's nothing left that a scanner could do.
+pub fn Central.is_finished(self) -> Bool {
+  @scanners().all(id => @stations[id].open_tickets.is_empty() and @next_on_shelf(id) is none)
+}
+
+// A result is recorded whether or not its ticket is still open. The ledger decides what counts.
+fn Central.record(edit self, scan: Scan) {
+  ticket = copy @register.ticket(scan.ticket)
+  verdict = @book.record(ticket.box, scan)
+  @actions.push(:confirm(ticket, scan.sheets, verdict))
+  if @places[ticket.box] != :out(ticket.number) { return }
+
+  @close(ticket)
+  if verdict is :held and @book.boxes[ticket.box].scans.held.size < max_wrong_counts {
+    scanner = @best_scanners(ticket.label.layout, avoid: ticket.scanner).first()
+      else panic("the scanner that read this box is configured for it")
+    @send(ticket.box, scanner, :wrong_count)
+  }
+}
+
+// Every scanner gets its first box before any gets a second.
+fn Central.fill_from_shelves(edit self) {
+  for boxes in 1..=boxes_per_scanner {
+    for scanner in @scanners() {
+      if @stations[scanner].open_tickets.size >= boxes { continue }
+      box = @next_on_shelf(scanner) else continue
+      @shelves[@book.boxes[box].label.layout].pop_front()
+      @send(box, scanner, :next_on_shelf)
+    }
+  }
+}
+
+fn Central.next_on_shelf(self, scanner: ScannerId) -> BoxId? {
+  @register.scanners[Int(scanner)].layouts
+    .filter_map(layout => (try @shelves.get(layout)).first())
+    .min()
+}
+
+// Returns the scanners that are configured for a layout, with the least busy first.
+fn Central.best_scanners(self, layout: Str, avoid: ScannerId? = none) -> List<ScannerId> {
+  @scanners()
+    .filter(id => @register.can_scan(id, layout))
+    .sorted_by(id => (id == avoid, @workload(id)))
+}
+
+fn Central.workload(self, scanner: ScannerId) -> Duration {
+  sheets = @stations[scanner].open_tickets.sum(number => @register.ticket(number).label.sheets())
+  time_to_scan(sheets, @register.scanners[Int(scanner)].speed)
+}
+
+fn Central.scanners(self) -> List<ScannerId> {
+  List.filled_by(@stations.items.size, at => ScannerId(at))
+}
+
+fn Central.send(edit self, box: BoxId, scanner: ScannerId, reason: Reason) {
+  // The paper can only be in one place.
+  require @places[box] is :shelf | :returned
+
+  // allow(slow-guard): a scanner has only a few layouts.
+  ticket = @register.issue(@book, box, scanner)
+  @places[box] = :out(ticket.number)
+  @stations[scanner].open_tickets.push(ticket.number)
+  @actions.push(:deliver(ticket, reason))
+}
+
+fn Central.close(edit self, ticket: Ticket) {
+  @places[ticket.box] = :returned
+  @stations[ticket.scanner].open_tickets.retain(number => number != ticket.number)
+}
