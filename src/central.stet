@@ -5,6 +5,7 @@ import ./ledger { BoxId, Ledger }
 import ./messages { Report, time_to_scan }
 import ./scans { Scan, Verdict }
 import ./tickets { Register, Ticket }
+import ./watch { Health, Watch }
 
 // A scanner is given one box to scan and one to start next.
 const boxes_per_scanner = 2
@@ -12,19 +13,26 @@ const boxes_per_scanner = 2
 // One wrong count may be a misfeed. After this many, the box is left for a person.
 const max_wrong_counts = 2
 
-pub type Reason = next_on_shelf | wrong_count
+// A box of fewer sheets is moved whole.
+const min_sheets_to_divide = 100
+
+pub type Reason = next_on_shelf | wrong_count | taken_from_trouble(ScannerId, Health)
 
 pub type Action =
-  | deliver(Ticket, Reason)                // Staff carry a box to a scanner.
+  | deliver(Ticket, Reason)  // Staff carry a box to a scanner.
+  | fetch(Ticket)            // Staff take it back, whether or not it was scanned.
+  | divide(BoxId)
+  | notice(ScannerId, Health)
   | confirm(Ticket, sheets: Int, Verdict)  // A scanner is told that its result has arrived.
 
 pub type Place =
   | shelf  // It hasn't been sent anywhere yet.
   | out(ticket: Int)
   | returned
+  | divided
 
 // What the central node knows of one scanner.
-data Station { open_tickets: List<Int> = [] }
+data Station { watch: Watch, open_tickets: List<Int> = [] }
 
 pub type Central {
   pub readonly book: Ledger,
@@ -47,16 +55,30 @@ pub fn Central.new(setup: County) -> Central {
     register: Register.new(setup.scanners),
     places: SideTable.filled(book.boxes, Place.shelf),
     shelves,
-    stations: SideTable.filled(setup.scanners, Station {}),
+    stations: SideTable.filled_by(setup.scanners, scanner => Station {
+      watch: Watch.new(scanner.speed),
+    }),
   }
 }
 
-pub fn Central.receive(edit self, report: Report) -> List<Action> {
-  if report is :scanned(scan) { @record(scan) }
+pub fn Central.receive(edit self, now: Duration, from: ScannerId, report: Report) -> List<Action> {
+  match report {
+    :status(status) => @update_watch(from, (edit watch) => watch.hear(now, status))
+    :scanned(scan) => @record(scan)
+  }
+
   replace(edit @actions, [])
 }
 
-pub fn Central.tick(edit self) -> List<Action> {
+pub fn Central.tick(edit self, now: Duration) -> List<Action> {
+  for scanner in @scanners() {
+    @update_watch(scanner, (edit watch) => watch.check_for_silence(now))
+  }
+
+  for scanner in @scanners() {
+    if @health(scanner) is not :ready { @rescue_boxes(scanner) }
+  }
+
   @fill_from_shelves()
   replace(edit @actions, [])
 }
@@ -64,6 +86,14 @@ pub fn Central.tick(edit self) -> List<Action> {
 // Says whether there's nothing left that a scanner could do.
 pub fn Central.is_finished(self) -> Bool {
   @scanners().all(id => @stations[id].open_tickets.is_empty() and @next_on_shelf(id) is none)
+}
+
+pub fn Central.health(self, scanner: ScannerId) -> Health { @stations[scanner].watch.health }
+
+fn Central.update_watch(edit self, scanner: ScannerId, update: fn(edit Watch)) {
+  before = @health(scanner)
+  update(edit @stations[scanner].watch)
+  if @health(scanner) != before { @actions.push(:notice(scanner, @health(scanner))) }
 }
 
 // A result is recorded whether or not its ticket is still open. The ledger decides what counts.
@@ -81,11 +111,36 @@ fn Central.record(edit self, scan: Scan) {
   }
 }
 
+// A box stays at a jammed or silent scanner only while no ready one can read it.
+fn Central.rescue_boxes(edit self, from: ScannerId) {
+  for number in copy @stations[from].open_tickets {
+    ticket = copy @register.ticket(number)
+    takers = @best_scanners(ticket.label.layout).filter(id => @health(id) is :ready)
+    @hand_over(ticket, takers, :taken_from_trouble(from, @health(from)))
+  }
+}
+
+// Moves a box to the first of the takers, or divides a large one between the first two.
+fn Central.hand_over(edit self, ticket: Ticket, takers: [ScannerId], reason: Reason) {
+  first = takers.first() else return
+  @withdraw(ticket)
+  if takers.get(1) is some(second) and ticket.label.sheets() >= min_sheets_to_divide {
+    (front, back) = @divide(ticket.box)
+    @send(front, first, reason)
+    @send(back, second, reason)
+  } else {
+    @send(ticket.box, first, reason)
+  }
+}
+
 // Every scanner gets its first box before any gets a second.
 fn Central.fill_from_shelves(edit self) {
   for boxes in 1..=boxes_per_scanner {
     for scanner in @scanners() {
-      if @stations[scanner].open_tickets.size >= boxes { continue }
+      if @health(scanner) is not :ready or @stations[scanner].open_tickets.size >= boxes {
+        continue
+      }
+
       box = @next_on_shelf(scanner) else continue
       @shelves[@book.boxes[box].label.layout].pop_front()
       @send(box, scanner, :next_on_shelf)
@@ -99,16 +154,16 @@ fn Central.next_on_shelf(self, scanner: ScannerId) -> BoxId? {
     .min()
 }
 
-// Returns the scanners that are configured for a layout, with the least busy first.
+// Returns the scanners that are configured for a layout, with the ready and least busy first.
 fn Central.best_scanners(self, layout: Str, avoid: ScannerId? = none) -> List<ScannerId> {
   @scanners()
     .filter(id => @register.can_scan(id, layout))
-    .sorted_by(id => (id == avoid, @workload(id)))
+    .sorted_by(id => (@health(id) is not :ready, id == avoid, @workload(id)))
 }
 
 fn Central.workload(self, scanner: ScannerId) -> Duration {
   sheets = @stations[scanner].open_tickets.sum(number => @register.ticket(number).label.sheets())
-  time_to_scan(sheets, @register.scanners[Int(scanner)].speed)
+  time_to_scan(sheets, @stations[scanner].watch.latest.speed)
 }
 
 fn Central.scanners(self) -> List<ScannerId> {
@@ -124,6 +179,21 @@ fn Central.send(edit self, box: BoxId, scanner: ScannerId, reason: Reason) {
   @places[box] = :out(ticket.number)
   @stations[scanner].open_tickets.push(ticket.number)
   @actions.push(:deliver(ticket, reason))
+}
+
+fn Central.divide(edit self, box: BoxId) -> (BoxId, BoxId) {
+  require @places[box] is :returned
+
+  parts = @book.divide(box)
+  @places[box] = :divided
+  @places.items.grow_to(@book.boxes.size, :returned)
+  @actions.push(:divide(box))
+  parts
+}
+
+fn Central.withdraw(edit self, ticket: Ticket) {
+  @close(ticket)
+  @actions.push(:fetch(ticket))
 }
 
 fn Central.close(edit self, ticket: Ticket) {

@@ -1,5 +1,6 @@
 import ./county { Positive }
-import ./samples
+import ./messages { Status }
+import ./samples { ash, birch, cedar }
 
 fn central_with(batches: [(Str, Positive)]) -> Central { Central.new(samples.county_with(batches)) }
 
@@ -9,15 +10,27 @@ fn describe(actions: [Action]) -> Text {
   actions
     .map(action => match action {
       :deliver(ticket, _) => "#{ticket.number} {ticket.label.name} to {names[Int(ticket.scanner)]}"
+      :fetch(ticket) => "fetch #{ticket.number}"
+      :divide(_) => "divide"
+      :notice(scanner, health) => "{names[Int(scanner)]} {health.name}"
       :confirm(ticket, _, verdict) => "#{ticket.number} {verdict.name}"
     })
     .join(", ")
 }
 
-fn Central.plan(edit self) -> Text { describe(@tick()) }
+fn Central.plan(edit self, now: Duration = 0s) -> Text { describe(@tick(now)) }
 
 fn Central.hear_result(edit self, ticket: Int, sheets: Int) -> Text {
-  describe(@receive(:scanned(Scan { ticket, sheets, votes: Map() })))
+  describe(@receive(0s, @register.ticket(ticket).scanner, :scanned(Scan {
+    ticket,
+    sheets,
+    votes: Map(),
+  })))
+}
+
+fn Central.hear_status(edit self, now: Duration, from: ScannerId, is_jammed: Bool = false) -> Text {
+  status = Status { sequence: now.seconds(), is_jammed, speed: 60, forecasts: [] }
+  describe(@receive(now, from, :status(status)))
 }
 
 test "each scanner gets two boxes, and another when it finishes one" {
@@ -54,4 +67,40 @@ test "if no other scanner has the layout, the same one rescans it" {
   _ = central.plan()
   expect central.hear_result(1, 11) == "#1 held, #2 1 to Ash"
   expect central.hear_result(2, 10) == "#2 accepted"
+}
+
+test "a jammed scanner's large box is divided, and a small one is moved whole" {
+  var central = central_with([("town", 100), ("town", 70), ("town", 10), ("town", 99)])
+  _ = central.plan()
+  expect central.hear_status(5s, ash, is_jammed: true) == "Ash jammed"
+  expect central.plan(5s)
+    == "fetch #1, divide, #5 1.1 to Cedar, #6 1.2 to Birch, fetch #4, #7 4 to Cedar"
+}
+
+test "a box that only the jammed scanner can read waits for it" {
+  var central = central_with([("rural", 200); 3])
+  _ = central.plan()
+  _ = central.hear_status(5s, ash, is_jammed: true)
+  _ = central.hear_result(1, 200)
+  expect central.plan(5s) == ""
+  expect central.hear_status(20s, ash) == "Ash ready"
+  expect central.plan(20s) == "#3 3 to Ash"
+}
+
+test "a silent scanner's box is moved, and its late result is still recorded" {
+  var central = central_with([("town", 200)])
+  _ = central.plan()
+  _ = central.hear_status(80s, cedar)
+  expect central.plan(90s) == "Ash silent, Birch silent, fetch #1, #2 1 to Cedar"
+  expect central.hear_result(1, 200) == "#1 accepted" and not central.is_finished()
+  expect central.hear_result(2, 200) == "#2 replaces" and central.is_finished()
+}
+
+test "a late wrong count doesn't order a rescan of a box that has moved on" {
+  var central = central_with([("town", 10)])
+  _ = central.plan()
+  _ = central.hear_status(5s, ash, is_jammed: true)
+  expect central.plan(5s) == "fetch #1, #2 1 to Birch"
+  expect central.hear_result(1, 9) == "#1 held"
+  expect central.places[BoxId(0)] == :out(2)
 }

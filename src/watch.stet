@@ -1,0 +1,33 @@
+// What the central node believes about one scanner. It may be wrong, since a delayed network looks
+// just like a dead scanner. That can waste a scan, but the ledger keeps it out of the tally.
+import ./county { Positive }
+import ./messages { Status }
+
+const first_patience = 90s
+
+pub type Health = ready | jammed | silent
+
+pub type Watch {
+  pub readonly latest: Status,
+  pub readonly health: Health = :ready,
+  heard_at: Duration = 0s,
+  patience: Duration = first_patience,
+}
+
+// A scanner is taken to be ready when the night begins.
+pub fn Watch.new(speed: Positive) -> Watch {
+  Watch { latest: Status { sequence: 0, is_jammed: false, speed, forecasts: [] } }
+}
+
+pub fn Watch.hear(edit self, now: Duration, take status: Status) {
+  if status.sequence <= @latest.sequence { return }
+
+  // On a bad network, a fixed patience could move a box to and fro without it ever being finished.
+  if @health is :silent { @patience += first_patience }
+  @health = if status.is_jammed { :jammed } else { :ready }
+  (@latest, @heard_at) = (status, now)
+}
+
+pub fn Watch.check_for_silence(edit self, now: Duration) {
+  if now - @heard_at >= @patience { @health = :silent }
+}
