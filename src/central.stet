@@ -1,6 +1,6 @@
 // The rules that the central node follows. It knows only the county's setup and what scanners
 // report, and it acts only by the actions that it returns.
-import ./county { County, ScannerId }
+import ./county { County, Positive, ScannerId }
 import ./ledger { BoxId, Ledger }
 import ./messages { Report, time_to_scan }
 import ./scans { Scan, Verdict }
@@ -16,7 +16,17 @@ const max_wrong_counts = 2
 // A box of fewer sheets is moved whole.
 const min_sheets_to_divide = 100
 
-pub type Reason = next_on_shelf | wrong_count | taken_from_trouble(ScannerId, Health)
+// How long staff take to bring a box to a scanner.
+pub const carry_time = 30s
+
+// A scanner has fallen behind if an idle one would finish one of its boxes this much sooner.
+const min_time_saved = 1m
+
+pub type Reason =
+  | next_on_shelf
+  | wrong_count
+  | taken_from_trouble(ScannerId, Health)
+  | taken_from_behind(ScannerId)
 
 pub type Action =
   | deliver(Ticket, Reason)  // Staff carry a box to a scanner.
@@ -80,6 +90,7 @@ pub fn Central.tick(edit self, now: Duration) -> List<Action> {
   }
 
   @fill_from_shelves()
+  @relieve_slow_scanners(now)
   replace(edit @actions, [])
 }
 
@@ -118,6 +129,35 @@ fn Central.rescue_boxes(edit self, from: ScannerId) {
     takers = @best_scanners(ticket.label.layout).filter(id => @health(id) is :ready)
     @hand_over(ticket, takers, :taken_from_trouble(from, @health(from)))
   }
+}
+
+// Only a scanner with nothing else to do takes a box from a working one.
+fn Central.relieve_slow_scanners(edit self, now: Duration) {
+  var idle = @scanners().filter(id => @is_idle(id)).sorted_by(id => -Int(@speed(id)))
+  for from in @scanners() {
+    if @health(from) is not :ready { continue }
+
+    // The last box goes first, since taking an earlier one would spoil the forecasts after it.
+    for number in @stations[from].open_tickets.reversed() {
+      if idle.is_empty() { return }
+      time_left = @stations[from].watch.time_left(now, number) else continue
+      ticket = copy @register.ticket(number)
+      takers = idle.filter(
+        id => @register.can_scan(id, ticket.label.layout)
+          and is_worth_moving(ticket.label.sheets(), @speed(id), time_left)
+      )
+      @hand_over(ticket, takers, :taken_from_behind(from))
+      idle.retain(id => @is_idle(id))
+    }
+  }
+}
+
+fn is_worth_moving(sheets: Int, new_speed: Positive, time_left: Duration) -> Bool {
+  carry_time + time_to_scan(sheets, new_speed) + min_time_saved <= time_left
+}
+
+fn Central.is_idle(self, scanner: ScannerId) -> Bool {
+  @health(scanner) is :ready and @stations[scanner].open_tickets.is_empty()
 }
 
 // Moves a box to the first of the takers, or divides a large one between the first two.
@@ -163,8 +203,10 @@ fn Central.best_scanners(self, layout: Str, avoid: ScannerId? = none) -> List<Sc
 
 fn Central.workload(self, scanner: ScannerId) -> Duration {
   sheets = @stations[scanner].open_tickets.sum(number => @register.ticket(number).label.sheets())
-  time_to_scan(sheets, @stations[scanner].watch.latest.speed)
+  time_to_scan(sheets, @speed(scanner))
 }
+
+fn Central.speed(self, scanner: ScannerId) -> Positive { @stations[scanner].watch.latest.speed }
 
 fn Central.scanners(self) -> List<ScannerId> {
   List.filled_by(@stations.items.size, at => ScannerId(at))

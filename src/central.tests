@@ -1,5 +1,5 @@
 import ./county { Positive }
-import ./messages { Status }
+import ./messages { Forecast, Status }
 import ./samples { ash, birch, cedar }
 
 fn central_with(batches: [(Str, Positive)]) -> Central { Central.new(samples.county_with(batches)) }
@@ -103,4 +103,29 @@ test "a late wrong count doesn't order a rescan of a box that has moved on" {
   expect central.plan(5s) == "fetch #1, #2 1 to Birch"
   expect central.hear_result(1, 9) == "#1 held"
   expect central.places[BoxId(0)] == :out(2)
+}
+
+fn Central.hear_forecast(edit self, from: ScannerId, ticket: Int, time_left: Duration) {
+  forecasts: List<Forecast> = [Forecast { ticket, time_left }]
+  _ = @receive(0s, from, :status(Status { sequence: 1, is_jammed: false, speed: 10, forecasts }))
+}
+
+test "idle scanners share a slow one's box, if that saves a minute" {
+  var central = central_with([("town", 120)])
+  _ = central.plan()
+  central.hear_forecast(ash, 1, 220s)
+  (now, expected) = each((10s, "fetch #1, divide, #2 1.1 to Birch, #3 1.2 to Cedar"), (11s, ""))
+  expect central.plan(now) == expected
+}
+
+test "a slow scanner keeps a box that the others can't read, or are too busy for" {
+  var central = if each(true, false) {
+    central_with([("rural", 120)])
+  } else {
+    central_with([("town", 120); 3])
+  }
+
+  _ = central.plan()
+  central.hear_forecast(ash, 1, 1h)
+  expect central.plan() == ""
 }

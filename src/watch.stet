@@ -31,3 +31,9 @@ pub fn Watch.hear(edit self, now: Duration, take status: Status) {
 pub fn Watch.check_for_silence(edit self, now: Duration) {
   if now - @heard_at >= @patience { @health = :silent }
 }
+
+// Returns none for a box that the scanner didn't hold at its last status.
+pub fn Watch.time_left(self, now: Duration, ticket: Int) -> Duration? {
+  forecast = try @latest.forecasts.first_where(forecast => forecast.ticket == ticket)
+  forecast.time_left - (now - @heard_at)
+}
