@@ -1,0 +1,105 @@
+import ./county { Positive }
+import ./network { Conditions }
+import ./samples { ash, birch, cedar }
+import ./tally { Tally, discrepancies }
+
+fn scenario_with(batches: [(Str, Positive)], script: [(Duration, Event)]) -> Scenario {
+  Scenario {
+    setup: samples.county_with(batches),
+    actual_sheets: batches.map(((_, sheets)) => u32(sheets)),
+    script: script.map(((at, event)) => Scripted { at, event }),
+  }
+}
+
+fn Night.counted(self) -> Text {
+  book = @central.book
+  Tally.of(book).counted.map(id => copy book.boxes[id].label.name).join(" ")
+}
+
+// The right totals, which are worked out from whole batches, with no regard to what the nodes did.
+fn Night.true_votes(self) -> Votes {
+  @count_by_hand(List.filled_by(@setup.intake.size, at => BoxId(at)))
+}
+
+fn Night.is_exact(self) -> Bool {
+  @is_over() and Tally.of(@central.book).votes == @true_votes()
+}
+
+test "a quiet night counts every batch whole" {
+  night = simulate_night(scenario_with([("town", 120), ("rural", 30), ("town", 1)], []), 1, 1h)
+  expect night.counted() == "1 2 3" and night.is_exact()
+}
+
+test "a delayed result counts until the halves of its batch replace it" {
+  // Ash finishes at 2:30, but its link is stalled until 3:00, and at 2:45 it's given up for silent.
+  scenario = scenario_with([("town", 120)], [(80s, :link_fault(ash, :stall(100s)))])
+  expect simulate_night(scenario, 1, 179s).counted() == ""
+  expect simulate_night(scenario, 1, 180s).counted() == "1"
+  night = simulate_night(scenario, 1, 1h)
+  expect night.counted() == "1.1 1.2" and night.is_exact()
+}
+
+test "a batch that's short of sheets is never counted" {
+  scenario = Scenario { ..scenario_with([("town", 20), ("town", 20)], []), actual_sheets: [19, 20] }
+  night = simulate_night(scenario, 1, 1h)
+  expect night.is_over() and night.counted() == "2"
+  expect discrepancies(night.central.book).map(found => found.scan.sheets) == [19, 19]
+}
+
+test "nothing is counted over a network that loses everything" {
+  scenario = Scenario { ..scenario_with([("town", 20)], []), conditions: Conditions { loss: 100 } }
+  night = simulate_night(scenario, 1, 10m)
+  expect not night.is_over() and night.now == 10m and night.counted() == ""
+}
+
+test "the count ends even if delays are far longer than the central node's patience" (seed: Int) {
+  conditions = Conditions { min_delay: 0s, max_delay: 10m, loss: 70 }
+  scenario = Scenario { ..scenario_with([("town", 400), ("town", 90)], []), conditions }
+  expect simulate_night(scenario, seed, 6h).is_exact()
+}
+
+type Which = Int where 0 <= it <= 2
+type Seconds = Int where 0 <= it <= 600
+type Trouble = jam | outage | cut | stall | slow
+type Troubles = List<(Seconds, Which, Trouble, Seconds)> where it.size <= 12
+type Rate = u32 where it <= 60
+
+fn event_for(scanner: ScannerId, trouble: Trouble, amount: Seconds) -> Event {
+  match trouble {
+    :jam => :scanner_fault(scanner, :jam(1s * amount))
+    :outage => :scanner_fault(scanner, :outage(1s * amount))
+    :cut => :link_fault(scanner, :cut(1s * amount))
+    :stall => :link_fault(scanner, :stall(1s * amount))
+    :slow => :scanner_fault(scanner, :speed(u32(10 + amount / 10)))
+  }
+}
+
+test "whatever stops and whatever is lost, every sheet is counted once" (
+  seed: Int,
+  troubles: Troubles,
+  loss: Rate,
+  repeats: Rate,
+  max_delay: Seconds,
+) {
+  script = troubles.map(
+    ((at, which, trouble, amount)) => (
+      1s * at,
+      event_for([ash, birch, cedar][which], trouble, amount),
+    )
+  )
+  scenario = Scenario {
+    ..scenario_with(
+      [("town", 230), ("rural", 110), ("town", 101), ("town", 40), ("town", 1)],
+      script,
+    ),
+    conditions: Conditions { min_delay: 0s, max_delay: 1s * max_delay, loss, repeats },
+  }
+
+  night = simulate_night(scenario, seed, 12h)
+  expect night.is_exact() and discrepancies(night.central.book) == []
+  for entry in night.journal {
+    if entry.happening is :acted(:deliver(ticket, _)) {
+      expect ticket.label.batch != 1 or ticket.scanner == ash
+    }
+  }
+}
