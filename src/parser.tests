@@ -1,0 +1,81 @@
+import ./samples { ash, birch }
+
+const declarations = """
+  contest Mayor Okafor Lindqvist Reyes
+  contest Levy Yes No
+  layout town Mayor Levy
+  layout rural Levy
+  layout overseas Mayor
+  scanner Ash 60 town rural  # A comment.
+  scanner Birch 60 town
+
+  scanner Cedar 60 town
+  batch 1 town 200
+
+  """
+
+test "every kind of line is read" {
+  lines = """
+    batch 2 rural 50 actual 49
+    delay 2s 1m
+    loss 10%
+    repeats 5
+    at 1h2m3s jam Ash 10m
+    at 0s outage Birch 1h
+    at 1m speed Ash 20
+    at 1m misfeed Ash
+    at 1m misread Birch
+    at 2m cut Ash 5s
+    at 2m stall Ash 90s
+    """
+  script: List<(Duration, Event)> = [
+    (3723s, :scanner_fault(ash, :jam(10m))),
+    (0s, :scanner_fault(birch, :outage(1h))),
+    (1m, :scanner_fault(ash, :speed(20))),
+    (1m, :scanner_fault(ash, :misfeed)),
+    (1m, :scanner_fault(birch, :misread)),
+    (2m, :link_fault(ash, :cut(5s))),
+    (2m, :link_fault(ash, :stall(90s))),
+  ]
+  expect parse("{declarations}{lines}") == Scenario {
+    setup: samples.county_with([("town", 200), ("rural", 50)]),
+    actual_sheets: [200, 49],
+    conditions: Conditions { min_delay: 2s, max_delay: 1m, loss: 10, repeats: 5 },
+    script: script.map(((at, event)) => Scripted { at, event }),
+  }
+}
+
+test "a file from Windows reads the same" {
+  expect parse("\u{feff}{declarations.replace("\n", "\r\n")}") == parse(declarations)
+}
+
+fn complaint(line: Str) -> Text {
+  _ = parse("{declarations}{line}") catch e { return "{e.line}: {e.reason}" }
+  "no complaint"
+}
+
+test complaint {
+  "batch 01 town 5"            => "11: there's already a batch 1"
+  "batch 2 city 5"             => "11: there's no layout city"
+  "batch 2 town 0"             => "11: '0' isn't a whole number from 1 to 4,294,967,295"
+  "batch 2 town 4294967296"    => "11: '4294967296' isn't a whole number from 1 to 4,294,967,295"
+  "batch 2 town"               => "11: expected: batch NUMBER LAYOUT SHEETS [actual SHEETS]"
+  "contest Levy For Against"   => "11: there's already a contest Levy"
+  "contest Sheriff"            => "11: expected: contest NAME CANDIDATE..."
+  "contest Sheriff Ames\u{1b}" => "11: this has a control character"
+  "layout city Mayor Mayor"    => "11: Mayor is listed twice"
+  "layout city Sheriff"        => "11: there's no contest Sheriff"
+  "layout town Levy"           => "11: there's already a layout town"
+  "scanner Ash 60 town"        => "11: there's already a scanner Ash"
+  "delay 5s 4s"                => "11: the least delay is above the most"
+  "loss 101"                   => "11: '101' isn't a whole number from 0 to 100"
+  "at 5 misfeed Ash"           => "11: '5' isn't a time such as 45s, 10m or 1h30m"
+  "at 5s1m misfeed Ash"        => "11: '5s1m' isn't a time such as 45s, 10m or 1h30m"
+  "at 5m jam Elm 1m"           => "11: there's no scanner Elm"
+  "jam Ash 1m"                 => "11: expected: at TIME jam SCANNER LENGTH"
+  "at 5m flood Ash"            => "11: unknown word 'flood'"
+}
+
+test "bytes that aren't text are refused" {
+  expect parse(['\n', 0xff]) fails BadScenario { line: 2, reason: "this isn't UTF-8" }
+}
