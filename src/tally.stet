@@ -76,12 +76,12 @@ spec fn accepted_votes(book: Ledger, id: BoxId, choice: Choice) -> Int {
 }
 
 pub type Problem =
-  | wrong_count      // The scan disagrees with the intake record.
-  | different_votes  // Its count was right, but the rescan that replaced it read other votes.
+  | wrong_count                     // The scan disagrees with the intake record.
+  | different_votes(latest: Votes)  // Its count was right, but its rescan read these votes.
 
 pub data Discrepancy { box: BoxId, scan: Scan, problem: Problem }
 
-// Lists the results that a person should look at, in the order of their tickets.
+// Lists the results that a person should look at, by batch and then by ticket.
 pub fn discrepancies(book: Ledger) -> List<Discrepancy> {
   var found = List<Discrepancy>()
   for box: BoxId, entry in book.boxes {
@@ -91,11 +91,11 @@ pub fn discrepancies(book: Ledger) -> List<Discrepancy> {
     latest = add_up(book, book.standing_for(box))
     for scan in entry.scans.replaced + [accepted] {
       if scan.votes != latest {
-        found.push(Discrepancy { box, scan, problem: :different_votes })
+        found.push(Discrepancy { box, scan, problem: :different_votes(latest) })
       }
     }
   }
 
-  found.sort_by(discrepancy => discrepancy.scan.ticket)
+  found.sort_by(item => (book.boxes[item.box].label.batch, item.scan.ticket))
   found
 }

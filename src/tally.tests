@@ -40,7 +40,7 @@ test "a rescan that reads other votes replaces them, and is pointed out" {
   book.scan(first, 2, 7, 3)
   book.scan(first, 3, 7, 3)
   expect Tally.of(book).votes == votes(7, 3)
-  expect problems(book) == [(1, :different_votes)]
+  expect problems(book) == [(1, :different_votes(votes(7, 3)))]
 }
 
 test "a rescan in parts is compared with the whole only once it's complete" {
@@ -51,8 +51,10 @@ test "a rescan in parts is compared with the whole only once it's complete" {
   expect Tally.of(book).votes == votes(6, 4) and problems(book) == []
 
   book.scan(back, 3, 3, 2)
-  expect Tally.of(book).votes == votes(7, 3) and problems(book) == [(1, :different_votes)]
+  expect Tally.of(book).votes == votes(7, 3)
+    and problems(book) == [(1, :different_votes(votes(7, 3)))]
 
   book.scan(back, 4, 2, 3)
-  expect Tally.of(book).votes == votes(6, 4) and problems(book) == [(3, :different_votes)]
+  expect Tally.of(book).votes == votes(6, 4)
+    and problems(book) == [(3, :different_votes(votes(2, 3)))]
 }

@@ -41,3 +41,9 @@ pub fn Register.ticket(self, number: Int) -> read Ticket {
 
   @issued[number - 1]
 }
+
+pub fn Register.has_scanner_for(self, layout: Str) -> Bool {
+  @scanners.any(scanner => scanner.layouts.any(configured => configured == layout))
+}
+
+pub fn Register.name_of(self, scanner: ScannerId) -> Str { @scanners[Int(scanner)].name }

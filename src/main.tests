@@ -1,0 +1,57 @@
+// These tests run the real main on a simulated machine.
+import server/scenarios { CommandResult, run_command }
+
+const stormy_night: [u8] = embed "../scenarios/stormy-night.txt"
+const stormy_report: [u8] = embed "../test/stormy-night.report"
+
+const one_batch = """
+  contest Levy Yes No
+  layout town Levy
+  scanner Ash 60 town
+  batch 1 town 200
+
+  """
+
+fn with_tool(scene: fn()) {
+  scenarios.run(main, autostart: false, files: [("stormy", stormy_night.utf8_lossy())], scene)
+}
+
+test "the stormy night's report" with scenarios {
+  with_tool(() => {
+    expect run_command("run stormy") == CommandResult { stdout: stormy_report.utf8_lossy() }
+    expect run_command("run stormy --seed 2").stdout != stormy_report.utf8_lossy()
+  })
+}
+
+test "a night that's stopped early says where each outstanding box is" with scenarios {
+  with_tool(() => {
+    input = "{one_batch}batch 2 town 5\nbatch 3 town 1\nat 1m jam Ash 1h"
+    output = run_command("run - --until 2m", input: input).stdout
+    expect output.starts_with("The night was stopped at 0:02:00, with 0 of 206 sheets counted.\n")
+    expect output.contains("""
+      Outstanding boxes
+        1  town  200 sheets  sent to Ash, which is jammed
+        2  town    5 sheets  sent to Ash, which is jammed
+        3  town     1 sheet  waiting for a scanner
+
+      """)
+  })
+}
+
+test "a misread that's never rescanned shows only in the simulator's check" with scenarios {
+  with_tool(() => {
+    output = run_command("run -", input: "{one_batch}at 0s misread Ash").stdout
+    expect output.contains("For review\n  None.\n")
+    expect output.contains("A hand count of the counted boxes differs: Levy Yes +")
+  })
+}
+
+test "bad input exits with 2, and prints no report" with scenarios {
+  with_tool(() => {
+    expect run_command("run missing")
+      == CommandResult { exit_code: 2, stderr: "ballots: \"missing\": no such file or folder\n" }
+    expect run_command("run -", input: "{one_batch}batch 2 city 5")
+      == CommandResult { exit_code: 2, stderr: "ballots: line 5: there's no layout city\n" }
+    expect run_command("run stormy --until -1s").exit_code == 2
+  })
+}

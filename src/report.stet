@@ -1,0 +1,153 @@
+// The report that's printed at the end of a night.
+import unicode
+import ./central { Central }
+import ./county { County }
+import ./labels { Label }
+import ./ledger { BoxId }
+import ./night { Night }
+import ./scans { Choice, Votes, votes_for }
+import ./tally { Discrepancy, Tally, discrepancies }
+
+pub fn summary(night: Night) -> Text {
+  book = night.central.book
+  count = Tally.of(book)
+  counted = count.counted.sum(id => book.boxes[id].label.sheets())
+  recorded = book.intake.sum(batch => Int(batch.sheets))
+  state = if night.is_over() { "ended" } else { "was stopped" }
+
+  "The night {state} at {clock(night.now)}, with {counted.with_commas()} of {sheets(recorded)} counted.\n"
+    + section("Totals", totals(night.setup, count.votes))
+    + section("Outstanding boxes", outstanding(night.central, count))
+    + section("For review", reviews(night, count))
+    + section("The simulator's check", hand_check(night, count))
+}
+
+// Writes the time since the night began.
+pub fn clock(time: Duration) -> Text {
+  seconds = time.seconds()
+  "{seconds / 3600}:{(seconds / 60 % 60).zero_pad(2)}:{(seconds % 60).zero_pad(2)}"
+}
+
+pub fn sheets(count: Int) -> Text { count.with_noun("sheet", "sheets") }
+
+pub fn section(title: Str, lines: [Text]) -> Text {
+  var text = "\n{title}\n"
+  for line in lines { text.add("  {line}\n") }
+  if lines.is_empty() { text.add("  None.\n") }
+  text
+}
+
+pub fn aligned(rows: [List<Text>], alignments: [unicode.Align] = []) -> List<Text> {
+  unicode.format_table(rows, alignments).lines().map(line => copy line)
+}
+
+data Line { choice: Choice, contest: Text, candidate: Text }
+
+fn ballot_lines(setup: County) -> List<Line> {
+  var lines = List<Line>()
+  for at, contest in setup.contests {
+    for candidate, name in contest.candidates {
+      lines.push(Line {
+        choice: Choice { contest: at, candidate },
+        contest: contest.name,
+        candidate: name,
+      })
+    }
+
+    lines.push(Line {
+      choice: Choice { contest: at, candidate: none },
+      contest: contest.name,
+      candidate: "(blank)",
+    })
+  }
+
+  lines
+}
+
+fn totals(setup: County, votes: Votes) -> List<Text> {
+  var rows = List<List<Text>>()
+  for line in ballot_lines(setup) {
+    heading = if line.choice.candidate == 0 { line.contest[..] } else { "" }
+    rows.push([heading, line.candidate, votes_for(votes, line.choice).with_commas()])
+  }
+
+  aligned(rows, [:left, :left, :right])
+}
+
+fn outstanding(center: Central, count: Tally) -> List<Text> {
+  var rows = List<List<Text>>()
+  for id in count.outstanding {
+    label = center.book.boxes[id].label
+    rows.push([label.name, label.layout, sheets(label.sheets()), whereabouts(center, id)])
+  }
+
+  aligned(rows, [:left, :left, :right])
+}
+
+fn whereabouts(center: Central, id: BoxId) -> Text {
+  match center.places[id] {
+    :shelf if center.register.has_scanner_for(center.book.boxes[id].label.layout) =>
+      "waiting for a scanner"
+    :shelf => "no scanner is configured for its layout"
+    :out(number) => {
+      scanner = center.register.ticket(number).scanner
+      trouble = if center.health(scanner) is :ready {
+        ""
+      } else {
+        ", which is {center.health(scanner).name}"
+      }
+
+      "sent to {center.register.name_of(scanner)}{trouble}"
+    }
+    :returned => "held for review"
+    :divided => panic("a divided box stands only if it's counted")
+  }
+}
+
+fn reviews(night: Night, count: Tally) -> List<Text> {
+  book = night.central.book
+  uncounted = count.outstanding.map(id => copy book.boxes[id].label).group_by(label => label.batch)
+  discrepancies(book).map(found => {
+    label = book.boxes[found.box].label
+    has_uncounted =
+      uncounted.get(label.batch) is some(parts) and parts.any(part => label.holds(part.first))
+    "Box {label.name}, {finding(night, found, label, has_uncounted)}"
+  })
+}
+
+fn finding(night: Night, found: Discrepancy, label: Label, has_uncounted: Bool) -> Text {
+  register = night.central.register
+  source =
+    "ticket {found.scan.ticket} on {register.name_of(register.ticket(found.scan.ticket).scanner)}"
+  match found.problem {
+    :wrong_count => {
+      note = if has_uncounted { "" } else { " Its sheets count by another scan." }
+      "{source}: held, with {sheets(found.scan.sheets)} in place of {label.sheets().with_commas()}.{note}"
+    }
+    :different_votes(latest) => "{source}: replaced by a rescan that differs: {differences(night.setup, found.scan.votes, latest)}."
+  }
+}
+
+// The central node can't make this check, since it never sees the paper.
+fn hand_check(night: Night, count: Tally) -> List<Text> {
+  by_hand = night.count_by_hand(count.counted)
+  if by_hand == count.votes {
+    return ["A hand count of the counted boxes gives the same totals."]
+  }
+
+  ["A hand count of the counted boxes differs: {differences(night.setup, count.votes, by_hand)}."]
+}
+
+// Lists what has to be added to `before` to get `after`.
+fn differences(setup: County, before: Votes, after: Votes) -> Text {
+  var changes = List<Text>()
+  for line in ballot_lines(setup) {
+    change = votes_for(after, line.choice) - votes_for(before, line.choice)
+    if change == 0 { continue }
+    changes.push(
+      "{line.contest} {line.candidate} {if change > 0 { "+" } else { "" }}{change.with_commas()}"
+    )
+  }
+
+  changes.join(", ")
+}
