@@ -2,6 +2,7 @@
 import cli
 import io
 import system
+import ./history
 import ./night
 import ./parser
 import ./report
@@ -13,6 +14,8 @@ type Command =
 data Run {
   seed: Int = 1,          // decides the ballots' marks and the network's luck
   until: Duration = 12h,  // stop at this time, if the night isn't over
+  log: Bool,              // first print all that happened
+  ancestry: Bool,         // also print each batch's parts and scans
 }
 
 Command is cli.Cli
@@ -25,7 +28,10 @@ fn run(file: cli.FileOrDash, options: Run) -> u8 {
   }
 
   finished = night.simulate_night(scenario, options.seed, options.until)
-  print(report.summary(finished))
+  var text = if options.log { "{history.log(finished)}\n" } else { "" }
+  text.add(report.summary(finished))
+  if options.ancestry { text.add(history.ancestry(finished.central)) }
+  print(text)
 }
 
 fn print(text: Str) -> u8 {

@@ -1,0 +1,54 @@
+import ./night { simulate_night }
+import ./parser
+
+// Ash finishes at 2:30, but nobody hears of it until 3:00.
+fn delayed_result(until: Duration) -> Night {
+  text = """
+    contest Levy Yes No
+    layout town Levy
+    scanner Ash 60 town
+    scanner Birch 60 town
+    scanner Cedar 120 town
+    batch 7 town 120
+    delay 1s 1s
+    at 80s stall Ash 100s
+    """
+  simulate_night(parser.parse(text), 1, until)
+}
+
+test "the log tells a delayed result's story" {
+  expect log(delayed_result(1h)) == """
+    0:00:00   box 7 goes to Ash on ticket 1
+    0:01:20 * Ash's link stalls for 0:01:40
+    0:02:46   Ash is silent
+    0:02:46   box 7 is taken back from Ash
+    0:02:46   box 7 is divided
+    0:02:46   box 7.1 goes to Birch on ticket 2, since Ash is silent
+    0:02:46   box 7.2 goes to Cedar on ticket 3, since Ash is silent
+    0:03:00   Ash is ready
+    0:03:00   Ash reports 120 sheets in box 7 on ticket 1: accepted
+    0:03:00   Ash reports 120 sheets in box 7 on ticket 1: a repeat
+    0:03:46   Cedar reports 60 sheets in box 7.2 on ticket 3: accepted
+    0:04:16   Birch reports 60 sheets in box 7.1 on ticket 2: accepted
+
+    """
+}
+
+test "a half is spare until the other half joins it" {
+  expect ancestry(delayed_result(4m).central) == """
+
+    Ancestry
+      7      1-120   #1 Ash counted
+        7.1  1-60    #2 Birch awaited
+        7.2  61-120  #3 Cedar spare
+
+    """
+  expect ancestry(delayed_result(1h).central) == """
+
+    Ancestry
+      7      1-120   #1 Ash spare
+        7.1  1-60    #2 Birch counted
+        7.2  61-120  #3 Cedar counted
+
+    """
+}
