@@ -1,5 +1,7 @@
 // The rules that the central node follows. It knows only the county's setup and what scanners
 // report, and it acts only by the actions that it returns.
+part orders
+
 import ./county { County, Positive, ScannerId }
 import ./ledger { BoxId, Ledger }
 import ./messages { Report, time_to_scan }
@@ -27,12 +29,14 @@ pub type Reason =
   | wrong_count
   | taken_from_trouble(ScannerId, Health)
   | taken_from_behind(ScannerId)
+  | ordered
 
 pub type Action =
   | deliver(Ticket, Reason)  // Staff carry a box to a scanner.
   | fetch(Ticket)            // Staff take it back, whether or not it was scanned.
   | divide(BoxId)
   | notice(ScannerId, Health)
+  | refuse(Order, Refusal)
   | confirm(Ticket, sheets: Int, Verdict)  // A scanner is told that its result has arrived.
 
 pub type Place =
@@ -116,9 +120,7 @@ fn Central.record(edit self, scan: Scan) {
 
   @close(ticket)
   if verdict is :held and @book.boxes[ticket.box].scans.held.size < max_wrong_counts {
-    scanner = @best_scanners(ticket.label.layout, avoid: ticket.scanner).first()
-      else panic("the scanner that read this box is configured for it")
-    @send(ticket.box, scanner, :wrong_count)
+    @send_to_best(ticket.box, :wrong_count, avoid: ticket.scanner)
   }
 }
 
@@ -210,6 +212,12 @@ fn Central.speed(self, scanner: ScannerId) -> Positive { @stations[scanner].watc
 
 fn Central.scanners(self) -> List<ScannerId> {
   List.filled_by(@stations.items.size, at => ScannerId(at))
+}
+
+fn Central.send_to_best(edit self, box: BoxId, reason: Reason, avoid: ScannerId? = none) {
+  scanner = @best_scanners(@book.boxes[box].label.layout, avoid).first()
+    else panic("a box leaves the shelf only if some scanner is configured for it")
+  @send(box, scanner, reason)
 }
 
 fn Central.send(edit self, box: BoxId, scanner: ScannerId, reason: Reason) {

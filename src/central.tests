@@ -13,6 +13,7 @@ fn describe(actions: [Action]) -> Text {
       :fetch(ticket) => "fetch #{ticket.number}"
       :divide(_) => "divide"
       :notice(scanner, health) => "{names[Int(scanner)]} {health.name}"
+      :refuse(_, refusal) => "{refusal.name}"
       :confirm(ticket, _, verdict) => "#{ticket.number} {verdict.name}"
     })
     .join(", ")
@@ -128,4 +129,36 @@ test "a slow scanner keeps a box that the others can't read, or are too busy for
   _ = central.plan()
   central.hear_forecast(ash, 1, 1h)
   expect central.plan() == ""
+}
+
+fn Central.order(edit self, box: Str, task: Task) -> Text {
+  describe(@take_order(Order { box, task }))
+}
+
+test "a counted box is rescanned on another scanner" {
+  var central = central_with([("town", 10)])
+  _ = central.plan()
+  _ = central.hear_result(1, 10)
+  expect central.order("1", :rescan) == "#2 1 to Birch"
+  expect central.hear_result(2, 10) == "#2 replaces"
+}
+
+test "an order takes a box off the shelf, and applies to all of its parts" {
+  var central = central_with([("town", 10)])
+  expect central.order("1", :divide) == "divide, #1 1.1 to Ash, #2 1.2 to Birch"
+  expect central.plan() == ""
+  expect central.order("1", :move(cedar)) == "fetch #1, #3 1.1 to Cedar, fetch #2, #4 1.2 to Cedar"
+  expect central.order("1.2", :rescan) == "fetch #4, #5 1.2 to Ash"
+}
+
+test "an order that can't be carried out changes nothing" {
+  var central = central_with([("rural", 2), ("overseas", 10)])
+  _ = central.order("1", :divide)
+  places = copy central.places.items
+  expect central.order("1.1", :move(birch)) == "wrong_layout"
+  expect central.order("1", :divide) == "already_divided"
+  expect central.order("1.1", :divide) == "single_sheet"
+  expect central.order("2.1", :rescan) == "no_such_box"
+  expect central.order("2", each(Task.rescan, Task.divide, Task.move(ash))) == "no_scanner"
+  expect central.places.items == places
 }

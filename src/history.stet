@@ -2,7 +2,7 @@
 import ./central { Action, Central, Reason }
 import ./ledger { BoxId }
 import ./night { Night }
-import ./report { aligned, clock, section, sheets }
+import ./report { aligned, clock, describe_order, section, sheets }
 import ./scenario { Event }
 import ./tally { Tally }
 
@@ -36,6 +36,7 @@ fn describe_event(center: Central, event: Event) -> Text {
       "{center.register.name_of(scanner)}'s link is cut for {clock(length)}"
     :link_fault(scanner, :stall(length)) =>
       "{center.register.name_of(scanner)}'s link stalls for {clock(length)}"
+    :order(order) => "staff ask to {describe_order(center, order)}"
   }
 }
 
@@ -47,6 +48,7 @@ fn describe_action(center: Central, action: Action) -> Text {
       "box {ticket.label.name} is taken back from {register.name_of(ticket.scanner)}"
     :divide(box) => "box {center.book.boxes[box].label.name} is divided"
     :notice(scanner, health) => "{register.name_of(scanner)} is {health.name}"
+    :refuse(_, refusal) => "the order is refused: {refusal.message}"
     :confirm(ticket, count, verdict) => {
       outcome = match verdict {
         :accepted => "accepted"
@@ -64,6 +66,7 @@ fn describe_action(center: Central, action: Action) -> Text {
 fn why(center: Central, reason: Reason) -> Text {
   match reason {
     :next_on_shelf => ""
+    :ordered => ", as staff asked"
     :wrong_count => ", since its count was wrong"
     :taken_from_trouble(scanner, health) =>
       ", since {center.register.name_of(scanner)} is {health.name}"

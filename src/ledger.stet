@@ -63,6 +63,19 @@ pub fn Ledger.divide(edit self, id: BoxId) -> (BoxId, BoxId) {
 
 pub fn Ledger.record(edit self, id: BoxId, scan: Scan) -> Verdict { @boxes[id].scans.record(scan) }
 
+pub fn Ledger.find(self, name: Str) -> BoxId? {
+  BoxId(try @boxes.find_where(box => box.label.name == name))
+}
+
+// Returns the boxes that now hold this one's paper, which is just itself if it's undivided.
+pub fn Ledger.undivided_parts(self, id: BoxId) -> List<BoxId> {
+  claim terminates
+  decreases @boxes.size - Int(id)
+
+  (front, back) = @boxes[id].parts else return [id]
+  @undivided_parts(front) + @undivided_parts(back)
+}
+
 pub fn Ledger.is_scanned(self, id: BoxId) -> Bool { @boxes[id].scans.accepted is not none }
 
 // Says whether the scans of this box, or of its parts, cover all of its sheets.

@@ -46,6 +46,13 @@ test "a misread that's never rescanned shows only in the simulator's check" with
   })
 }
 
+test "a refused order is reported" with scenarios {
+  with_tool(() => {
+    expect run_command("run -", input: "{one_batch}at 5s rescan 1.2").stdout
+      .contains("Refused orders\n  0:00:05 rescan box 1.2: there's no such box\n")
+  })
+}
+
 test "bad input exits with 2, and prints no report" with scenarios {
   with_tool(() => {
     expect run_command("run missing")

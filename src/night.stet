@@ -68,7 +68,7 @@ pub fn Night.count_by_hand(self, boxes: [BoxId]) -> Votes {
 }
 
 fn Night.run_one_second(edit self) {
-  while @script.first() is some(next) and next.at <= @now { @suffer(@script.remove(0).event) }
+  while @script.first() is some(next) and next.at <= @now { @play(@script.remove(0).event) }
   while @carried.first() is some(next) and next.arrives_at <= @now {
     ticket = @carried.remove(0).ticket
     @scanners[ticket.scanner].load(ticket.number, @paper.stack_in(@setup, ticket.label))
@@ -90,11 +90,12 @@ fn Night.run_one_second(edit self) {
   @carry_out(@central.tick(@now))
 }
 
-fn Night.suffer(edit self, event: Event) {
+fn Night.play(edit self, event: Event) {
   @journal.push(JournalEntry { at: @now, happening: :scripted(event) })
   match event {
     :scanner_fault(scanner, fault) => @scanners[scanner].suffer(@now, fault)
     :link_fault(scanner, fault) => @network.suffer(@now, scanner, fault)
+    :order(order) => @carry_out(@central.take_order(order))
   }
 }
 
@@ -110,7 +111,7 @@ fn Night.carry_out(edit self, take actions: List<Action>) {
       :confirm(ticket, _, _) =>
         @network.send(@now, Packet { link: ticket.scanner, message: :received(ticket.number) })
       // A label is all that it takes to find a part's paper.
-      :divide(_) | :notice(_, _) => {}
+      :divide(_) | :notice(_, _) | :refuse(_, _) => {}
     }
   }
 }

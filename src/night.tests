@@ -1,3 +1,4 @@
+import ./central { Order }
 import ./county { Positive }
 import ./network { Conditions }
 import ./samples { ash, birch, cedar }
@@ -60,17 +61,21 @@ test "the count ends even if delays are far longer than the central node's patie
 
 type Which = Int where 0 <= it <= 2
 type Seconds = Int where 0 <= it <= 600
-type Trouble = jam | outage | cut | stall | slow
+type Trouble = jam | outage | cut | stall | slow | rescan | move | divide
 type Troubles = List<(Seconds, Which, Trouble, Seconds)> where it.size <= 12
 type Rate = u32 where it <= 60
 
 fn event_for(scanner: ScannerId, trouble: Trouble, amount: Seconds) -> Event {
+  box = ["1", "2", "3", "5", "1.1", "1.2", "2.2", "1.2.1"][amount % 8]
   match trouble {
     :jam => :scanner_fault(scanner, :jam(1s * amount))
     :outage => :scanner_fault(scanner, :outage(1s * amount))
     :cut => :link_fault(scanner, :cut(1s * amount))
     :stall => :link_fault(scanner, :stall(1s * amount))
     :slow => :scanner_fault(scanner, :speed(u32(10 + amount / 10)))
+    :rescan => :order(Order { box, task: :rescan })
+    :move => :order(Order { box, task: :move(scanner) })
+    :divide => :order(Order { box, task: :divide })
   }
 }
 

@@ -1,4 +1,5 @@
 // Reads a scenario file, which README.md describes. A name has to be declared before it's used.
+import ./central { Order }
 import ./county { Batch, Contest, Positive, ScannerId, ScannerSetup }
 import ./network { Conditions, Percent }
 import ./scenario { Event, Scenario, Scripted }
@@ -56,6 +57,9 @@ fn Parser.event(self, words: [Str]) -> Event {
     ["misread", scanner] => :scanner_fault(@scanner(scanner), :misread)
     ["cut", scanner, length] => :link_fault(@scanner(scanner), :cut(duration(length)))
     ["stall", scanner, length] => :link_fault(@scanner(scanner), :stall(duration(length)))
+    ["rescan", box] => :order(Order { box: @box_name(box), task: :rescan })
+    ["divide", box] => :order(Order { box: @box_name(box), task: :divide })
+    ["move", box, scanner] => :order(Order { box: @box_name(box), task: :move(@scanner(scanner)) })
     else => refuse(usage(words[0]))
   }
 }
@@ -72,6 +76,8 @@ fn usage(keyword: Str) -> Text {
     "jam" | "outage" | "cut" | "stall" => "expected: at TIME {keyword} SCANNER LENGTH"
     "speed" => "expected: at TIME speed SCANNER SPEED"
     "misfeed" | "misread" => "expected: at TIME {keyword} SCANNER"
+    "rescan" | "divide" => "expected: at TIME {keyword} BOX"
+    "move" => "expected: at TIME move BOX SCANNER"
     else => "unknown word '{keyword}'"
   }
 }
@@ -121,6 +127,21 @@ fn Parser.check_layout(self, name: Str) {
 fn Parser.scanner(self, name: Str) -> ScannerId {
   at = @scenario.setup.scanners.find_where(scanner => scanner.name == name)
   ScannerId(at else refuse("there's no scanner {name}"))
+}
+
+// Whether a part of a batch exists isn't known until the order is given.
+fn Parser.box_name(self, word: Str) -> Text {
+  pieces = word.split('.').list()
+  number = whole_number(pieces[0], 0)
+  if not @batch_numbers.has(number) { refuse("there's no batch {number}") }
+
+  var name = "{number}"
+  for half in pieces[1..] {
+    if half is not "1" | "2" { refuse("'{word}' isn't a box such as 12, 12.1 or 12.2.1") }
+    name.add(".{half}")
+  }
+
+  name
 }
 
 fn distinct_names(names: [Str]) -> List<Text> {

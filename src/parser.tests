@@ -27,6 +27,9 @@ test "every kind of line is read" {
     at 1m misread Birch
     at 2m cut Ash 5s
     at 2m stall Ash 90s
+    at 3m rescan 01
+    at 3m divide 2.1
+    at 3m move 1.2.1 Birch
     """
   script: List<(Duration, Event)> = [
     (3723s, :scanner_fault(ash, :jam(10m))),
@@ -36,6 +39,9 @@ test "every kind of line is read" {
     (1m, :scanner_fault(birch, :misread)),
     (2m, :link_fault(ash, :cut(5s))),
     (2m, :link_fault(ash, :stall(90s))),
+    (3m, :order(Order { box: "1", task: :rescan })),
+    (3m, :order(Order { box: "2.1", task: :divide })),
+    (3m, :order(Order { box: "1.2.1", task: :move(birch) })),
   ]
   expect parse("{declarations}{lines}") == Scenario {
     setup: samples.county_with([("town", 200), ("rural", 50)]),
@@ -73,6 +79,8 @@ test complaint {
   "at 5s1m misfeed Ash"        => "11: '5s1m' isn't a time such as 45s, 10m or 1h30m"
   "at 5m jam Elm 1m"           => "11: there's no scanner Elm"
   "jam Ash 1m"                 => "11: expected: at TIME jam SCANNER LENGTH"
+  "at 5m rescan 2.1"           => "11: there's no batch 2"
+  "at 5m divide 1.3"           => "11: '1.3' isn't a box such as 12, 12.1 or 12.2.1"
   "at 5m flood Ash"            => "11: unknown word 'flood'"
 }
 

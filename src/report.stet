@@ -1,6 +1,6 @@
 // The report that's printed at the end of a night.
 import unicode
-import ./central { Central }
+import ./central { Central, Order }
 import ./county { County }
 import ./labels { Label }
 import ./ledger { BoxId }
@@ -19,6 +19,7 @@ pub fn summary(night: Night) -> Text {
     + section("Totals", totals(night.setup, count.votes))
     + section("Outstanding boxes", outstanding(night.central, count))
     + section("For review", reviews(night, count))
+    + refused_orders(night)
     + section("The simulator's check", hand_check(night, count))
 }
 
@@ -125,6 +126,24 @@ fn finding(night: Night, found: Discrepancy, label: Label, has_uncounted: Bool) 
       "{source}: held, with {sheets(found.scan.sheets)} in place of {label.sheets().with_commas()}.{note}"
     }
     :different_votes(latest) => "{source}: replaced by a rescan that differs: {differences(night.setup, found.scan.votes, latest)}."
+  }
+}
+
+fn refused_orders(night: Night) -> Text {
+  var lines = List<Text>()
+  for entry in night.journal {
+    :acted(:refuse(order, refusal)) = entry.happening else continue
+    lines.push("{clock(entry.at)} {describe_order(night.central, order)}: {refusal.message}")
+  }
+
+  if lines.is_empty() { "" } else { section("Refused orders", lines) }
+}
+
+pub fn describe_order(center: Central, order: Order) -> Text {
+  match order.task {
+    :rescan => "rescan box {order.box}"
+    :move(scanner) => "move box {order.box} to {center.register.name_of(scanner)}"
+    :divide => "divide box {order.box}"
   }
 }
 

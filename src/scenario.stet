@@ -1,9 +1,10 @@
 // A night to simulate: a county, the truth about its paper, and what goes wrong when.
+import ./central { Order }
 import ./county { County, ScannerId }
 import ./network { Conditions, LinkFault }
 import ./scanner { Fault }
 
-pub type Event = scanner_fault(ScannerId, Fault) | link_fault(ScannerId, LinkFault)
+pub type Event = scanner_fault(ScannerId, Fault) | link_fault(ScannerId, LinkFault) | order(Order)
 
 pub data Scripted { at: Duration, event: Event }
 

@@ -1,0 +1,65 @@
+part of central
+
+// Staff can have the central node rescan, move or divide a box, wherever it is. Such a box doesn't
+// wait on the shelf, but goes straight to a scanner.
+
+pub type Task = rescan | move(ScannerId) | divide
+pub data Order { box: Text, task: Task }
+
+pub table Refusal | message: Str {
+  no_such_box     | "there's no such box"
+  no_scanner      | "no scanner is configured for its layout"
+  wrong_layout    | "that scanner isn't configured for its layout"
+  already_divided | "it's already divided"
+  single_sheet    | "it has only one sheet"
+}
+
+pub fn Central.take_order(edit self, order: Order) -> List<Action> {
+  @obey(order) catch refusal { @actions.push(:refuse(order, refusal)) }
+  replace(edit @actions, [])
+}
+
+// Every refusal comes before the first change.
+fn Central.obey(edit self, order: Order) {
+  box = @book.find(order.box) else fail Refusal.no_such_box
+  label = copy @book.boxes[box].label
+  if not @register.has_scanner_for(label.layout) { fail Refusal.no_scanner }
+
+  match order.task {
+    :rescan => for part in @book.undivided_parts(box) {
+      @recall(part)
+      @send_to_best(part, :ordered, avoid: @accepted_scanner(part))
+    }
+    :move(scanner) => {
+      if not @register.can_scan(scanner, label.layout) { fail Refusal.wrong_layout }
+      for part in @book.undivided_parts(box) {
+        @recall(part)
+        @send(part, scanner, :ordered)
+      }
+    }
+    :divide => {
+      if @places[box] is :divided { fail Refusal.already_divided }
+      if label.sheets() < 2 { fail Refusal.single_sheet }
+      @recall(box)
+      (front, back) = @divide(box)
+      @send_to_best(front, :ordered)
+      @send_to_best(back, :ordered)
+    }
+  }
+}
+
+fn Central.recall(edit self, box: BoxId) {
+  match @places[box] {
+    :shelf => {
+      @shelves[@book.boxes[box].label.layout].retain(waiting => waiting != box)
+      @places[box] = :returned
+    }
+    :out(number) => @withdraw(copy @register.ticket(number))
+    :returned => {}
+    :divided => panic("a divided box has no paper of its own")
+  }
+}
+
+fn Central.accepted_scanner(self, box: BoxId) -> ScannerId? {
+  @register.ticket(try @book.boxes[box].scans.accepted?.ticket).scanner
+}
