@@ -53,6 +53,16 @@ test "a refused order is reported" with scenarios {
   })
 }
 
+test "an invented scenario can be run, and the same seeds give the same night" with scenarios {
+  with_tool(() => {
+    county = run_command("invent --seed 3 --scanners 2 --batches 4").stdout
+    expect county.count("\nscanner ") == 2 and county.count("\nbatch ") == 4
+    first = run_command("run - --log --ancestry", input: county)
+    expect first.stdout.starts_with("0:00:00 ") and first.stdout.contains("\nAncestry\n")
+    expect first == run_command("run - --log --ancestry", input: county)
+  })
+}
+
 test "bad input exits with 2, and prints no report" with scenarios {
   with_tool(() => {
     expect run_command("run missing")
@@ -60,5 +70,6 @@ test "bad input exits with 2, and prints no report" with scenarios {
     expect run_command("run -", input: "{one_batch}batch 2 city 5")
       == CommandResult { exit_code: 2, stderr: "ballots: line 5: there's no layout city\n" }
     expect run_command("run stormy --until -1s").exit_code == 2
+    expect run_command("invent --scanners 0").exit_code == 2
   })
 }
