@@ -89,10 +89,7 @@ pub fn Central.tick(edit self, now: Duration) -> List<Action> {
     @update_watch(scanner, (edit watch) => watch.check_for_silence(now))
   }
 
-  for scanner in @scanners() {
-    if @health(scanner) is not :ready { @rescue_boxes(scanner) }
-  }
-
+  @rescue_boxes()
   @fill_from_shelves()
   @relieve_slow_scanners(now)
   replace(edit @actions, [])
@@ -125,11 +122,18 @@ fn Central.record(edit self, scan: Scan) {
 }
 
 // A box stays at a jammed or silent scanner only while no ready one can read it.
-fn Central.rescue_boxes(edit self, from: ScannerId) {
-  for number in copy @stations[from].open_tickets {
-    ticket = copy @register.ticket(number)
-    takers = @best_scanners(ticket.label.layout).filter(id => @health(id) is :ready)
-    @hand_over(ticket, takers, :taken_from_trouble(from, @health(from)))
+fn Central.rescue_boxes(edit self) {
+  // Stranded boxes come up again every second, so each such layout is only searched for once.
+  var stranded_layouts = Set<Text>()
+  for from in @scanners() {
+    if @health(from) is :ready { continue }
+    for number in copy @stations[from].open_tickets {
+      if stranded_layouts.has(@register.ticket(number).label.layout) { continue }
+      ticket = copy @register.ticket(number)
+      takers = @best_scanners(ticket.label.layout).filter(id => @health(id) is :ready)
+      if takers.is_empty() { stranded_layouts.add(ticket.label.layout) }
+      @hand_over(ticket, takers, :taken_from_trouble(from, @health(from)))
+    }
   }
 }
 
