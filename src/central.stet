@@ -56,6 +56,11 @@ pub type Central {
   stations: SideTable<ScannerId, Station>,
   actions: List<Action> = [],
 }
+  claim every layout, shelf in @shelves {
+    every box in shelf {
+      Int(box) < @book.boxes.size and @book.boxes[box].label.layout == layout
+    }
+  }
 
 pub fn Central.new(setup: County) -> Central {
   book = Ledger.new(setup.intake)
@@ -130,7 +135,8 @@ fn Central.rescue_boxes(edit self) {
     for number in copy @stations[from].open_tickets {
       if stranded_layouts.has(@register.ticket(number).label.layout) { continue }
       ticket = copy @register.ticket(number)
-      takers = @best_scanners(ticket.label.layout).filter(id => @health(id) is :ready)
+      takers =
+        @best_scanners(@book.boxes[ticket.box].label.layout).filter(id => @health(id) is :ready)
       if takers.is_empty() { stranded_layouts.add(ticket.label.layout) }
       @hand_over(ticket, takers, :taken_from_trouble(from, @health(from)))
     }
@@ -149,7 +155,7 @@ fn Central.relieve_slow_scanners(edit self, now: Duration) {
       time_left = @stations[from].watch.time_left(now, number) else continue
       ticket = copy @register.ticket(number)
       takers = idle.filter(
-        id => @register.can_scan(id, ticket.label.layout)
+        id => @register.can_scan(id, @book.boxes[ticket.box].label.layout)
           and is_worth_moving(ticket.label.sheets(), @speed(id), time_left)
       )
       @hand_over(ticket, takers, :taken_from_behind(from))
@@ -168,6 +174,8 @@ fn Central.is_idle(self, scanner: ScannerId) -> Bool {
 
 // Moves a box to the first of the takers, or divides a large one between the first two.
 fn Central.hand_over(edit self, ticket: Ticket, takers: [ScannerId], reason: Reason) {
+  proved require every taker in takers { @may_send(ticket.box, taker) }
+
   first = takers.first() else return
   @withdraw(ticket)
   if takers.get(1) is some(second) and ticket.label.sheets() >= min_sheets_to_divide {
@@ -224,11 +232,16 @@ fn Central.send_to_best(edit self, box: BoxId, reason: Reason, avoid: ScannerId?
   @send(box, scanner, reason)
 }
 
+spec fn Central.may_send(self, box: BoxId, scanner: ScannerId) -> Bool {
+  tickets.may_carry(@register.scanners, @book, box, scanner)
+}
+
 fn Central.send(edit self, box: BoxId, scanner: ScannerId, reason: Reason) {
+  proved require @may_send(box, scanner)
+
   // The paper can only be in one place.
   require @places[box] is :shelf | :returned
 
-  // allow(slow-guard): a scanner has only a few layouts.
   ticket = @register.issue(@book, box, scanner)
   @places[box] = :out(ticket.number)
   @stations[scanner].open_tickets.push(ticket.number)

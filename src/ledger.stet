@@ -71,6 +71,9 @@ pub fn Ledger.find(self, name: Str) -> BoxId? {
 pub fn Ledger.undivided_parts(self, id: BoxId) -> List<BoxId> {
   claim terminates
   decreases @boxes.size - Int(id)
+  claim every part in result {
+    Int(part) < @boxes.size and @boxes[part].label.layout == @boxes[id].label.layout
+  }
 
   (front, back) = @boxes[id].parts else return [id]
   @undivided_parts(front) + @undivided_parts(back)

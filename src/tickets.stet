@@ -13,21 +13,36 @@ pub type Ticket {
 pub type Register { pub readonly scanners: List<ScannerSetup>, issued: List<Ticket> = [] }
   // Every ticket is for a scanner that's configured for the box's layout.
   claim every ticket in @issued {
-    Int(ticket.scanner) < @scanners.size
-      and @scanners[Int(ticket.scanner)].layouts.has(ticket.label.layout)
+    is_configured(@scanners, ticket.scanner, ticket.label.layout)
   }
   // Tickets are numbered from 1, in the order they were issued.
   claim every at, ticket in @issued { ticket.number == at + 1 }
 
+pub spec fn is_configured(scanners: [ScannerSetup], scanner: ScannerId, layout: Str) -> Bool {
+  scanners.get(Int(scanner)) is some(setup)
+    and any configured in setup.layouts { configured == layout }
+}
+
+pub spec fn may_carry(
+  scanners: [ScannerSetup],
+  book: Ledger,
+  box: BoxId,
+  scanner: ScannerId,
+) -> Bool {
+  book.boxes.get(Int(box)) is some(entry) and is_configured(scanners, scanner, entry.label.layout)
+}
+
 pub fn Register.new(scanners: [ScannerSetup]) -> Register { Register { scanners: copy scanners } }
 
 pub fn Register.can_scan(self, scanner: ScannerId, layout: Str) -> Bool {
+  claim result == is_configured(@scanners, scanner, layout)
+
   @scanners[Int(scanner)].layouts.any(configured => configured == layout)
 }
 
 pub fn Register.issue(edit self, book: Ledger, box: BoxId, scanner: ScannerId) -> Ticket {
-  require Int(scanner) < @scanners.size
-  require @can_scan(scanner, book.boxes[box].label.layout)
+  proved require may_carry(@scanners, book, box, scanner)
+  claim @scanners == old @scanners
   claim result.box == box and result.label == book.boxes[box].label and result.scanner == scanner
   claim @issued == old @issued + [result]
 
