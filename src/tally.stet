@@ -83,6 +83,11 @@ pub data Discrepancy { box: BoxId, scan: Scan, problem: Problem }
 
 // Lists the results that a person should look at, by batch and then by ticket.
 pub fn discrepancies(book: Ledger) -> List<Discrepancy> {
+  // Every held result is listed.
+  claim every at, entry in book.boxes {
+    every scan in entry.scans.held { lists_as_held(result, at, scan.ticket) }
+  }
+
   var found = List<Discrepancy>()
   for box: BoxId, entry in book.boxes {
     for scan in entry.scans.held { found.push(Discrepancy { box, scan, problem: :wrong_count }) }
@@ -98,4 +103,10 @@ pub fn discrepancies(book: Ledger) -> List<Discrepancy> {
 
   found.sort_by(item => (book.boxes[item.box].label.batch, item.scan.ticket))
   found
+}
+
+spec fn lists_as_held(found: [Discrepancy], box: Int, ticket: Int) -> Bool {
+  any item in found {
+    Int(item.box) == box and item.scan.ticket == ticket and item.problem is :wrong_count
+  }
 }
