@@ -162,3 +162,13 @@ test "an order that can't be carried out changes nothing" {
   expect central.order("2", each(Task.rescan, Task.divide, Task.move(ash))) == "no_scanner"
   expect central.places.items == places
 }
+
+test "a rescan avoids the scanner that has the box, and halves go to different scanners" {
+  var central = central_with([("town", 10), ("town", 50), ("town", 60)])
+  _ = central.plan()
+  if each(true, false) {
+    expect central.order("1", :rescan) == "fetch #1, #4 1 to Birch"
+  } else {
+    expect central.order("1", :divide) == "fetch #1, divide, #4 1.1 to Ash, #5 1.2 to Birch"
+  }
+}

@@ -27,8 +27,9 @@ fn Central.obey(edit self, order: Order) {
 
   match order.task {
     :rescan => for part in @book.undivided_parts(box) {
+      avoid = @last_scanner(part)
       @recall(part)
-      @send_to_best(part, :ordered, avoid: @accepted_scanner(part))
+      @send_to_best(part, :ordered, avoid)
     }
     :move(scanner) => {
       if not @register.can_scan(scanner, label.layout) { fail Refusal.wrong_layout }
@@ -43,7 +44,7 @@ fn Central.obey(edit self, order: Order) {
       @recall(box)
       (front, back) = @divide(box)
       @send_to_best(front, :ordered)
-      @send_to_best(back, :ordered)
+      @send_to_best(back, :ordered, avoid: @last_scanner(front))
     }
   }
 }
@@ -60,6 +61,13 @@ fn Central.recall(edit self, box: BoxId) {
   }
 }
 
-fn Central.accepted_scanner(self, box: BoxId) -> ScannerId? {
-  @register.ticket(try @book.boxes[box].scans.accepted?.ticket).scanner
+// Returns the scanner that has the box, or else the one that made its accepted scan.
+fn Central.last_scanner(self, box: BoxId) -> ScannerId? {
+  number = if @places[box] is :out(open) {
+    open
+  } else {
+    try @book.boxes[box].scans.accepted?.ticket
+  }
+
+  @register.ticket(number).scanner
 }
