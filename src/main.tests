@@ -3,6 +3,8 @@ import server/scenarios { CommandResult, run_command }
 
 const stormy_night: [u8] = embed "../scenarios/stormy-night.txt"
 const stormy_report: [u8] = embed "../test/stormy-night.report"
+const staff_orders: [u8] = embed "../scenarios/staff-orders.txt"
+const staff_report: [u8] = embed "../test/staff-orders.report"
 
 const one_batch = """
   contest Levy Yes No
@@ -20,6 +22,13 @@ test "the stormy night's report" with scenarios {
   with_tool(() => {
     expect run_command("run stormy") == CommandResult { stdout: stormy_report.utf8_lossy() }
     expect run_command("run stormy --seed 2").stdout != stormy_report.utf8_lossy()
+  })
+}
+
+test "the log, report and ancestry of a night with staff orders" with scenarios {
+  with_tool(() => {
+    expect run_command("run - --log --ancestry", input: staff_orders)
+      == CommandResult { stdout: staff_report.utf8_lossy() }
   })
 }
 
