@@ -17,6 +17,7 @@ pub fn Label.holds(self, sheet: u32) -> Bool { @first <= sheet <= @last }
 pub fn Label.halves(self) -> (Label, Label) {
   require @first < @last
   claim is_divided_into(self, result.0, result.1)
+  claim result.0.sheets() + result.1.sheets() == @sheets()
 
   middle = @first + (@last - @first) / 2
   (

@@ -14,7 +14,10 @@ pub type Ledger { pub readonly intake: List<Batch>, pub readonly boxes: List<Ent
   // The first boxes are the batches as they came in.
   claim @intake.size <= @boxes.size
   claim every at, batch in @intake { is_whole_batch(@boxes[at].label, at, batch) }
+  // A batch is expected to have the sheets that the intake record gives it.
+  claim every at, batch in @intake { @boxes[at].scans.expected_sheets == batch.sheets }
   claim every box in @boxes { box.scans.expected_sheets == box.label.sheets() }
+  // A divided box's parts come after it, and share out its sheets.
   claim every at, box in @boxes {
     if box.parts is some((front, back)) {
       at < Int(front) < @boxes.size
