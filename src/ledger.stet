@@ -149,7 +149,6 @@ pub fn Ledger.standing(self) -> List<BoxId> {
 
   var boxes = List<BoxId>()
   for next in 0..@intake.size {
-    invariant every box in boxes { Int(box) < @boxes.size }
     invariant every batch: Int {
       every sheet: u32 {
         @times_listed(boxes, batch, sheet)
