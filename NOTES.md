@@ -7,6 +7,8 @@
 - **What ends a review?** The spec doesn't say, so nothing in the program does. A held result stays
   on the list even after a rescan has counted its sheets, and nobody can accept it or amend the
   intake record.
+- **Should a rescan that reads different votes count at once?** Here it does, since the spec holds
+  only wrong sheet counts, and the scan that it replaced is listed for review.
 
 ## Rules that must always hold
 1. No sheet counts twice, and none goes missing: each is in the tally or in an outstanding box.
@@ -16,3 +18,30 @@
 5. A batch only goes to a scanner that's configured for its ballot layout.
 6. Once the jams and outages are over, every box is counted, unless it's held for review or no
    scanner can read it.
+
+## Other rules
+- A scanner reports only whole boxes. After a jam or an outage, it starts its box again.
+- A scanner sends its status every 15 s, and repeats a result every 20 s until it's confirmed.
+- A scanner is silent after 90 s with no newer status. Each time it comes back, it's given 90 s more.
+- Ready scanners are topped up to two boxes from the shelf, in the order of the intake record.
+- A jammed or silent scanner's boxes go to the least busy ready scanners that have their layout. If
+  there's none, they stay.
+- A scanner is behind if an idle one would finish one of its boxes at least a minute sooner, and the
+  idle one then takes that box.
+- A box that's moved for either reason is halved if it has at least 100 sheets and two scanners can
+  take it. The front half gets the odd sheet, and boxes are never put back together.
+- Staff take a box back at once, and need 30 s to deliver one. They never lose a box, and the central
+  node never fails.
+- A rescan carries on even if the delayed result that it was meant to stand in for turns up.
+- A wrong count is rescanned, on another ready scanner if there is one. After a box's second wrong
+  count, only a staff order sends it out again.
+- When a batch's real size isn't the recorded one, the difference ends up in its last parts. Its other
+  parts can still count.
+- The central node checks only the number of sheets. So it accepts a misread, or a misfeed that
+  cancels out a surplus sheet, and the simulator's hand count shows the difference.
+- An order to rescan or move a divided box applies to all of its parts. An order that can't be carried
+  out changes nothing, and is listed in the report. The central node may later move that box again.
+- The night ends when the scenario's last event has begun, no box is out or can be sent, and every
+  result is confirmed.
+- A scenario's numbers have to fit in 32 bits. Of two `delay`, `loss` or `repeats` lines, the later
+  applies to the whole night.
