@@ -31,6 +31,11 @@ pub type Scans {
 pub fn Scans.new(expected_sheets: Int) -> Scans { Scans { expected_sheets } }
 
 pub fn Scans.has(self, ticket: Int) -> Bool {
+  // `record` drops a result if this is true, so it must be true only of one that's been kept.
+  claim result
+    == ((@accepted is some(kept) and kept.ticket == ticket)
+      or any scan in @replaced + @held { scan.ticket == ticket })
+
   @accepted?.ticket == ticket
     or @replaced.any(scan => scan.ticket == ticket)
     or @held.any(scan => scan.ticket == ticket)
