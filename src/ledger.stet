@@ -36,7 +36,8 @@ spec fn is_whole_batch(label: Label, at: Int, batch: Batch) -> Bool {
 fn Entry.new(label: Label) -> Entry { Entry { label, scans: Scans.new(label.sheets()) } }
 
 pub fn Ledger.new(intake: [Batch]) -> Ledger {
-  claim result.intake == intake
+  claim result.intake == intake and result.boxes.size == intake.size
+  claim every box in result.boxes { box.parts is none and box.scans.is_empty() }
 
   var boxes = List<Entry>()
   for at, batch in intake {
@@ -56,6 +57,19 @@ pub fn Ledger.new(intake: [Batch]) -> Ledger {
 pub fn Ledger.divide(edit self, id: BoxId) -> (BoxId, BoxId) {
   require @boxes[id].parts is none and @boxes[id].label.sheets() >= 2
 
+  // It adds two unscanned parts.
+  claim Int(result.0) == old @boxes.size and Int(result.1) == old @boxes.size + 1
+  claim @boxes.size == old @boxes.size + 2 and @boxes[id].parts == result
+  claim every part in @boxes[old @boxes.size..] { part.parts is none and part.scans.is_empty() }
+
+  // Every box keeps its label and its scans, and no other is divided.
+  claim @intake == old @intake
+  claim every at, was in old @boxes {
+    @boxes[at].label == was.label
+      and identical(@boxes[at].scans, was.scans)
+      and (at == Int(id) or @boxes[at].parts == was.parts)
+  }
+
   parts = (BoxId(@boxes.size), BoxId(@boxes.size + 1))
   (front, back) = @boxes[id].label.halves()
   @boxes.push(Entry.new(front))
@@ -64,7 +78,21 @@ pub fn Ledger.divide(edit self, id: BoxId) -> (BoxId, BoxId) {
   parts
 }
 
-pub fn Ledger.record(edit self, id: BoxId, scan: Scan) -> Verdict { @boxes[id].scans.record(scan) }
+pub fn Ledger.record(edit self, id: BoxId, scan: Scan) -> Verdict {
+  claim scans.is_recorded(scan, old @boxes[id].scans, @boxes[id].scans)
+  claim scans.is_verdict_on(scan, old @boxes[id].scans, result)
+  claim @differs_only_in_scans_of(id, old self)
+
+  @boxes[id].scans.record(scan)
+}
+
+pub spec fn Ledger.differs_only_in_scans_of(self, id: BoxId, before: Ledger) -> Bool {
+  @intake == before.intake and @boxes.size == before.boxes.size and every at, was in before.boxes {
+    @boxes[at].label == was.label
+      and @boxes[at].parts == was.parts
+      and (at == Int(id) or identical(@boxes[at].scans, was.scans))
+  }
+}
 
 pub fn Ledger.find(self, name: Str) -> BoxId? {
   BoxId(try @boxes.find_where(box => box.label.name == name))

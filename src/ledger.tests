@@ -84,3 +84,12 @@ test "a counted sheet stays counted, and the order of results doesn't matter" (s
   for (id, ticket, missed) in results.reversed() { unscanned.scan(id, ticket, missed) }
   expect unscanned.summary() == ledger.summary()
 }
+
+test "a count is held however far off it is, and only under its own box" {
+  var ledger = one_batch(100)
+  (front, back) = ledger.divide(whole)
+  scan = Scan { ticket: 2, sheets: each(0, 49, 51, 71, 100, 4_294_967_295), votes: Map() }
+  expect ledger.record(back, scan) == :held
+  expect [whole, front, back].map(id => copy ledger.boxes[id].scans.held) == [[], [], [scan]]
+  expect ledger.summary() == "12.1? 12.2?"
+}

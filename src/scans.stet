@@ -26,9 +26,14 @@ pub type Scans {
   // The accepted scan has the right sheet count, and is the latest one that does.
   claim if @accepted is some(scan) { scan.sheets == @expected_sheets }
   claim every earlier in @replaced { @accepted is some(scan) and earlier.ticket < scan.ticket }
+  claim every earlier in @replaced { earlier.sheets == @expected_sheets }
   claim every scan in @held { scan.sheets != @expected_sheets }
 
 pub fn Scans.new(expected_sheets: Int) -> Scans { Scans { expected_sheets } }
+
+pub spec fn Scans.is_empty(self) -> Bool {
+  @accepted is none and @replaced.is_empty() and @held.is_empty()
+}
 
 pub fn Scans.has(self, ticket: Int) -> Bool {
   // `record` drops a result if this is true, so it must be true only of one that's been kept.
@@ -42,28 +47,13 @@ pub fn Scans.has(self, ticket: Int) -> Bool {
 }
 
 pub fn Scans.record(edit self, scan: Scan) -> Verdict {
-  claim @expected_sheets == old @expected_sheets
+  claim is_recorded(scan, old self, self)
+  claim is_verdict_on(scan, old self, result)
 
-  // No result is lost, and one that comes again changes nothing.
+  // No result is lost.
   claim @has(scan.ticket)
   claim every ticket: Int {
     if (old self).has(ticket) { @has(ticket) }
-  }
-
-  claim if (old self).has(scan.ticket) { identical(self, old self) }
-
-  // A wrong sheet count is held, and leaves the accepted scan as it was.
-  claim if not (old self).has(scan.ticket) and scan.sheets != @expected_sheets {
-    identical(@held, old @held + [scan]) and identical(@accepted, old @accepted)
-  }
-
-  // Of two good scans, the later one stands whole, and nothing of the earlier one is mixed in.
-  claim if not (old self).has(scan.ticket) and scan.sheets == @expected_sheets {
-    if old @accepted is some(other) and other.ticket > scan.ticket {
-      identical(@accepted, old @accepted)
-    } else {
-      @accepted is some(now) and identical(now, scan)
-    }
   }
 
   if @has(scan.ticket) { return :repeated }
@@ -80,6 +70,44 @@ pub fn Scans.record(edit self, scan: Scan) -> Verdict {
   earlier = replace(edit @accepted, scan) else return :accepted
   @replaced.push(earlier)
   :replaces
+}
+
+// All that a result does to its box's scans. Each function that passes a result on claims this.
+pub spec fn is_recorded(scan: Scan, before: Scans, after: Scans) -> Bool {
+  // One that comes again changes nothing.
+  if before.has(scan.ticket) { return identical(after, before) }
+  if after.expected_sheets != before.expected_sheets { return false }
+
+  // A wrong sheet count is held, and leaves the good scans as they were.
+  if scan.sheets != before.expected_sheets {
+    return identical(after.held, before.held + [scan])
+      and identical(after.accepted, before.accepted)
+      and identical(after.replaced, before.replaced)
+  }
+
+  // Of two good scans, the later one stands whole, and the earlier one is set aside.
+  identical(after.held, before.held)
+    and after.accepted is some(standing)
+    and match before.accepted {
+      none => identical(standing, scan) and identical(after.replaced, before.replaced)
+      some(other) if other.ticket > scan.ticket =>
+        identical(standing, other) and identical(after.replaced, before.replaced + [scan])
+      some(other) =>
+        identical(standing, scan) and identical(after.replaced, before.replaced + [other])
+    }
+}
+
+// The verdict goes in the log, and decides whether the box is rescanned.
+pub spec fn is_verdict_on(scan: Scan, before: Scans, verdict: Verdict) -> Bool {
+  is_new = not before.has(scan.ticket)
+  is_good = is_new and scan.sheets == before.expected_sheets
+  match verdict {
+    :repeated => not is_new
+    :held => is_new and not is_good
+    :accepted => is_good and before.accepted is none
+    :replaces => is_good and before.accepted is some(other) and other.ticket < scan.ticket
+    :outdated => is_good and before.accepted is some(other) and other.ticket > scan.ticket
+  }
 }
 
 pub fn votes_for(votes: Votes, choice: Choice) -> Int { votes.get(choice) else 0 }
