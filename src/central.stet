@@ -61,8 +61,41 @@ pub type Central {
       Int(box) < @book.boxes.size and @book.boxes[box].label.layout == layout
     }
   }
+  // Staff and scanners go by a ticket's label, and its result is filed under the box with that
+  // label.
+  claim every ticket in @register.issued {
+    Int(ticket.box) < @book.boxes.size and @book.boxes[ticket.box].label == ticket.label
+  }
+  // No box has a scan of another box's paper.
+  claim every at, box in @book.boxes {
+    every number: Int {
+      if box.scans.has(number) {
+        1 <= number <= @register.issued.size and Int(@register.issued[number - 1].box) == at
+      }
+    }
+  }
+  // A scanner forgets a result once it's confirmed, so that's only done for one that's been kept.
+  claim confirms_only_kept(@actions, @book)
+  // Only a result changes any box's scans.
+  claim every method except [receive, record] { @book.has_same_scans_as(old @book) }
+  // A ticket is never altered, so a late result still finds its box.
+  claim every method {
+    @register.scanners == old @register.scanners
+      and (old @register.issued).is_prefix_of(@register.issued)
+  }
+
+spec fn confirms_only_kept(actions: [Action], book: Ledger) -> Bool {
+  every action in actions {
+    if action is :confirm(ticket, _, _) {
+      book.boxes.get(Int(ticket.box)) is some(box) and box.scans.has(ticket.number)
+    }
+  }
+}
 
 pub fn Central.new(setup: County) -> Central {
+  claim result.book.intake == setup.intake and result.register.scanners == setup.scanners
+  claim result.register.issued.is_empty()
+
   book = Ledger.new(setup.intake)
   var shelves = Map<Text, Deque<BoxId>>()
   for id: BoxId, box in book.boxes {
@@ -81,6 +114,12 @@ pub fn Central.new(setup: County) -> Central {
 }
 
 pub fn Central.receive(edit self, now: Duration, from: ScannerId, report: Report) -> List<Action> {
+  claim confirms_only_kept(result, @book)
+  claim match report {
+    :status(_) => identical(@book, old @book)
+    :scanned(scan) => @has_filed(scan, old self) and @confirms(result, scan, old @book)
+  }
+
   match report {
     :status(status) => @update_watch(from, (edit watch) => watch.hear(now, status))
     :scanned(scan) => @record(scan)
@@ -90,6 +129,8 @@ pub fn Central.receive(edit self, now: Duration, from: ScannerId, report: Report
 }
 
 pub fn Central.tick(edit self, now: Duration) -> List<Action> {
+  claim confirms_only_kept(result, @book)
+
   for scanner in @scanners() {
     @update_watch(scanner, (edit watch) => watch.check_for_silence(now))
   }
@@ -115,6 +156,8 @@ fn Central.update_watch(edit self, scanner: ScannerId, update: fn(edit Watch)) {
 
 // A result is recorded whether or not its ticket is still open. The ledger decides what counts.
 fn Central.record(edit self, scan: Scan) {
+  claim @has_filed(scan, old self) and @confirms(@actions, scan, old @book)
+
   ticket = copy @register.ticket(scan.ticket)
   verdict = @book.record(ticket.box, scan)
   @actions.push(:confirm(ticket, scan.sheets, verdict))
@@ -123,6 +166,24 @@ fn Central.record(edit self, scan: Scan) {
   @close(ticket)
   if verdict is :held and @book.boxes[ticket.box].scans.held.size < max_wrong_counts {
     @send_to_best(ticket.box, :wrong_count, avoid: ticket.scanner)
+  }
+}
+
+// The result is recorded under its ticket's box, and nothing else in the ledger has changed.
+spec fn Central.has_filed(self, scan: Scan, before: Central) -> Bool {
+  ticket = before.register.issued.get(scan.ticket - 1) else return false
+  @book.differs_only_in_scans_of(ticket.box, before.book)
+    and scans.is_recorded(scan, before.book.boxes[ticket.box].scans, @book.boxes[ticket.box].scans)
+}
+
+// A scanner repeats its result until it's confirmed, so even a repeat has to be.
+spec fn Central.confirms(self, actions: [Action], scan: Scan, before: Ledger) -> Bool {
+  any action in actions {
+    action is :confirm(ticket, sheets, verdict)
+      and @register.issued.get(scan.ticket - 1) == ticket
+      and sheets == scan.sheets
+      and before.boxes.get(Int(ticket.box)) is some(box)
+      and scans.is_verdict_on(scan, box.scans, verdict)
   }
 }
 

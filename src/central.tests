@@ -106,6 +106,17 @@ test "a late wrong count doesn't order a rescan of a box that has moved on" {
   expect central.places[BoxId(0)] == :out(2)
 }
 
+test "a late result for a divided box is filed under that box, however far off its count is" {
+  var central = central_with([("town", 100)])
+  _ = central.plan()
+  _ = central.hear_status(5s, ash, is_jammed: true)
+  expect central.plan(5s) == "fetch #1, divide, #2 1.1 to Birch, #3 1.2 to Cedar"
+  sheets = each(0, 50, 121, 4_294_967_295)
+  expect central.hear_result(1, sheets) == "#1 held"
+  expect central.book.boxes.map(box => box.scans.held.map(scan => scan.sheets))
+    == [[sheets], [], []]
+}
+
 fn Central.hear_forecast(edit self, from: ScannerId, ticket: Int, time_left: Duration) {
   forecasts: List<Forecast> = [Forecast { ticket, time_left }]
   _ = @receive(0s, from, :status(Status { sequence: 1, is_jammed: false, speed: 10, forecasts }))

@@ -94,6 +94,17 @@ pub spec fn Ledger.differs_only_in_scans_of(self, id: BoxId, before: Ledger) -> 
   }
 }
 
+// Boxes may have been divided since `before`, but no scan has been added, changed or lost.
+pub spec fn Ledger.has_same_scans_as(self, before: Ledger) -> Bool {
+  @intake == before.intake and @boxes.size >= before.boxes.size and every at, box in @boxes {
+    if at < before.boxes.size {
+      box.label == before.boxes[at].label and identical(box.scans, before.boxes[at].scans)
+    } else {
+      box.scans.is_empty()
+    }
+  }
+}
+
 pub fn Ledger.find(self, name: Str) -> BoxId? {
   BoxId(try @boxes.find_where(box => box.label.name == name))
 }

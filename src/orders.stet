@@ -15,6 +15,8 @@ pub table Refusal | message: Str {
 }
 
 pub fn Central.take_order(edit self, order: Order) -> List<Action> {
+  claim confirms_only_kept(result, @book)
+
   @obey(order) catch refusal { @actions.push(:refuse(order, refusal)) }
   replace(edit @actions, [])
 }

@@ -10,7 +10,10 @@ pub type Ticket {
   pub readonly scanner: ScannerId,
 }
 
-pub type Register { pub readonly scanners: List<ScannerSetup>, issued: List<Ticket> = [] }
+pub type Register {
+  pub readonly scanners: List<ScannerSetup>,
+  pub readonly issued: List<Ticket> = [],
+}
   // Every ticket is for a scanner that's configured for the box's layout.
   claim every ticket in @issued {
     is_configured(@scanners, ticket.scanner, ticket.label.layout)
@@ -52,7 +55,7 @@ pub fn Register.issue(edit self, book: Ledger, box: BoxId, scanner: ScannerId) -
 }
 
 pub fn Register.ticket(self, number: Int) -> read Ticket {
-  claim result.number == number
+  claim result.number == number and result == @issued[number - 1]
 
   @issued[number - 1]
 }
