@@ -25,6 +25,26 @@ pub type Ledger { pub readonly intake: List<Batch>, pub readonly boxes: List<Ent
         and labels.is_divided_into(box.label, @boxes[front].label, @boxes[back].label)
     }
   }
+  // No box is an orphan. Each holds sheets of a batch that came in, and two boxes share a sheet
+  // only if the later one came from the earlier.
+  claim every at, box in @boxes {
+    box.label.batch <= at and has_sheet(@intake, box.label.batch, box.label.last)
+  }
+  claim every at, box in @boxes {
+    every later_at, later in @boxes {
+      if at < later_at and share_a_sheet(box.label, later.label) {
+        box.parts is some((front, back))
+          and ((Int(front) <= later_at and is_within(later.label, @boxes[front].label))
+            or (Int(back) <= later_at and is_within(later.label, @boxes[back].label)))
+      }
+    }
+  }
+  // Nothing undoes a good scan, so a sheet that has been counted stays counted.
+  claim every method { @has_read_as_much_as(old self) }
+
+spec fn share_a_sheet(one: Label, other: Label) -> Bool {
+  one.batch == other.batch and one.first <= other.last and other.first <= one.last
+}
 
 spec fn is_whole_batch(label: Label, at: Int, batch: Batch) -> Bool {
   label.batch == at
@@ -163,6 +183,12 @@ pub fn Ledger.standing_for(self, id: BoxId) -> List<BoxId> {
     }
 
   claim @has_cover(id) == result.all(box => @is_scanned(box))
+  claim every box in result { not @has_given_way(box) }
+
+  // A box is outstanding only if no good scan of this box or its parts has read any of its sheets.
+  claim every box in result {
+    is_within(@boxes[box].label, whole) and (@is_scanned(box) or @is_unread(box, from: Int(id)))
+  }
 
   (front, back) = @boxes[id].parts else return [id]
   if @is_scanned(id) and not (@is_covered(front) and @is_covered(back)) { return [id] }
@@ -185,6 +211,11 @@ pub fn Ledger.standing(self) -> List<BoxId> {
   claim every whole in result {
     every part in result { not @is_subdivision(part, whole) }
   }
+
+  // None has been replaced by its parts, and none is outstanding while a good scan has read any of
+  // it.
+  claim every box in result { not @has_given_way(box) }
+  claim every box in result { @is_scanned(box) or @is_unread(box, from: 0) }
 
   var boxes = List<BoxId>()
   for next in 0..@intake.size {
@@ -216,6 +247,36 @@ pub spec fn Ledger.times_listed(self, ids: [BoxId], batch: Int, sheet: u32) -> I
   ids.count(
     id => @boxes.get(Int(id)) is some(box) and box.label.batch == batch and box.label.holds(sheet)
   )
+}
+
+// Says whether any scan with the right count has read this sheet, with no regard to the ancestry.
+pub spec fn Ledger.has_read(self, batch: Int, sheet: u32) -> Bool {
+  any box in @boxes {
+    box.scans.accepted is not none and box.label.batch == batch and box.label.holds(sheet)
+  }
+}
+
+pub spec fn Ledger.has_read_as_much_as(self, before: Ledger) -> Bool {
+  every batch: Int {
+    every sheet: u32 {
+      if before.has_read(batch, sheet) { @has_read(batch, sheet) }
+    }
+  }
+}
+
+// Says whether none of this box's sheets has been read by a good scan of a box at `from` or later.
+pub spec fn Ledger.is_unread(self, id: BoxId, from: Int) -> Bool {
+  @boxes.get(Int(id)) is some(box) and every at, other in @boxes {
+    if at >= from and share_a_sheet(box.label, other.label) { other.scans.accepted is none }
+  }
+}
+
+// Says whether the scans of this box's parts cover it, and so take the place of its own.
+pub spec fn Ledger.has_given_way(self, id: BoxId) -> Bool {
+  @boxes.get(Int(id)) is some(box)
+    and box.parts is some((front, back))
+    and @has_cover(front)
+    and @has_cover(back)
 }
 
 // What `is_covered` means, for claims.

@@ -14,6 +14,17 @@ pub fn Tally.of(book: Ledger) -> Tally {
     }
   }
 
+  // A sheet counts if any good scan has read it, and not otherwise.
+  claim every batch: Int {
+    every sheet: u32 {
+      book.times_listed(result.counted, batch, sheet)
+        == if book.has_read(batch, sheet) { 1 } else { 0 }
+    }
+  }
+
+  // A scan of a whole box stops counting once the scans of its parts cover it.
+  claim every id in result.counted { not book.has_given_way(id) }
+
   // A batch and its own subdivisions never both count.
   claim every whole in result.counted {
     every part in result.counted { not book.is_subdivision(part, whole) }
