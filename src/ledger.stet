@@ -3,7 +3,7 @@
 // late result could leave wrong.
 import ./county { Batch }
 import ./labels { Label }
-import ./scans { Scan, Scans, Verdict }
+import ./scans { Choice, Scan, Scans, Verdict }
 
 pub type BoxId = index of Ledger.boxes
 
@@ -184,6 +184,11 @@ pub fn Ledger.standing_for(self, id: BoxId) -> List<BoxId> {
 
   claim @has_cover(id) == result.all(box => @is_scanned(box))
   claim every box in result { not @has_given_way(box) }
+  claim if @has_cover(id) {
+    every choice: Choice {
+      result.sum(box => @accepted_votes(box, choice)) == @latest_votes(id, choice)
+    }
+  }
 
   // A box is outstanding only if no good scan of this box or its parts has read any of its sheets.
   claim every box in result {
@@ -277,6 +282,24 @@ pub spec fn Ledger.has_given_way(self, id: BoxId) -> Bool {
     and box.parts is some((front, back))
     and @has_cover(front)
     and @has_cover(back)
+}
+
+pub spec fn Ledger.accepted_votes(self, id: BoxId, choice: Choice) -> Int {
+  box = @boxes.get(Int(id)) else return 0
+  scan = box.scans.accepted else return 0
+  scan.votes.get(choice) else 0
+}
+
+// The votes that the latest scans found in a covered box: its parts' if they cover it, or its own.
+pub spec fn Ledger.latest_votes(self, id: BoxId, choice: Choice) -> Int {
+  decreases max(@boxes.size - Int(id), 0)
+
+  box = @boxes.get(Int(id)) else return 0
+  if box.parts is some((front, back)) and @has_given_way(id) {
+    @latest_votes(front, choice) + @latest_votes(back, choice)
+  } else {
+    @accepted_votes(id, choice)
+  }
 }
 
 // What `is_covered` means, for claims.

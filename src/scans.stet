@@ -3,7 +3,7 @@
 // A line of the totals: a candidate in a contest, or with none, that contest's blank ballots.
 pub data Choice { contest: Int, candidate: Int? }
 
-// A choice that nobody made is left out.
+// A choice that nobody made may be left out.
 pub type Votes = Map<Choice, Int>
 
 // One pass of a box through a scanner. Each pass is ordered by a numbered ticket, so a higher
@@ -28,11 +28,25 @@ pub type Scans {
   claim every earlier in @replaced { @accepted is some(scan) and earlier.ticket < scan.ticket }
   claim every earlier in @replaced { earlier.sheets == @expected_sheets }
   claim every scan in @held { scan.sheets != @expected_sheets }
+  // No result is kept twice.
+  claim every ticket: Int {
+    times_in(@held, ticket) + times_in(@replaced, ticket)
+      <= if @accepted?.ticket == ticket { 0 } else { 1 }
+  }
+
+pub spec fn times_in(scans: [Scan], ticket: Int) -> Int {
+  scans.count(scan => scan.ticket == ticket)
+}
 
 pub fn Scans.new(expected_sheets: Int) -> Scans { Scans { expected_sheets } }
 
 pub spec fn Scans.is_empty(self) -> Bool {
   @accepted is none and @replaced.is_empty() and @held.is_empty()
+}
+
+// The scans that had the right sheet count.
+pub spec fn Scans.good(self) -> [Scan] {
+  if @accepted is some(scan) { @replaced + [scan] } else { @replaced }
 }
 
 pub fn Scans.has(self, ticket: Int) -> Bool {
@@ -111,6 +125,13 @@ pub spec fn is_verdict_on(scan: Scan, before: Scans, verdict: Verdict) -> Bool {
 }
 
 pub fn votes_for(votes: Votes, choice: Choice) -> Int { votes.get(choice) else 0 }
+
+pub fn are_same_votes(one: Votes, other: Votes) -> Bool {
+  claim result == every choice: Choice { votes_for(one, choice) == votes_for(other, choice) }
+
+  one.all((choice, count) => votes_for(other, choice) == count)
+    and other.all((choice, count) => votes_for(one, choice) == count)
+}
 
 pub fn add_votes(edit total: Votes, more: Votes) {
   claim every choice: Choice {

@@ -1,6 +1,6 @@
 // What the ledger adds up to: the totals, the boxes still outstanding and the discrepancies.
 import ./ledger { BoxId, Ledger }
-import ./scans { Choice, Scan, Votes, add_votes, votes_for }
+import ./scans { Choice, Scan, Votes, add_votes, are_same_votes, votes_for }
 
 pub data Tally { counted: List<BoxId>, outstanding: List<BoxId>, votes: Votes }
 
@@ -39,7 +39,7 @@ pub fn Tally.of(book: Ledger) -> Tally {
 
   // The totals are the votes in those scans, and nothing else.
   claim every choice: Choice {
-    votes_for(result.votes, choice) == result.counted.sum(id => accepted_votes(book, id, choice))
+    votes_for(result.votes, choice) == result.counted.sum(id => book.accepted_votes(id, choice))
   }
 
   standing = book.standing()
@@ -68,7 +68,7 @@ pub fn Tally.of(book: Ledger) -> Tally {
 
 fn add_up(book: Ledger, boxes: [BoxId]) -> Votes {
   claim every choice: Choice {
-    votes_for(result, choice) == boxes.sum(id => accepted_votes(book, id, choice))
+    votes_for(result, choice) == boxes.sum(id => book.accepted_votes(id, choice))
   }
 
   var total = Votes()
@@ -78,12 +78,6 @@ fn add_up(book: Ledger, boxes: [BoxId]) -> Votes {
   }
 
   total
-}
-
-spec fn accepted_votes(book: Ledger, id: BoxId, choice: Choice) -> Int {
-  box = book.boxes.get(Int(id)) else return 0
-  scan = box.scans.accepted else return 0
-  scan.votes.get(choice) else 0
 }
 
 pub type Problem =
@@ -99,25 +93,87 @@ pub fn discrepancies(book: Ledger) -> List<Discrepancy> {
     every scan in entry.scans.held { lists_as_held(result, at, scan.ticket) }
   }
 
-  var found = List<Discrepancy>()
-  for box: BoxId, entry in book.boxes {
-    for scan in entry.scans.held { found.push(Discrepancy { box, scan, problem: :wrong_count }) }
+  // So is every good scan whose votes differ from the latest ones for its box.
+  claim every box: BoxId, _ in book.boxes { lists_differing_scans(result, book, box) }
 
-    accepted = entry.scans.accepted else continue
-    latest = add_up(book, book.standing_for(box))
-    for scan in entry.scans.replaced + [accepted] {
-      if scan.votes != latest {
-        found.push(Discrepancy { box, scan, problem: :different_votes(latest) })
-      }
-    }
+  // Nothing else is, and nothing is listed twice.
+  claim every item in result { is_real(book, item) }
+  claim every box: Int {
+    every ticket: Int { times_reviewed(result, box, ticket) <= 1 }
+  }
+
+  var found = List<Discrepancy>()
+  for box: BoxId, _ in book.boxes {
+    invariant every item in found { Int(item.box) < Int(box) }
+
+    found.append(discrepancies_in(book, box))
   }
 
   found.sort_by(item => (book.boxes[item.box].label.batch, item.scan.ticket))
   found
 }
 
+fn discrepancies_in(book: Ledger, box: BoxId) -> List<Discrepancy> {
+  claim every scan in book.boxes[box].scans.held { lists_as_held(result, Int(box), scan.ticket) }
+  claim lists_differing_scans(result, book, box)
+  claim every item in result { item.box == box and is_real(book, item) }
+  claim every ticket: Int { times_reviewed(result, Int(box), ticket) <= 1 }
+
+  entry = book.boxes[box]
+  var found = entry.scans.held.map(scan => Discrepancy { box, scan, problem: :wrong_count })
+  accepted = entry.scans.accepted else return found
+  latest = add_up_standing(book, box)
+  good = entry.scans.replaced + [accepted]
+  for at, scan in good {
+    invariant every ticket: Int {
+      times_reviewed(found, Int(box), ticket)
+        <= scans.times_in(entry.scans.held, ticket) + scans.times_in(good[..at], ticket)
+    }
+
+    if not are_same_votes(scan.votes, latest) {
+      found.push(Discrepancy { box, scan, problem: :different_votes(latest) })
+    }
+  }
+
+  found
+}
+
+fn add_up_standing(book: Ledger, box: BoxId) -> Votes {
+  proved require book.has_cover(box)
+  claim agrees(book, box, result)
+
+  add_up(book, book.standing_for(box))
+}
+
 spec fn lists_as_held(found: [Discrepancy], box: Int, ticket: Int) -> Bool {
   any item in found {
     Int(item.box) == box and item.scan.ticket == ticket and item.problem is :wrong_count
+  }
+}
+
+spec fn lists_differing_scans(found: [Discrepancy], book: Ledger, box: BoxId) -> Bool {
+  entry = book.boxes.get(Int(box)) else return false
+  every scan in entry.scans.good() {
+    agrees(book, box, scan.votes) or any item in found {
+      item.box == box and item.scan.ticket == scan.ticket and item.problem is :different_votes(_)
+    }
+  }
+}
+
+spec fn times_reviewed(found: [Discrepancy], box: Int, ticket: Int) -> Int {
+  found.count(item => Int(item.box) == box and item.scan.ticket == ticket)
+}
+
+spec fn agrees(book: Ledger, id: BoxId, votes: Votes) -> Bool {
+  every choice: Choice { votes_for(votes, choice) == book.latest_votes(id, choice) }
+}
+
+spec fn is_real(book: Ledger, item: Discrepancy) -> Bool {
+  entry = book.boxes.get(Int(item.box)) else return false
+  match item.problem {
+    :wrong_count => entry.scans.held.has(item.scan)
+    :different_votes(latest) => entry.scans.good().has(item.scan)
+      and agrees(book, item.box, latest)
+      and not agrees(book, item.box, item.scan.votes)
   }
 }

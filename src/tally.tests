@@ -58,3 +58,22 @@ test "a rescan in parts is compared with the whole only once it's complete" {
   expect Tally.of(book).votes == votes(6, 4)
     and problems(book) == [(3, :different_votes(votes(2, 3)))]
 }
+
+test "a count of zero is the same as a choice that's left out" {
+  var book = two_batches()
+  book.scan(first, each(1, 3), 10, 0)
+  only_yes = Map.of_pairs([(Choice { contest: 0, candidate: 0 }, 10)])
+  _ = book.record(first, Scan { ticket: 2, sheets: 10, votes: only_yes })
+  expect problems(book) == []
+}
+
+test "discrepancies are listed by batch, and then by ticket" {
+  var book = two_batches()
+  (front, _) = book.divide(first)
+  book.scan(second, 1, 40, 0)
+  book.scan(front, 4, 0, 0)
+  book.scan(first, 3, 6, 4)
+  book.scan(first, 2, 5, 5)
+  expect problems(book)
+    == [(2, :different_votes(votes(6, 4))), (4, :wrong_count), (1, :wrong_count)]
+}
