@@ -27,7 +27,7 @@
 - A jammed or silent scanner's boxes go to the least busy ready scanners that have their layout. If
   there's none, they stay.
 - A scanner is behind if an idle one would finish one of its boxes at least a minute sooner, and the
-  idle one then takes that box.
+  idle one then takes that box. That's judged by what's really in the box, as its scanner reports it.
 - A box that's moved for either reason is halved if it has at least 100 sheets and two scanners can
   take it. The front half gets the odd sheet, and boxes are never put back together.
 - Staff take a box back at once, and need 30 s to deliver one. They never lose a box, and the central

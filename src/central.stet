@@ -4,7 +4,7 @@ part orders
 
 import ./county { County, Positive, ScannerId }
 import ./ledger { BoxId, Ledger }
-import ./messages { Report, time_to_scan }
+import ./messages { Forecast, Report, time_to_scan }
 import ./scans { Scan, Verdict }
 import ./tickets { Register, Ticket }
 import ./watch { Health, Watch }
@@ -215,11 +215,11 @@ fn Central.relieve_slow_scanners(edit self, now: Duration) {
     // The last box goes first, since taking an earlier one would spoil the forecasts after it.
     for number in @stations[from].open_tickets.reversed() {
       if idle.is_empty() { return }
-      time_left = @stations[from].watch.time_left(now, number) else continue
+      forecast = @stations[from].watch.forecast(now, number) else continue
       ticket = copy @register.ticket(number)
       takers = idle.filter(
         id => @register.can_scan(id, @book.boxes[ticket.box].label.layout)
-          and is_worth_moving(ticket.label.sheets(), @speed(id), time_left)
+          and is_worth_moving(forecast, @speed(id))
       )
       @hand_over(ticket, takers, :taken_from_behind(from))
       idle.retain(id => @is_idle(id))
@@ -227,8 +227,11 @@ fn Central.relieve_slow_scanners(edit self, now: Duration) {
   }
 }
 
-fn is_worth_moving(sheets: Int, new_speed: Positive, time_left: Duration) -> Bool {
-  carry_time + time_to_scan(sheets, new_speed) + min_time_saved <= time_left
+// Both times have to be for the same number of sheets. Going by the label, a box with a large
+// surplus would look quicker on any other scanner, and so would never stay long enough to be
+// scanned.
+fn is_worth_moving(forecast: Forecast, new_speed: Positive) -> Bool {
+  carry_time + time_to_scan(forecast.sheets, new_speed) + min_time_saved <= forecast.time_left
 }
 
 fn Central.is_idle(self, scanner: ScannerId) -> Bool {

@@ -1,5 +1,5 @@
 import ./county { Positive }
-import ./messages { Forecast, Status }
+import ./messages { Status }
 import ./samples { ash, birch, cedar }
 
 fn central_with(batches: [(Str, Positive)]) -> Central { Central.new(samples.county_with(batches)) }
@@ -118,7 +118,8 @@ test "a late result for a divided box is filed under that box, however far off i
 }
 
 fn Central.hear_forecast(edit self, from: ScannerId, ticket: Int, time_left: Duration) {
-  forecasts: List<Forecast> = [Forecast { ticket, time_left }]
+  sheets = u32(@register.ticket(ticket).label.sheets())
+  forecasts: List<Forecast> = [Forecast { ticket, sheets, time_left }]
   _ = @receive(0s, from, :status(Status { sequence: 1, is_jammed: false, speed: 10, forecasts }))
 }
 

@@ -4,7 +4,11 @@ import ./county { Positive, ScannerId }
 import ./scans { Scan }
 
 // How long a scanner expects to need before it has finished a box that it holds.
-pub data Forecast { ticket: Int, time_left: Duration }
+pub data Forecast {
+  ticket: Int,
+  sheets: u32,  // The size of box that the forecast is for, which may not be the recorded one.
+  time_left: Duration,
+}
 
 pub data Status {
   sequence: Int,  // It counts up from 1, so that an old status can't pass for news.

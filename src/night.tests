@@ -47,6 +47,18 @@ test "a batch that's short of sheets is never counted" {
   expect discrepancies(night.central.book).map(found => found.scan.sheets) == [19, 19]
 }
 
+test "a batch with a large surplus is held, and isn't passed from scanner to scanner" {
+  (recorded, actual) = each((1, 116), (40, 200))
+  scenario = Scenario {
+    ..scenario_with([("town", u32(recorded))], []),
+    actual_sheets: [u32(actual)],
+  }
+
+  night = simulate_night(scenario, 1, 1h)
+  expect night.is_over() and night.central.register.issued.size == 2
+  expect discrepancies(night.central.book).map(found => found.scan.sheets) == [actual, actual]
+}
+
 test "nothing is counted over a network that loses everything" {
   scenario = Scenario { ..scenario_with([("town", 20)], []), conditions: Conditions { loss: 100 } }
   night = simulate_night(scenario, 1, 10m)

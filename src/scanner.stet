@@ -118,7 +118,11 @@ fn Scanner.forecasts(self) -> List<Forecast> {
   var forecasts = List<Forecast>(), sheets_left = -(@progress / 60)
   for box in @tray {
     sheets_left += box.stack.size
-    forecasts.push(Forecast { ticket: box.ticket, time_left: time_to_scan(sheets_left, @speed) })
+    forecasts.push(Forecast {
+      ticket: box.ticket,
+      sheets: box.stack.size,
+      time_left: time_to_scan(sheets_left, @speed),
+    })
   }
 
   forecasts

@@ -70,8 +70,8 @@ test "a status tells of a jam, and forecasts each box at the present speed" {
   scanner.suffer(0s, :speed(30))
   scanner.suffer(0s, :jam(1m))
   forecasts: List<Forecast> = [
-    Forecast { ticket: 1, time_left: 20s },
-    Forecast { ticket: 2, time_left: 30s },
+    Forecast { ticket: 1, sheets: 10, time_left: 20s },
+    Forecast { ticket: 2, sheets: 5, time_left: 30s },
   ]
   expect scanner.tick(0s)
     == [:status(Status { sequence: 1, is_jammed: true, speed: 30, forecasts })]

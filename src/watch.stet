@@ -1,7 +1,7 @@
 // What the central node believes about one scanner. It may be wrong, since a delayed network looks
 // just like a dead scanner. That can waste a scan, but the ledger keeps it out of the tally.
 import ./county { Positive }
-import ./messages { Status }
+import ./messages { Forecast, Status }
 
 const first_patience = 90s
 
@@ -33,7 +33,7 @@ pub fn Watch.check_for_silence(edit self, now: Duration) {
 }
 
 // Returns none for a box that the scanner didn't hold at its last status.
-pub fn Watch.time_left(self, now: Duration, ticket: Int) -> Duration? {
+pub fn Watch.forecast(self, now: Duration, ticket: Int) -> Forecast? {
   forecast = try @latest.forecasts.first_where(forecast => forecast.ticket == ticket)
-  forecast.time_left - (now - @heard_at)
+  Forecast { ..forecast, time_left: forecast.time_left - (now - @heard_at) }
 }
