@@ -1,3 +1,4 @@
+import ./audit
 import ./central { Order }
 import ./county { Positive }
 import ./network { Conditions }
@@ -112,11 +113,62 @@ test "whatever stops and whatever is lost, every sheet is counted once" (
     conditions: Conditions { min_delay: 0s, max_delay: 1s * max_delay, loss, repeats },
   }
 
-  night = simulate_night(scenario, seed, 12h)
+  night = audit.checked_night(scenario, seed, 12h)
   expect night.is_exact() and discrepancies(night.central.book) == []
   for entry in night.journal {
     if entry.happening is :acted(:deliver(ticket, _)) {
       expect ticket.label.batch != 1 or ticket.scanner == ash
     }
   }
+}
+
+// The nights above have only true counts. These add wrong intake records, misfeeds and misreads.
+type Mishap = trouble(Trouble) | misfeed | misread
+type Mishaps = List<(Seconds, Which, Mishap, Seconds)> where 8 <= it.size <= 24
+type Sheets = u32 where it <= 500
+type Truth = as_recorded | one_short | one_over | really(Sheets)
+
+fn miscounted_night(truths: [Truth; 5], mishaps: Mishaps, conditions: Conditions) -> Scenario {
+  script = mishaps.map(((at, which, mishap, amount)) => {
+    scanner = [ash, birch, cedar][which]
+    event: Event = match mishap {
+      :trouble(trouble) => event_for(scanner, trouble, amount)
+      :misfeed => :scanner_fault(scanner, :misfeed)
+      :misread => :scanner_fault(scanner, :misread)
+    }
+
+    (1s * at, event)
+  })
+
+  var scenario = scenario_with(
+    [("town", 130), ("rural", 40), ("town", 101), ("overseas", 9), ("town", 1)],
+    script,
+  )
+  scenario.conditions = conditions
+  for at, edit actual in scenario.actual_sheets {
+    match truths[at] {
+      :as_recorded => {}
+      :one_short => actual -= 1
+      :one_over => actual += 1
+      :really(sheets) => actual = sheets
+    }
+  }
+
+  scenario
+}
+
+test "the rules hold when staff orders meet wrong counts and misreads" (
+  seed: Int,
+  truths: [Truth; 5],
+  mishaps: Mishaps,
+  loss: Rate,
+  repeats: Rate,
+  max_delay: Seconds,
+  partway: Seconds,
+) {
+  conditions = Conditions { min_delay: 0s, max_delay: 1s * max_delay, loss, repeats }
+  scenario = miscounted_night(truths, mishaps, conditions)
+  _ = audit.checked_night(scenario, seed, 1s * partway)
+  night = audit.checked_night(scenario, seed, 12h)
+  expect night.is_over()
 }

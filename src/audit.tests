@@ -1,0 +1,131 @@
+// Checks a night against the rules in NOTES.md, by its scenario, its journal and its paper.
+import ./county { ScannerId }
+import ./labels { Label }
+import ./night { Night, simulate_night }
+import ./paper { Paper }
+import ./scenario { Scenario }
+import ./tally { Tally, discrepancies }
+import ./tickets { Ticket }
+
+pub fn checked_night(scenario: Scenario, seed: Int, until: Duration) -> Night {
+  night = simulate_night(scenario, seed, until)
+  check_tally(night)
+  check_trips(night, scenario)
+  check_scans(night, scenario, Paper { seed, actual_sheets: scenario.actual_sheets })
+  if night.is_over() { check_outstanding(night, scenario) }
+  night
+}
+
+// A result that has reached the central node.
+data Heard { ticket: Int, label: Label, is_good: Bool }
+
+fn results_heard(night: Night) -> List<Heard> {
+  var heard = List<Heard>()
+  for entry in night.journal {
+    :acted(:confirm(ticket, sheets, _)) = entry.happening else continue
+    is_good = sheets == Int(ticket.label.last) - ticket.label.first + 1
+    heard.push_unique(Heard { ticket: ticket.number, label: ticket.label, is_good })
+  }
+
+  heard
+}
+
+fn is_read_by(result: Heard, batch: Int, sheet: u32) -> Bool {
+  result.label.batch == batch and result.label.first <= sheet <= result.label.last
+}
+
+// Checks the tally a sheet at a time, from the results that were heard and not from the ancestry.
+fn check_tally(night: Night) {
+  book = night.central.book
+  heard = results_heard(night)
+  good = heard.filter(result => result.is_good)
+  tickets = Tally.of(book).counted.filter_map(id => book.boxes[id].scans.accepted?.ticket)
+  counted = heard.filter(result => tickets.has(result.ticket))
+
+  // A sheet counts once if any good scan has read it, and otherwise not at all.
+  for at, batch in night.setup.intake {
+    for sheet in 1..=batch.sheets {
+      expect counted.count(result => is_read_by(result, at, sheet))
+        == if good.any(result => is_read_by(result, at, sheet)) { 1 } else { 0 }
+    }
+  }
+
+  // No scan counts once later ones have read all of its sheets.
+  for result in counted {
+    expect result.is_good
+    expect any sheet in result.label.first..=result.label.last {
+      not good.any(
+        later => later.ticket > result.ticket and is_read_by(later, result.label.batch, sheet)
+      )
+    }
+  }
+
+  held = discrepancies(book)
+    .filter(found => found.problem is :wrong_count)
+    .map(found => found.scan.ticket)
+  expect held.sorted()
+    == heard.filter(result => not result.is_good).map(result => result.ticket).sorted()
+}
+
+fn has_layout(scenario: Scenario, scanner: ScannerId, label: Label) -> Bool {
+  scenario.setup.scanners[Int(scanner)].layouts.has(scenario.setup.intake[label.batch].layout)
+}
+
+// A sheet only goes to a scanner that can read it, and is never at two at once.
+fn check_trips(night: Night, scenario: Scenario) {
+  var away = List<Ticket>()
+  for entry in night.journal {
+    match entry.happening {
+      :acted(:deliver(ticket, _)) => {
+        label = ticket.label
+        expect has_layout(scenario, ticket.scanner, label)
+        expect away.all(
+          other => other.label.batch != label.batch
+            or other.label.last < label.first
+            or label.last < other.label.first
+        )
+        away.push(ticket)
+      }
+      :acted(:fetch(ticket)) | :acted(:confirm(ticket, _, _)) =>
+        away.retain(other => other.number != ticket.number)
+      else => {}
+    }
+  }
+
+  if night.is_over() { expect away.is_empty() }
+}
+
+// Every scan in the ledger equals a hand count of its box, but for one for each misfeed or misread.
+fn check_scans(night: Night, scenario: Scenario, paper: Paper) {
+  var spoiled = List<ScannerId>()
+  for box in night.central.book.boxes {
+    stack = paper.stack_in(scenario.setup, box.label)
+    by_hand = stack.count_by_hand()
+    var kept = box.scans.held + box.scans.replaced
+    if box.scans.accepted is some(scan) { kept.push(scan) }
+    for scan in kept {
+      if scan.sheets != stack.size or scan.votes != by_hand {
+        spoiled.push(night.central.register.ticket(scan.ticket).scanner)
+      }
+    }
+  }
+
+  for scanner: ScannerId, _ in scenario.setup.scanners {
+    faults = scenario.script.count(
+      scripted => scripted.event == :scanner_fault(scanner, :misfeed)
+        or scripted.event == :scanner_fault(scanner, :misread)
+    )
+    expect spoiled.count(culprit => culprit == scanner) <= faults
+  }
+}
+
+// A night only ends without a box if no scanner can read it, or its count was wrong twice.
+fn check_outstanding(night: Night, scenario: Scenario) {
+  book = night.central.book
+  wrong = results_heard(night).filter(result => not result.is_good)
+  for id in Tally.of(book).outstanding {
+    label = book.boxes[id].label
+    expect wrong.count(result => result.label == label) >= 2
+      or not scenario.setup.scanners.any(scanner => scanner.layouts.has(label.layout))
+  }
+}
