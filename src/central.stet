@@ -1,6 +1,6 @@
 // The rules that the central node follows. It knows only the county's setup and what scanners
 // report, and it acts only by the actions that it returns.
-part orders
+part orders, whereabouts
 
 import ./county { County, Positive, ScannerId }
 import ./ledger { BoxId, Ledger }
@@ -76,6 +76,17 @@ pub type Central {
   }
   // A scanner forgets a result once it's confirmed, so that's only done for one that's been kept.
   claim confirms_only_kept(@actions, @book)
+  // Its records of where each box is agree with each other.
+  claim @stations.items.size == @register.scanners.size
+  claim places_match_ledger(@places.items, @book)
+  claim trips_are_open(@places.items, @stations.items, @register.issued, @book)
+  claim open_tickets_are_out(@places.items, @stations.items, @register.issued)
+  claim shelves_match_places(@places.items, @shelves, @book)
+  // No box is taken back and then forgotten. The exceptions are the steps that take one back, so
+  // their callers have to send it on.
+  claim every method except [divide, withdraw, close, recall, take_from_shelf] {
+    @has_no_new_strays(old self)
+  }
   // Only a result changes any box's scans.
   claim every method except [receive, record] { @book.has_same_scans_as(old @book) }
   // A sheet that has been counted stays counted.
@@ -96,7 +107,7 @@ spec fn confirms_only_kept(actions: [Action], book: Ledger) -> Bool {
 
 pub fn Central.new(setup: County) -> Central {
   claim result.book.intake == setup.intake and result.register.scanners == setup.scanners
-  claim result.register.issued.is_empty()
+  claim result.register.issued.is_empty() and result.has_no_strays()
 
   book = Ledger.new(setup.intake)
   var shelves = Map<Text, Deque<BoxId>>()
@@ -161,12 +172,12 @@ fn Central.record(edit self, scan: Scan) {
   claim @has_filed(scan, old self) and @confirms(@actions, scan, old @book)
 
   ticket = copy @register.ticket(scan.ticket)
+  was_open = @places[ticket.box] == :out(ticket.number)
+  if was_open { @close(ticket) }
+
   verdict = @book.record(ticket.box, scan)
   @actions.push(:confirm(ticket, scan.sheets, verdict))
-  if @places[ticket.box] != :out(ticket.number) { return }
-
-  @close(ticket)
-  if verdict is :held and @book.boxes[ticket.box].scans.held.size < max_wrong_counts {
+  if was_open and verdict is :held and @book.boxes[ticket.box].scans.held.size < max_wrong_counts {
     @send_to_best(ticket.box, :wrong_count, avoid: ticket.scanner)
   }
 }
@@ -195,7 +206,10 @@ fn Central.rescue_boxes(edit self) {
   var stranded_layouts = Set<Text>()
   for from in @scanners() {
     if @health(from) is :ready { continue }
-    for number in copy @stations[from].open_tickets {
+    numbers = copy @stations[from].open_tickets
+    for at, number in numbers {
+      invariant @are_open(numbers[at..])
+
       if stranded_layouts.has(@register.ticket(number).label.layout) { continue }
       ticket = copy @register.ticket(number)
       takers =
@@ -213,7 +227,10 @@ fn Central.relieve_slow_scanners(edit self, now: Duration) {
     if @health(from) is not :ready { continue }
 
     // The last box goes first, since taking an earlier one would spoil the forecasts after it.
-    for number in @stations[from].open_tickets.reversed() {
+    numbers = @stations[from].open_tickets.reversed()
+    for at, number in numbers {
+      invariant @are_open(numbers[at..])
+
       if idle.is_empty() { return }
       forecast = @stations[from].watch.forecast(now, number) else continue
       ticket = copy @register.ticket(number)
@@ -241,6 +258,8 @@ fn Central.is_idle(self, scanner: ScannerId) -> Bool {
 // Moves a box to the first of the takers, or divides a large one between the first two.
 fn Central.hand_over(edit self, ticket: Ticket, takers: [ScannerId], reason: Reason) {
   proved require every taker in takers { @may_send(ticket.box, taker) }
+  proved require @is_open(ticket)
+  claim @has_moved_only(ticket.box, old self)
 
   first = takers.first() else return
   @withdraw(ticket)
@@ -262,13 +281,28 @@ fn Central.fill_from_shelves(edit self) {
       }
 
       box = @next_on_shelf(scanner) else continue
-      @shelves[@book.boxes[box].label.layout].pop_front()
+      @take_from_shelf(box)
       @send(box, scanner, :next_on_shelf)
     }
   }
 }
 
+fn Central.take_from_shelf(edit self, box: BoxId) {
+  proved require @is_first_on_shelf(box)
+  claim @has_taken_back(box, old self)
+
+  @shelves[@book.boxes[box].label.layout].pop_front()
+  @places[box] = :returned
+}
+
 fn Central.next_on_shelf(self, scanner: ScannerId) -> BoxId? {
+  claim match result {
+    some(box) => @is_first_on_shelf(box) and @may_send(box, scanner)
+    none => every box: BoxId, _ in @book.boxes {
+      not (@places[box] is :shelf and @may_send(box, scanner))
+    }
+  }
+
   @register.scanners[Int(scanner)].layouts
     .filter_map(layout => (try @shelves.get(layout)).first())
     .min()
@@ -293,6 +327,9 @@ fn Central.scanners(self) -> List<ScannerId> {
 }
 
 fn Central.send_to_best(edit self, box: BoxId, reason: Reason, avoid: ScannerId? = none) {
+  proved require @places.get(box) == :returned
+  claim @places[box] is :out(_) and @has_moved_only(box, old self)
+
   scanner = @best_scanners(@book.boxes[box].label.layout, avoid).first()
     else panic("a box leaves the shelf only if some scanner is configured for it")
   @send(box, scanner, reason)
@@ -306,7 +343,8 @@ fn Central.send(edit self, box: BoxId, scanner: ScannerId, reason: Reason) {
   proved require @may_send(box, scanner)
 
   // The paper can only be in one place.
-  require @places[box] is :shelf | :returned
+  proved require @places.get(box) == :returned
+  claim @places[box] is :out(_) and @has_moved_only(box, old self)
 
   ticket = @register.issue(@book, box, scanner)
   @places[box] = :out(ticket.number)
@@ -315,7 +353,11 @@ fn Central.send(edit self, box: BoxId, scanner: ScannerId, reason: Reason) {
 }
 
 fn Central.divide(edit self, box: BoxId) -> (BoxId, BoxId) {
-  require @places[box] is :returned
+  proved require @places.get(box) == :returned
+  claim @places[box] is :divided and @has_moved_only(box, old self)
+  claim Int(result.0) == old @book.boxes.size and Int(result.1) == Int(result.0) + 1
+  claim @book.boxes.size == old @book.boxes.size + 2
+  claim @places[result.0] is :returned and @places[result.1] is :returned
 
   parts = @book.divide(box)
   @places[box] = :divided
@@ -325,11 +367,15 @@ fn Central.divide(edit self, box: BoxId) -> (BoxId, BoxId) {
 }
 
 fn Central.withdraw(edit self, ticket: Ticket) {
+  proved require @is_open(ticket)
+
   @close(ticket)
   @actions.push(:fetch(ticket))
 }
 
 fn Central.close(edit self, ticket: Ticket) {
+  proved require @is_open(ticket)
+
   @places[ticket.box] = :returned
   @stations[ticket.scanner].open_tickets.retain(number => number != ticket.number)
 }

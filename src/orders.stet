@@ -52,6 +52,8 @@ fn Central.obey(edit self, order: Order) {
 }
 
 fn Central.recall(edit self, box: BoxId) {
+  claim @has_taken_back(box, old self)
+
   match @places[box] {
     :shelf => {
       @shelves[@book.boxes[box].label.layout].retain(waiting => waiting != box)

@@ -1,0 +1,106 @@
+part of central
+
+// The central node keeps three records of where the paper is: each box's place, the shelves and
+// each scanner's open tickets. These say, for claims, that they agree and that no box is forgotten.
+
+// A box's place says that it's divided just when the ledger does.
+spec fn places_match_ledger(places: [Place], book: Ledger) -> Bool {
+  places.size == book.boxes.size
+    and every at, place in places { (place is :divided) == (book.boxes[at].parts is not none) }
+}
+
+// A box that's out has an open ticket at its scanner, and that ticket's result is still to come.
+spec fn trips_are_open(
+  places: [Place],
+  stations: [Station],
+  issued: [Ticket],
+  book: Ledger,
+) -> Bool {
+  every at, place in places {
+    if place is :out(number) {
+      issued.get(number - 1) is some(ticket)
+        and Int(ticket.box) == at
+        and stations.get(Int(ticket.scanner)) is some(station)
+        and station.open_tickets.has(number)
+        and book.boxes.get(at) is some(box)
+        and not box.scans.has(number)
+    }
+  }
+}
+
+// Each open ticket is the one that its box is out on, so no box is out twice.
+spec fn open_tickets_are_out(places: [Place], stations: [Station], issued: [Ticket]) -> Bool {
+  every at, station in stations {
+    every number in station.open_tickets {
+      issued.get(number - 1) is some(ticket)
+        and Int(ticket.scanner) == at
+        and places.get(Int(ticket.box)) == :out(number)
+        and station.open_tickets.count_of(number) == 1
+    }
+  }
+}
+
+spec fn shelves_match_places(
+  places: [Place],
+  shelves: Map<Text, Deque<BoxId>>,
+  book: Ledger,
+) -> Bool {
+  (every at, place in places {
+    if place is :shelf {
+      book.boxes.get(at) is some(box)
+        and shelves.get(box.label.layout) is some(shelf)
+        and any waiting in shelf { Int(waiting) == at }
+    }
+  })
+    and every _, shelf in shelves {
+      every box in shelf {
+        places.get(Int(box)) == :shelf and shelf.items().count_of(box) == 1
+      }
+    }
+}
+
+// A stray box is off the shelf and at no scanner, though it's neither scanned nor left for a
+// person.
+pub spec fn Central.is_stray(self, at: Int) -> Bool {
+  @places.items.get(at) == :returned
+    and @book.boxes.get(at) is some(box)
+    and box.scans.accepted is none
+    and box.scans.held.size < 2
+}
+
+pub spec fn Central.has_no_strays(self) -> Bool {
+  every at in 0..@book.boxes.size { not @is_stray(at) }
+}
+
+spec fn Central.has_no_new_strays(self, before: Central) -> Bool {
+  every at in 0..@book.boxes.size {
+    if @is_stray(at) { before.is_stray(at) }
+  }
+}
+
+spec fn Central.has_moved_only(self, box: BoxId, before: Central) -> Bool {
+  every at, place in before.places.items { at == Int(box) or @places.items.get(at) == place }
+}
+
+spec fn Central.has_taken_back(self, box: BoxId, before: Central) -> Bool {
+  @places.get(box) == :returned and @has_moved_only(box, before) and identical(@book, before.book)
+}
+
+spec fn Central.is_first_on_shelf(self, box: BoxId) -> Bool {
+  @book.boxes.get(Int(box)) is some(entry)
+    and @shelves.get(entry.label.layout) is some(shelf)
+    and shelf.items().first() == box
+}
+
+spec fn Central.are_open(self, numbers: [Int]) -> Bool {
+  every number in numbers {
+    @register.issued.get(number - 1) is some(ticket)
+      and @is_open(ticket)
+      and numbers.count_of(number) == 1
+  }
+}
+
+spec fn Central.is_open(self, ticket: Ticket) -> Bool {
+  @register.issued.get(ticket.number - 1) == ticket
+    and @places.items.get(Int(ticket.box)) == :out(ticket.number)
+}
