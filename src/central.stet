@@ -74,6 +74,15 @@ pub type Central {
       }
     }
   }
+  // A part's tickets are all later than those of a box that it came from, which is why its scans
+  // may replace that box's.
+  claim every whole in @register.issued {
+    every part in @register.issued {
+      if Int(whole.box) < Int(part.box) and ledger.share_a_sheet(whole.label, part.label) {
+        whole.number < part.number
+      }
+    }
+  }
   // A scanner forgets a result once it's confirmed, so that's only done for one that's been kept.
   claim confirms_only_kept(@actions, @book)
   // Its records of where each box is agree with each other.
@@ -156,7 +165,23 @@ pub fn Central.tick(edit self, now: Duration) -> List<Action> {
 
 // Says whether there's nothing left that a scanner could do.
 pub fn Central.is_finished(self) -> Bool {
-  @scanners().all(id => @stations[id].open_tickets.is_empty() and @next_on_shelf(id) is none)
+  claim if result and @has_no_strays() { @has_dealt_with_every_box() }
+
+  scanners = @scanners()
+  is_done = scanners.all(id => @stations[id].open_tickets.is_empty() and @next_on_shelf(id) is none)
+  prove if is_done {
+    every at, id in scanners { Int(id) == at and @has_nothing_for(at) }
+  }
+
+  prove if is_done {
+    every place in @places.items { place is not :out(_) }
+  }
+
+  prove if @has_no_strays() {
+    every at, _ in @book.boxes { not @is_stray(at) }
+  }
+
+  is_done
 }
 
 pub fn Central.health(self, scanner: ScannerId) -> Health { @stations[scanner].watch.health }
@@ -323,6 +348,8 @@ fn Central.workload(self, scanner: ScannerId) -> Duration {
 fn Central.speed(self, scanner: ScannerId) -> Positive { @stations[scanner].watch.latest.speed }
 
 fn Central.scanners(self) -> List<ScannerId> {
+  claim result.size == @stations.items.size and every at, scanner in result { Int(scanner) == at }
+
   List.filled_by(@stations.items.size, at => ScannerId(at))
 }
 

@@ -42,7 +42,7 @@ pub type Ledger { pub readonly intake: List<Batch>, pub readonly boxes: List<Ent
   // Nothing undoes a good scan, so a sheet that has been counted stays counted.
   claim every method { @has_read_as_much_as(old self) }
 
-spec fn share_a_sheet(one: Label, other: Label) -> Bool {
+pub spec fn share_a_sheet(one: Label, other: Label) -> Bool {
   one.batch == other.batch and one.first <= other.last and other.first <= one.last
 }
 
@@ -184,6 +184,7 @@ pub fn Ledger.standing_for(self, id: BoxId) -> List<BoxId> {
 
   claim @has_cover(id) == result.all(box => @is_scanned(box))
   claim every box in result { not @has_given_way(box) }
+  claim every box in result { @is_scanned(box) or @boxes[box].parts is none }
   claim if @has_cover(id) {
     every choice: Choice {
       result.sum(box => @accepted_votes(box, choice)) == @latest_votes(id, choice)
@@ -220,6 +221,7 @@ pub fn Ledger.standing(self) -> List<BoxId> {
   // None has been replaced by its parts, and none is outstanding while a good scan has read any of
   // it.
   claim every box in result { not @has_given_way(box) }
+  claim every box in result { @is_scanned(box) or @boxes[box].parts is none }
   claim every box in result { @is_scanned(box) or @is_unread(box, from: 0) }
 
   var boxes = List<BoxId>()

@@ -27,9 +27,15 @@ pub type Night {
   script: Deque<Scripted>,
   carried: Deque<Carried> = Deque(),
 }
+  claim @central.book.intake == @setup.intake and @central.register.scanners == @setup.scanners
+  claim @central.has_no_strays()
+  claim every method { identical(@setup, old @setup) }
+  claim every method { @central.book.has_read_as_much_as(old @central.book) }
 
 // Runs until the count is over, or through the second `until` if that comes first.
 pub fn simulate_night(scenario: Scenario, seed: Int, until: Duration) -> Night {
+  claim identical(result.setup, scenario.setup)
+
   var night = Night.new(scenario, seed)
   loop {
     night.run_one_second()
@@ -52,6 +58,8 @@ fn Night.new(scenario: Scenario, seed: Int) -> Night {
 
 // Once every result is confirmed, whatever is still on the network can't change the tally.
 pub fn Night.is_over(self) -> Bool {
+  claim if result { @central.has_dealt_with_every_box() }
+
   @script.is_empty()
     and @central.is_finished()
     and not @scanners.items.any(scanner => scanner.has_unconfirmed_results())

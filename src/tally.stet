@@ -37,6 +37,9 @@ pub fn Tally.of(book: Ledger) -> Tally {
 
   claim every id in result.outstanding { book.boxes[id].scans.accepted is none }
 
+  // What's outstanding is a box that really holds paper, and not one that's been divided.
+  claim every id in result.outstanding { book.boxes[id].parts is none }
+
   // The totals are the votes in those scans, and nothing else.
   claim every choice: Choice {
     votes_for(result.votes, choice) == result.counted.sum(id => book.accepted_votes(id, choice))

@@ -72,6 +72,26 @@ pub spec fn Central.has_no_strays(self) -> Bool {
   every at in 0..@book.boxes.size { not @is_stray(at) }
 }
 
+// Each box that holds paper has a good scan, has had two wrong counts, or can't be read by any
+// scanner.
+pub spec fn Central.has_dealt_with_every_box(self) -> Bool {
+  every box in @book.boxes {
+    box.parts is not none
+      or box.scans.accepted is not none
+      or box.scans.held.size >= 2
+      or every scanner in @register.scanners { not scanner.layouts.has(box.label.layout) }
+  }
+}
+
+spec fn Central.has_nothing_for(self, scanner: Int) -> Bool {
+  @stations.items.get(scanner) is some(station)
+    and station.open_tickets.is_empty()
+    and @register.scanners.get(scanner) is some(setup)
+    and every at, box in @book.boxes {
+      not (@places.items.get(at) == :shelf and setup.layouts.has(box.label.layout))
+    }
+}
+
 spec fn Central.has_no_new_strays(self, before: Central) -> Bool {
   every at in 0..@book.boxes.size {
     if @is_stray(at) { before.is_stray(at) }
