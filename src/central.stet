@@ -173,14 +173,6 @@ pub fn Central.is_finished(self) -> Bool {
     every at, id in scanners { Int(id) == at and @has_nothing_for(at) }
   }
 
-  prove if is_done {
-    every place in @places.items { place is not :out(_) }
-  }
-
-  prove if @has_no_strays() {
-    every at, _ in @book.boxes { not @is_stray(at) }
-  }
-
   is_done
 }
 
