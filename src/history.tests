@@ -52,3 +52,18 @@ test "a half is spare until the other half joins it" {
 
     """
 }
+
+test "the log says when a first scan arrives after its rescan" {
+  text = """
+    contest Levy Yes No
+    layout town Levy
+    scanner Ash 60 town
+    scanner Birch 60 town
+    batch 7 town 10
+    delay 1s 1s
+    at 35s stall Ash 5m
+    """
+  expect log(simulate_night(parser.parse(text), 1, 1h)).contains(
+    "0:05:35   Ash reports 10 sheets in box 7 on ticket 1: already replaced by a rescan\n"
+  )
+}

@@ -1,0 +1,93 @@
+// The proofs stop at the tally. These tests check that the report prints all of it, and truly.
+import ./invent { invent }
+import ./night { simulate_night }
+import ./parser
+
+fn lines_under(report: Str, title: Str) -> List<Text> {
+  rest = report.cut_text("\n{title}\n").1 else panic("the report has no section {title}")
+  lines = rest.cut_text("\n\n").0.lines().map(line => line.words().list().join(" "))
+  lines.filter(line => line != "None.")
+}
+
+type Minutes = Int where 0 <= it <= 30
+
+test "the report has every total, outstanding box and discrepancy" (seed: Int, minutes: Minutes) {
+  // Every third batch is a sheet short, so that there's plenty to review.
+  var scenario = parser.parse(invent(seed, 4, 14))
+  for at in 0..14 by 3 { scenario.actual_sheets[at] -= 1 }
+  night = simulate_night(scenario, seed, 1m * minutes)
+  book = night.central.book
+  count = Tally.of(book)
+  report = summary(night)
+
+  var expected = List<Text>()
+  for contest, setup in scenario.setup.contests {
+    for candidate, name in setup.candidates {
+      heading = if candidate == 0 { "{setup.name} " } else { "" }
+      votes = votes_for(count.votes, Choice { contest, candidate })
+      expected.push("{heading}{name} {votes.with_commas()}")
+    }
+
+    blanks = votes_for(count.votes, Choice { contest, candidate: none })
+    expected.push("(blank) {blanks.with_commas()}")
+  }
+
+  expect lines_under(report, "Totals") == expected
+
+  outstanding = lines_under(report, "Outstanding boxes")
+  expect outstanding.size == count.outstanding.size
+  for at, id in count.outstanding {
+    label = book.boxes[id].label
+    expect outstanding[at].starts_with("{label.name} {label.layout} {label.sheets()} sheet")
+  }
+
+  for_review = lines_under(report, "For review")
+  expect for_review.size == discrepancies(book).size
+  for at, found in discrepancies(book) {
+    label = book.boxes[found.box].label
+    is_held = found.problem is :wrong_count
+    is_counted = every sheet in label.first..=label.last {
+      count.counted.any(
+        id => book.boxes[id].label.batch == label.batch and book.boxes[id].label.holds(sheet)
+      )
+    }
+
+    expect for_review[at].starts_with("Box {label.name}, ticket {found.scan.ticket} on ")
+    expect for_review[at].contains(": held, with {found.scan.sheets} sheet") == is_held
+    expect for_review[at].ends_with("Its sheets count by another scan.") == (is_held and is_counted)
+  }
+}
+
+fn report_of(events: Str, until: Duration = 1h) -> Text {
+  county = "contest Levy Yes No\nlayout town Levy\nscanner Ash 60 town\nscanner Birch 60 town\n"
+  summary(simulate_night(parser.parse("{county}{events}"), 1, until))
+}
+
+test "a held scan is only said to count by another if all of its sheets do" {
+  report = report_of("batch 1 town 20 actual 19\nat 5m misfeed Ash\nat 5m divide 1")
+  expect lines_under(report, "Outstanding boxes") == ["1.2 town 10 sheets held for review"]
+  expect lines_under(report, "For review") == [
+    "Box 1, ticket 1 on Ash: held, with 19 sheets in place of 20.",
+    "Box 1, ticket 2 on Birch: held, with 19 sheets in place of 20.",
+    "Box 1.1, ticket 3 on Ash: held, with 9 sheets in place of 10. Its sheets count by another scan.",
+    "Box 1.2, ticket 4 on Birch: held, with 9 sheets in place of 10.",
+    "Box 1.2, ticket 6 on Ash: held, with 9 sheets in place of 10.",
+  ]
+}
+
+test "an outstanding box's scanner is only said to be in trouble if it is" {
+  events = "batch 1 town 500\nat 0s cut Ash 1h\nat 0s cut Birch 1h"
+  expect lines_under(report_of(events, 89s), "Outstanding boxes")
+    == ["1 town 500 sheets sent to Ash"]
+  expect lines_under(report_of(events, 90s), "Outstanding boxes")
+    == ["1 town 500 sheets sent to Ash, which is silent"]
+}
+
+test "a difference names only the lines that changed" {
+  setup = parser.parse("contest Levy Yes No").setup
+  yes = Choice { contest: 0, candidate: 0 }
+  no = Choice { contest: 0, candidate: 1 }
+  blank = Choice { contest: 0, candidate: none }
+  expect differences(setup, Map.of_pairs([(no, 4), (blank, 2)]), Map.of_pairs([(yes, 2), (no, 4)]))
+    == "Levy Yes +2, Levy (blank) -2"
+}
