@@ -60,6 +60,20 @@ test "a batch with a large surplus is held, and isn't passed from scanner to sca
   expect discrepancies(night.central.book).map(found => found.scan.sheets) == [actual, actual]
 }
 
+test "a box that's called back on its way never reaches that scanner" {
+  scenario = scenario_with([("town", 10)], [(10s, :order(Order { box: "1", task: :move(cedar) }))])
+  night = simulate_night(scenario, 1, 1h)
+  scans = night.central.book.boxes[BoxId(0)].scans
+  expect night.is_exact() and scans.accepted?.ticket == 2 and scans.replaced == []
+}
+
+test "events happen at their times, in whatever order they're written" {
+  jam: Event = :scanner_fault(ash, :jam(1s))
+  night = simulate_night(scenario_with([], [(50s, jam), (5s, jam), (20s, jam)]), 1, 1h)
+  expect night.journal.filter(entry => entry.happening is :scripted(_)).map(entry => entry.at)
+    == [5s, 20s, 50s]
+}
+
 test "nothing is counted over a network that loses everything" {
   scenario = Scenario { ..scenario_with([("town", 20)], []), conditions: Conditions { loss: 100 } }
   night = simulate_night(scenario, 1, 10m)
