@@ -34,7 +34,8 @@
   node never fails.
 - A rescan carries on even if the delayed result that it was meant to stand in for turns up.
 - A wrong count is rescanned, on another ready scanner if there is one. After a box's second wrong
-  count, only a staff order sends it out again.
+  count, only a staff order sends it out again. If that count comes late, while the box is out on
+  another ticket, that trip carries on and may still be moved.
 - When a batch's real size isn't the recorded one, the difference ends up in its last parts. Its other
   parts can still count.
 - The central node checks only the number of sheets. So it accepts a misread, or a misfeed that

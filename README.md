@@ -51,7 +51,7 @@ delayed first scan. It records every result against its box, and works out the t
 | Part | In src/ |
 |-|-|
 | What counts | labels, scans, ledger, tally |
-| The central node | central, orders, watch, tickets |
+| The central node | central, orders, whereabouts, watch, tickets |
 | A scanner | scanner |
 | The simulated world | night, network, messages, paper, scenario, county |
 | The command | main, parser, invent, report, history |
@@ -59,23 +59,48 @@ delayed first scan. It records every result against its box, and works out the t
 NOTES.md has the rules in detail.
 
 ## What's proved
-Whatever results are recorded, in whatever order:
+These hold whatever results, statuses and orders reach the central node, in whatever order. A *good*
+scan is one with the right sheet count.
+
+**Results**
+- Each result is filed under the box on its ticket, and changes no other box. A repeated one changes
+  nothing. Nor does a move, a division or an order change any scan.
+- The central node confirms every result, and only once it has kept it.
+- A result with the wrong sheet count is held, however far off it is, and never counts.
+- Of a box's good scans, the one with the latest ticket stands whole.
+
+**The tally**
 - Every sheet in the intake record is in exactly one box that's counted or outstanding, and the totals
   are the sum of the counted boxes' accepted scans.
-- A batch and its own subdivisions never both count.
-- Of a box's scans with the right sheet count, the one with the latest ticket stands whole, and a
-  repeated result changes nothing. A scan of a divided box gives way exactly when its parts cover it.
-- A result with the wrong sheet count never counts. It's held, and is on the list for review.
+- A sheet counts exactly when some good scan has read it, and from then on it stays counted.
+- A batch and its own subdivisions never both count. A scan of a divided box gives way to its parts
+  exactly when their scans cover it, and their tickets are always later than its own.
 
-It's also proved that every ticket is for a scanner that's configured for the box's layout.
+**The list for review** has every held result, and every good scan whose votes differ from the latest
+ones for its box. It has nothing else, and nothing twice.
+
+**Where boxes go**
+- Every ticket is for a scanner that's configured for the box's layout.
+- In the central node's records, a box is out on at most one ticket, and a divided box on none.
+- A night doesn't end until each undivided box has a good scan, has had two wrong counts, or has a
+  layout that no scanner reads.
+
+The proofs stop at the central node's records, the actions that it returns and the tally. They take a
+scanner's sheet count and votes as given, and don't say that a night ever ends, or that the program
+never panics.
 
 ## What's only tested
-- That the central node records each result against the right box, and that the simulated staff
-  carry a box to the scanner on its ticket.
-- That the count finishes, with totals equal to a hand count, through generated jams, outages, staff
-  orders and bad networks. Invented nights are also checked a sheet at a time.
-- When boxes are moved or divided, how scanners and the network behave, and finding rescans whose
-  votes differ.
-- Reading scenarios and printing reports. A script runs a night of four million sheets.
+- That the night ends. Generated nights mix jams, outages, bad networks and staff orders with wrong
+  intake records, misfeeds and misreads.
+- That the simulated world does its part: results reach the central node, staff are told to carry and
+  fetch the boxes that its records say and do so, and each scan equals a hand count unless a fault
+  spoiled it. src/audit.tests checks those nights for this, and checks their tallies a sheet at a time.
+- That the totals equal a hand count, on nights with a true intake record and no spoiled scan.
+- When boxes are moved or divided, that an order does what it asks, and how scanners and the network
+  behave.
+- Reading scenarios, and that the report prints the whole tally and review list, in order. A script
+  runs a night of four million sheets.
 
-That a box isn't sent out while it's already out, or divided, is checked at run time on every ticket.
+## What's checked at run time
+The program stops with a panic if a result names a ticket that was never issued, or if the central
+node tries to divide a single sheet or to rescan a box that no scanner can read. No tested night does.

@@ -1,5 +1,5 @@
-// The simulated ballots. Only scanners read them, so the central node never knows what's really in
-// a box. A sheet's marks follow from the seed and its place in its batch, and so aren't stored.
+// The simulated ballots. Only scanners read them, so the central node knows only what they
+// report. A sheet's marks follow from the seed and its place in its batch, and so aren't stored.
 import random
 import ./county { County }
 import ./labels { Label }
