@@ -75,6 +75,13 @@ test "a held scan is only said to count by another if all of its sheets do" {
   ]
 }
 
+test "a surplus stays unaccounted for when a misfed rescan happens to match the record" {
+  report = report_of("batch 1 town 20 actual 21\nat 0s misfeed Birch")
+  expect lines_under(report, "For review") == [
+    "Box 1, ticket 1 on Ash: held, with 21 sheets in place of 20. Another scan counts in its place, which leaves 1 sheet unaccounted for.",
+  ]
+}
+
 test "an outstanding box's scanner is only said to be in trouble if it is" {
   events = "batch 1 town 500\nat 0s cut Ash 1h\nat 0s cut Birch 1h"
   expect lines_under(report_of(events, 89s), "Outstanding boxes")
