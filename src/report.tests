@@ -41,27 +41,61 @@ test "the report has every total, outstanding box and discrepancy" (seed: Int, m
     expect outstanding[at].starts_with("{label.name} {label.layout} {label.sheets()} sheet")
   }
 
-  for_review = lines_under(report, "For review")
+  check_reviews(night)
+}
+
+fn check_reviews(night: Night) {
+  book = night.central.book
+  counted = Tally.of(book).counted.map(id => copy book.boxes[id].label)
+  for_review = lines_under(summary(night), "For review")
   expect for_review.size == discrepancies(book).size
   for at, found in discrepancies(book) {
     label = book.boxes[found.box].label
     is_held = found.problem is :wrong_count
-    is_counted = every sheet in label.first..=label.last {
-      count.counted.any(
-        id => book.boxes[id].label.batch == label.batch and book.boxes[id].label.holds(sheet)
-      )
+    var in_totals = 0
+    for sheet in label.first..=label.last {
+      if counted.any(box => box.batch == label.batch and box.holds(sheet)) { in_totals += 1 }
     }
 
     expect for_review[at].starts_with("Box {label.name}, ticket {found.scan.ticket} on ")
     expect for_review[at].contains(": held, with {found.scan.sheets} sheet") == is_held
-    expect for_review[at].ends_with("Its sheets count by another scan.") == (is_held and is_counted)
+
+    // A reviewer is told not to worry only if the totals have every sheet that anyone knows of.
+    expect for_review[at].ends_with("Its sheets count by another scan.")
+      == (is_held and in_totals >= label.sheets() and in_totals >= found.scan.sheets)
   }
 }
 
-fn report_of(events: Str, until: Duration = 1h) -> Text {
-  county = "contest Levy Yes No\nlayout town Levy\nscanner Ash 60 town\nscanner Birch 60 town\n"
-  summary(simulate_night(parser.parse("{county}{events}"), 1, until))
+type Actual = Int where 2 <= it <= 6
+type Step = misfeed_ash | misfeed_birch | rescan | divide | divide_back_half
+type Steps = List<Step> where it.size <= 8
+
+test "the review list is true when misfeeds meet a wrong intake record" (
+  actual: Actual,
+  steps: Steps,
+) {
+  var events = "batch 1 town 4 actual {actual}\n"
+  for at, step in steps {
+    event = match step {
+      :misfeed_ash => "misfeed Ash"
+      :misfeed_birch => "misfeed Birch"
+      :rescan => "rescan 1"
+      :divide => "divide 1"
+      :divide_back_half => "divide 1.2"
+    }
+
+    events.add("at {at}m {event}\n")
+  }
+
+  check_reviews(night_of(events))
 }
+
+fn night_of(events: Str, until: Duration = 1h) -> Night {
+  county = "contest Levy Yes No\nlayout town Levy\nscanner Ash 60 town\nscanner Birch 60 town\n"
+  simulate_night(parser.parse("{county}{events}"), 1, until)
+}
+
+fn report_of(events: Str, until: Duration = 1h) -> Text { summary(night_of(events, until)) }
 
 test "a held scan is only said to count by another if all of its sheets do" {
   report = report_of("batch 1 town 20 actual 19\nat 5m misfeed Ash\nat 5m divide 1")
