@@ -122,7 +122,15 @@ fn finding(night: Night, found: Discrepancy, label: Label, has_uncounted: Bool) 
     "ticket {found.scan.ticket} on {register.name_of(register.ticket(found.scan.ticket).scanner)}"
   match found.problem {
     :wrong_count => {
-      note = if has_uncounted { "" } else { " Its sheets count by another scan." }
+      surplus = found.scan.sheets - label.sheets()
+      note = if has_uncounted {
+        ""
+      } else if surplus > 0 {
+        " Another scan counts in its place, which leaves {sheets(surplus)} unaccounted for."
+      } else {
+        " Its sheets count by another scan."
+      }
+
       "{source}: held, with {sheets(found.scan.sheets)} in place of {label.sheets().with_commas()}.{note}"
     }
     :different_votes(latest) => "{source}: replaced by a rescan that differs: {differences(night.setup, found.scan.votes, latest)}."
