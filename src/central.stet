@@ -2,7 +2,7 @@
 // report, and it acts only by the actions that it returns.
 part orders, whereabouts
 
-import ./county { County, Positive, ScannerId }
+import ./county { County, Positive, ScannerId, ScannerSetup }
 import ./ledger { BoxId, Ledger }
 import ./messages { Forecast, Report, time_to_scan }
 import ./scans { Scan, Verdict }
@@ -239,25 +239,48 @@ fn Central.rescue_boxes(edit self) {
 
 // Only a scanner with nothing else to do takes a box from a working one.
 fn Central.relieve_slow_scanners(edit self, now: Duration) {
-  var idle = @scanners().filter(id => @is_idle(id)).sorted_by(id => -Int(@speed(id)))
+  var idle = @idle_scanners()
+  if idle.is_empty() { return }
   for from in @scanners() {
+    invariant are_configured(idle, @register.scanners)
+
     if @health(from) is not :ready { continue }
 
     // The last box goes first, since taking an earlier one would spoil the forecasts after it.
     numbers = @stations[from].open_tickets.reversed()
     for at, number in numbers {
       invariant @are_open(numbers[at..])
+      invariant are_configured(idle, @register.scanners)
 
-      if idle.is_empty() { return }
+      fastest_first = idle.get(@register.ticket(number).label.layout) else continue
       forecast = @stations[from].watch.forecast(now, number) else continue
-      ticket = copy @register.ticket(number)
-      takers = idle.filter(
-        id => @register.can_scan(id, @book.boxes[ticket.box].label.layout)
-          and is_worth_moving(forecast, @speed(id))
-      )
-      @hand_over(ticket, takers, :taken_from_behind(from))
-      idle.retain(id => @is_idle(id))
+
+      // A box goes to two scanners at most. If these aren't worth it, no slower one is.
+      takers = fastest_first.first_items(2).filter(id => is_worth_moving(forecast, @speed(id)))
+      if takers.is_empty() { continue }
+      prove every id in fastest_first { @may_send(@register.issued[number - 1].box, id) }
+      prove every id in takers { fastest_first.has(id) }
+      @hand_over(copy @register.ticket(number), takers, :taken_from_behind(from))
+      for _, edit scanners in idle { scanners.retain(id => @is_idle(id)) }
     }
+  }
+}
+
+// Returns the idle scanners for each layout that has any, with the fastest first.
+fn Central.idle_scanners(self) -> Map<Text, List<ScannerId>> {
+  claim are_configured(result, @register.scanners)
+
+  var idle = Map<Text, List<ScannerId>>()
+  for id in @scanners().filter(id => @is_idle(id)).sorted_by(id => -Int(@speed(id))) {
+    for layout in @register.scanners[Int(id)].layouts { idle.get_or_insert(layout, []).push(id) }
+  }
+
+  idle
+}
+
+spec fn are_configured(by_layout: Map<Text, List<ScannerId>>, setups: [ScannerSetup]) -> Bool {
+  every layout, scanners in by_layout {
+    every scanner in scanners { tickets.is_configured(setups, scanner, layout) }
   }
 }
 

@@ -30,7 +30,7 @@ fn Central.hear_result(edit self, ticket: Int, sheets: Int) -> Text {
 }
 
 fn Central.hear_status(edit self, now: Duration, from: ScannerId, is_jammed: Bool = false) -> Text {
-  status = Status { sequence: now.seconds(), is_jammed, speed: 60, forecasts: [] }
+  status = Status { sequence: now.seconds(), is_jammed, speed: 60, forecasts: Map() }
   describe(@receive(now, from, :status(status)))
 }
 
@@ -119,7 +119,7 @@ test "a late result for a divided box is filed under that box, however far off i
 
 fn Central.hear_forecast(edit self, from: ScannerId, ticket: Int, time_left: Duration) {
   sheets = u32(@register.ticket(ticket).label.sheets())
-  forecasts: List<Forecast> = [Forecast { ticket, sheets, time_left }]
+  forecasts = Map.of_pairs([(ticket, Forecast { sheets, time_left })])
   _ = @receive(0s, from, :status(Status { sequence: 1, is_jammed: false, speed: 10, forecasts }))
 }
 

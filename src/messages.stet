@@ -5,7 +5,6 @@ import ./scans { Scan }
 
 // How long a scanner expects to need before it has finished a box that it holds.
 pub data Forecast {
-  ticket: Int,
   sheets: u32,  // The size of box that the forecast is for, which may not be the recorded one.
   time_left: Duration,
 }
@@ -14,7 +13,7 @@ pub data Status {
   sequence: Int,  // It counts up from 1, so that an old status can't pass for news.
   is_jammed: Bool,
   speed: Positive,
-  forecasts: List<Forecast>,
+  forecasts: Map<Int, Forecast>,  // by ticket
 }
 
 pub type Report = status(Status) | scanned(Scan)

@@ -114,15 +114,14 @@ fn read_box(box: Loaded, misfeeds: Bool, misreads: Bool) -> Scan {
   scan
 }
 
-fn Scanner.forecasts(self) -> List<Forecast> {
-  var forecasts = List<Forecast>(), sheets_left = -(@progress / 60)
+fn Scanner.forecasts(self) -> Map<Int, Forecast> {
+  var forecasts = Map<Int, Forecast>(), sheets_left = -(@progress / 60)
   for box in @tray {
     sheets_left += box.stack.size
-    forecasts.push(Forecast {
-      ticket: box.ticket,
+    forecasts[box.ticket] = Forecast {
       sheets: box.stack.size,
       time_left: time_to_scan(sheets_left, @speed),
-    })
+    }
   }
 
   forecasts

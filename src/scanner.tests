@@ -69,10 +69,10 @@ test "a status tells of a jam, and forecasts each box at the present speed" {
   var scanner = loaded_scanner()
   scanner.suffer(0s, :speed(30))
   scanner.suffer(0s, :jam(1m))
-  forecasts: List<Forecast> = [
-    Forecast { ticket: 1, sheets: 10, time_left: 20s },
-    Forecast { ticket: 2, sheets: 5, time_left: 30s },
-  ]
+  forecasts = Map.of_pairs([
+    (1, Forecast { sheets: 10, time_left: 20s }),
+    (2, Forecast { sheets: 5, time_left: 30s }),
+  ])
   expect scanner.tick(0s)
     == [:status(Status { sequence: 1, is_jammed: true, speed: 30, forecasts })]
 }

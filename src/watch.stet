@@ -16,7 +16,7 @@ pub type Watch {
 
 // A scanner is taken to be ready when the night begins.
 pub fn Watch.new(speed: Positive) -> Watch {
-  Watch { latest: Status { sequence: 0, is_jammed: false, speed, forecasts: [] } }
+  Watch { latest: Status { sequence: 0, is_jammed: false, speed, forecasts: Map() } }
 }
 
 pub fn Watch.hear(edit self, now: Duration, take status: Status) {
@@ -34,6 +34,6 @@ pub fn Watch.check_for_silence(edit self, now: Duration) {
 
 // Returns none for a box that the scanner didn't hold at its last status.
 pub fn Watch.forecast(self, now: Duration, ticket: Int) -> Forecast? {
-  forecast = try @latest.forecasts.first_where(forecast => forecast.ticket == ticket)
+  forecast = try @latest.forecasts.get(ticket)
   Forecast { ..forecast, time_left: forecast.time_left - (now - @heard_at) }
 }

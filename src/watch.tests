@@ -1,5 +1,5 @@
 fn status(sequence: Int, is_jammed: Bool = false) -> Status {
-  Status { sequence, is_jammed, speed: 60, forecasts: [] }
+  Status { sequence, is_jammed, speed: 60, forecasts: Map() }
 }
 
 fn Watch.health_at(edit self, now: Duration) -> Health {
