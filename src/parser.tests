@@ -55,6 +55,11 @@ test "a file from Windows reads the same" {
   expect parse("\u{feff}{declarations.replace("\n", "\r\n")}") == parse(declarations)
 }
 
+test "a batch after a lone carriage return isn't lost in the comment before it" {
+  expect complaint("# Late arrivals\rbatch 2 town 50")
+    == "11: this has a line break that isn't LF or CR LF"
+}
+
 fn complaint(line: Str) -> Text {
   _ = parse("{declarations}{line}") catch e { return "{e.line}: {e.reason}" }
   "no complaint"
