@@ -55,6 +55,30 @@ test "a file from Windows reads the same" {
   expect parse("\u{feff}{declarations.replace("\n", "\r\n")}") == parse(declarations)
 }
 
+// These are all of Unicode's ways to end a line.
+const line_ends: List<Text> = [
+  "\n",
+  "\r\n",
+  "\r",
+  "\u{b}",
+  "\u{c}",
+  "\u{85}",
+  "\u{2028}",
+  "\u{2029}",
+]
+
+test "however a line ends, the next one is read or the file is refused" {
+  first = each("", "# A comment", "contest Sheriff Ames", "batch 3 town 5  # A comment")
+  end = each(line_ends)
+  second = "batch 2 town 50"
+  scenario = parse("{declarations}{first}{end}{second}") catch e {
+    expect e.line == 11 and not end.ends_with("\n")
+    return
+  }
+
+  expect scenario == parse("{declarations}{first}\n{second}")
+}
+
 test "a batch after a lone carriage return isn't lost in the comment before it" {
   expect complaint("# Late arrivals\rbatch 2 town 50")
     == "11: this has a line break that isn't LF or CR LF"
