@@ -24,6 +24,12 @@ fn refuse(reason: Str) -> never { fail BadLine { reason } }
 
 fn Parser.read_line(edit self, bytes: [u8]) {
   text = bytes.utf8() else refuse("this isn't UTF-8")
+
+  // An editor would show what follows as a line of its own, which a comment here would swallow.
+  if text.trim().char_list().any(char => is_line_break(char)) {
+    refuse("this has a line break that isn't LF or CR LF")
+  }
+
   words = text.trim_prefix("\u{feff}").cut('#').0.words().list()
 
   // Names are printed in the report, where a control character could forge a line.
@@ -46,6 +52,10 @@ fn Parser.read_line(edit self, bytes: [u8]) {
       @scenario.script.push(Scripted { at: duration(time), event: @event(words[2..]) })
     else => refuse(usage(words[0]))
   }
+}
+
+fn is_line_break(char: Char) -> Bool {
+  char is '\r' | '\u{b}' | '\u{c}' | '\u{85}' | '\u{2028}' | '\u{2029}'
 }
 
 fn Parser.event(self, words: [Str]) -> Event {
