@@ -1,4 +1,5 @@
 import ./county { Positive }
+import ./labels { Label }
 import ./messages { Status }
 import ./samples { ash, birch, cedar }
 
@@ -182,5 +183,41 @@ test "a rescan avoids the scanner that has the box, and halves go to different s
     expect central.order("1", :rescan) == "fetch #1, #4 1 to Birch"
   } else {
     expect central.order("1", :divide) == "fetch #1, divide, #4 1.1 to Ash, #5 1.2 to Birch"
+  }
+}
+
+type Which = Int where 0 <= it <= 8
+type Chore = rescan | move | divide | finish
+type Chores = List<(Which, Chore)> where it.size <= 12
+
+fn sheets_of(label: Label) -> List<Int> { List.filled_by(label.sheets(), at => label.first + at) }
+
+test "an order sends out each sheet of its box once, counted or not, and no others" (
+  chores: Chores,
+) {
+  var central = central_with([("town", 8)])
+  _ = central.order("1", :divide)
+  for (which, chore) in chores {
+    box = BoxId(which % central.book.boxes.size)
+    label = copy central.book.boxes[box].label
+    task: Task = match chore {
+      :rescan => :rescan
+      :move => :move(cedar)
+      :divide if central.places[box] is not :divided and label.sheets() >= 2 => :divide
+      :divide => continue
+      :finish => {
+        if central.places[box] is :out(ticket) { _ = central.hear_result(ticket, label.sheets()) }
+        continue
+      }
+    }
+
+    var sent = List<Int>()
+    for action in central.take_order(Order { box: label.name, task }) {
+      :deliver(ticket, _) = action else continue
+      if task is :move(scanner) { expect ticket.scanner == scanner }
+      sent.append(sheets_of(ticket.label))
+    }
+
+    expect sent == sheets_of(label)
   }
 }
