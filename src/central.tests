@@ -132,6 +132,15 @@ test "idle scanners share a slow one's box, if that saves a minute" {
   expect central.plan(now) == expected
 }
 
+test "the fastest idle scanner takes a slow one's box" {
+  var central = central_with([("town", 60)])
+  _ = central.plan()
+  central.hear_forecast(ash, 1, 1h)
+  faster = Status { sequence: 1, is_jammed: false, speed: 90, forecasts: Map() }
+  _ = central.receive(0s, cedar, :status(faster))
+  expect central.plan() == "fetch #1, #2 1 to Cedar"
+}
+
 test "a slow scanner keeps a box that the others can't read, or are too busy for" {
   var central = if each(true, false) {
     central_with([("rural", 120)])

@@ -46,3 +46,15 @@ test "a cut loses one link's packets, and a stall holds them back" {
   expected: List<(Int, Int)> = if is_cut { [(3, 0)] } else { [(3, 0), (31, 0), (31, 1)] }
   expect network.arrivals() == expected
 }
+
+test "a short cut or stall doesn't end a longer one" {
+  var network = Network.new(Conditions { min_delay: 9s, max_delay: 9s }, 1, 1)
+  network.send_numbers(ash, 1)
+  is_cut = each(true, false)
+  for length in [30s, 1s] {
+    network.suffer(1s, ash, if is_cut { :cut(length) } else { :stall(length) })
+  }
+
+  expected: List<(Int, Int)> = if is_cut { [] } else { [(31, 0)] }
+  expect network.arrivals() == expected
+}

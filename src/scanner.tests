@@ -40,6 +40,14 @@ test "after a jam or an outage the box starts again" {
   expect scanner.run(9, 30) == [(30, good_scan(1, 10))]
 }
 
+test "a short jam or outage doesn't end a longer one" {
+  var scanner = loaded_scanner()
+  (long, short) = each((Fault.jam(20s), Fault.jam(1s)), (Fault.outage(20s), Fault.outage(1s)))
+  scanner.suffer(1s, long)
+  scanner.suffer(2s, short)
+  expect scanner.run(2, 30) == [(30, good_scan(1, 10))]
+}
+
 test "a result survives an outage, during which nothing is sent or heard" {
   var scanner = loaded_scanner()
   _ = scanner.run(1, 10)
