@@ -83,7 +83,8 @@ ones for its box. It has nothing else, and nothing twice.
 - Every ticket is for a scanner that's configured for the box's layout.
 - In the central node's records, a box is out on at most one ticket, and a divided box on none.
 - A night doesn't end until each undivided box has a good scan, has had two wrong counts, or has a
-  layout that no scanner reads.
+  layout that no scanner reads. Nor does it end while the records have any box out, even a counted
+  one that's being rescanned.
 
 The proofs stop at the central node's records, the actions that it returns and the tally. They take a
 scanner's sheet count and votes as given, and don't say that a night ever ends, or that the program

@@ -166,6 +166,7 @@ pub fn Central.tick(edit self, now: Duration) -> List<Action> {
 // Says whether there's nothing left that a scanner could do.
 pub fn Central.is_finished(self) -> Bool {
   claim if result and @has_no_strays() { @has_dealt_with_every_box() }
+  claim if result { @has_no_box_out() }
 
   scanners = @scanners()
   is_done = scanners.all(id => @stations[id].open_tickets.is_empty() and @next_on_shelf(id) is none)

@@ -58,7 +58,9 @@ fn Night.new(scenario: Scenario, seed: Int) -> Night {
 
 // Once every result is confirmed, whatever is still on the network can't change the tally.
 pub fn Night.is_over(self) -> Bool {
-  claim if result { @central.has_dealt_with_every_box() }
+  claim if result {
+    @central.has_dealt_with_every_box() and @central.has_no_box_out()
+  }
 
   @script.is_empty()
     and @central.is_finished()

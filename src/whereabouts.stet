@@ -83,6 +83,11 @@ pub spec fn Central.has_dealt_with_every_box(self) -> Bool {
   }
 }
 
+// Not even a counted box is out, since its rescan could still change the totals.
+pub spec fn Central.has_no_box_out(self) -> Bool {
+  every place in @places.items { place is not :out(_) }
+}
+
 spec fn Central.has_nothing_for(self, scanner: Int) -> Bool {
   @stations.items.get(scanner) is some(station)
     and station.open_tickets.is_empty()
