@@ -19,13 +19,15 @@ Build it with `stet release`, which writes out/main.
 - `--ancestry` shows each batch's parts and scans. Batch 12 divides into 12.1 and 12.2, and so on. A
   good scan is *spare* if the box's parts, or a box that it came from, count in its place.
 
-It exits with 0 when it has printed a report, whatever that says, and with 2 for a bad option or
-scenario. [test/stormy-night.report](test/stormy-night.report) is what the first example prints. A
-report ends with the simulator's own hand count, which shows mistakes that no node could see.
+It exits with 0 when it has printed a report, whatever that says, with 2 for a bad option or
+scenario, and with 3 if its output couldn't be written.
+[test/stormy-night.report](test/stormy-night.report) is what the first example prints. A report ends
+with the simulator's own hand count, which shows mistakes that no node could see.
 
 ## Scenarios
-Each line is one of these, and `#` starts a comment. A name is one word, and is declared before it's
-used. Times look like `45s`, `10m` or `1h30m`, and count from the start of the night.
+Each line is one of these, and ends with LF or CR LF. `#` starts a comment. A name is one word, and is
+declared before it's used. Times look like `45s`, `10m` or `1h30m`, and count from the start of the
+night.
 
 | Line | Meaning |
 |-|-|
@@ -63,8 +65,9 @@ These hold whatever results, statuses and orders reach the central node, in what
 scan is one with the right sheet count.
 
 **Results**
-- Each result is filed under the box on its ticket, and changes no other box. A repeated one changes
-  nothing. Nor does a move, a division or an order change any scan.
+- Each result is filed under the box on its ticket, and changes no other box. A second result on
+  the same ticket is taken for a repeat, whatever it says, and changes nothing. Nor does a move, a
+  division or an order change any scan.
 - The central node confirms every result, and only once it has kept it.
 - A result with the wrong sheet count is held, however far off it is, and never counts.
 - Of a box's good scans, the one with the latest ticket stands whole.
@@ -87,8 +90,8 @@ ones for its box. It has nothing else, and nothing twice.
   one that's being rescanned.
 
 The proofs stop at the central node's records, the actions that it returns and the tally. They take a
-scanner's sheet count and votes as given, and don't say that a night ever ends, or that the program
-never panics.
+result's ticket, sheet count and votes as given, whichever scanner sent it. They don't say that a
+night ever ends, or that the program never panics.
 
 ## What's only tested
 - That the night ends. Generated nights mix jams, outages, bad networks and staff orders with wrong
@@ -99,9 +102,11 @@ never panics.
 - That the totals equal a hand count, on nights with a true intake record and no spoiled scan.
 - When boxes are moved or divided, that an order does what it asks, and how scanners and the network
   behave.
-- Reading scenarios, and that the report prints the whole tally and review list, in order. A script
-  runs a night of four million sheets.
+- Reading scenarios, and that the report prints the whole tally and review list, in order, with a true
+  note on each held result.
+- Speed. Scripts run a night of four million sheets, and backlogs of thousands of boxes and scanners.
 
 ## What's checked at run time
 The program stops with a panic if a result names a ticket that was never issued, or if the central
-node tries to divide a single sheet or to rescan a box that no scanner can read. No tested night does.
+node tries to divide a single sheet, to take back a divided box or to rescan a box that no scanner can
+read. No tested night does.
