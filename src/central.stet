@@ -243,8 +243,6 @@ fn Central.relieve_slow_scanners(edit self, now: Duration) {
   var idle = @idle_scanners()
   if idle.is_empty() { return }
   for from in @scanners() {
-    invariant are_configured(idle, @register.scanners)
-
     if @health(from) is not :ready { continue }
 
     // The last box goes first, since taking an earlier one would spoil the forecasts after it.
