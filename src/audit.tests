@@ -1,4 +1,5 @@
 // Checks a night against the rules in NOTES.md, by its scenario, its journal and its paper.
+import ./central { Task }
 import ./county { ScannerId }
 import ./labels { Label }
 import ./night { Night, simulate_night }
@@ -11,6 +12,7 @@ pub fn checked_night(scenario: Scenario, seed: Int, until: Duration) -> Night {
   night = simulate_night(scenario, seed, until)
   check_tally(night)
   check_trips(night, scenario)
+  check_second_opinions(night, scenario)
   check_scans(night, scenario, Paper { seed, actual_sheets: scenario.actual_sheets })
   if night.is_over() { check_outstanding(night, scenario) }
   night
@@ -93,6 +95,42 @@ fn check_trips(night: Night, scenario: Scenario) {
   }
 
   if night.is_over() { expect away.is_empty() }
+}
+
+// Goes by names, so box 12.1.2 came from 12.1 and from 12.
+fn is_fresh(scanner: ScannerId, label: Label, heard: [Ticket]) -> Bool {
+  not heard.any(
+    ticket => ticket.scanner == scanner and "{label.name}.".starts_with("{ticket.label.name}.")
+  )
+}
+
+// A box goes to a scanner that has reported on it only if staff or the shelf send it there, or if
+// it needs a scanner and no fresh one is ready.
+fn check_second_opinions(night: Night, scenario: Scenario) {
+  var heard = List<Ticket>(), task: Task? = none
+  var is_ready = List.filled(scenario.setup.scanners.size, true)
+  for entry in night.journal {
+    match entry.happening {
+      :scripted(:order(order)) => task = order.task
+      :acted(:notice(scanner, health)) => is_ready[Int(scanner)] = health is :ready
+      :acted(:confirm(ticket, _, _)) => heard.push_unique(ticket)
+      :acted(:deliver(ticket, reason)) => {
+        fresh = List.filled_by(is_ready.size, at => ScannerId(at)).filter(
+          id => is_ready[Int(id)]
+            and has_layout(scenario, id, ticket.label)
+            and is_fresh(id, ticket.label, heard)
+        )
+        match reason {
+          :next_on_shelf => {}
+          :ordered if task != :rescan => {}
+          :taken_from_behind(_) => expect fresh.has(ticket.scanner)
+          :ordered | :wrong_count | :taken_from_trouble(_, _) =>
+            expect fresh.has(ticket.scanner) or fresh.is_empty()
+        }
+      }
+      else => {}
+    }
+  }
 }
 
 // Every scan in the ledger equals a hand count of its box, but for one for each misfeed or misread.
