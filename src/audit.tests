@@ -115,16 +115,18 @@ fn check_second_opinions(night: Night, scenario: Scenario) {
       :acted(:notice(scanner, health)) => is_ready[Int(scanner)] = health is :ready
       :acted(:confirm(ticket, _, _)) => heard.push_unique(ticket)
       :acted(:deliver(ticket, reason)) => {
-        fresh = List.filled_by(is_ready.size, at => ScannerId(at)).filter(
-          id => is_ready[Int(id)]
-            and has_layout(scenario, id, ticket.label)
-            and is_fresh(id, ticket.label, heard)
-        )
+        fresh = List
+          .filled_by(is_ready.size, at => ScannerId(at))
+          .filter(
+            id => is_ready[Int(id)]
+              and has_layout(scenario, id, ticket.label)
+              and is_fresh(id, ticket.label, heard)
+          )
         match reason {
           :next_on_shelf => {}
-          :ordered if task != :rescan => {}
+          :ordered(_) if task != :rescan => {}
           :taken_from_behind(_) => expect fresh.has(ticket.scanner)
-          :ordered | :wrong_count | :taken_from_trouble(_, _) =>
+          :ordered(_) | :wrong_count | :taken_from_trouble(_, _) =>
             expect fresh.has(ticket.scanner) or fresh.is_empty()
         }
       }

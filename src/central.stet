@@ -1,6 +1,6 @@
 // The rules that the central node follows. It knows only the county's setup and what scanners
 // report, and it acts only by the actions that it returns.
-part orders, whereabouts
+part freshness, orders, whereabouts
 
 import ./county { County, Positive, ScannerId, ScannerSetup }
 import ./ledger { BoxId, Ledger }
@@ -29,7 +29,7 @@ pub type Reason =
   | wrong_count
   | taken_from_trouble(ScannerId, Health)
   | taken_from_behind(ScannerId)
-  | ordered
+  | ordered(Task)
 
 pub type Action =
   | deliver(Ticket, Reason)  // Staff carry a box to a scanner.
@@ -230,15 +230,15 @@ fn Central.rescue_boxes(edit self) {
 
       if stranded_layouts.has(@register.ticket(number).label.layout) { continue }
       ticket = copy @register.ticket(number)
-      takers =
+      ready =
         @best_scanners(@book.boxes[ticket.box].label.layout).filter(id => @health(id) is :ready)
-      if takers.is_empty() { stranded_layouts.add(ticket.label.layout) }
-      @hand_over(ticket, takers, :taken_from_trouble(from, @health(from)))
+      if ready.is_empty() { stranded_layouts.add(ticket.label.layout) }
+      @hand_over(ticket, @prefer_fresh(ticket.box, ready), :taken_from_trouble(from, @health(from)))
     }
   }
 }
 
-// Only a scanner with nothing else to do takes a box from a working one.
+// Only a fresh scanner with nothing else to do takes a box from a working one.
 fn Central.relieve_slow_scanners(edit self, now: Duration) {
   var idle = @idle_scanners()
   if idle.is_empty() { return }
@@ -254,8 +254,13 @@ fn Central.relieve_slow_scanners(edit self, now: Duration) {
       fastest_first = idle.get(@register.ticket(number).label.layout) else continue
       forecast = @stations[from].watch.forecast(now, number) else continue
 
+      // Most boxes stop here, which saves looking up their ancestry every second.
+      fastest = fastest_first.first() else continue
+      if not is_worth_moving(forecast, @speed(fastest)) { continue }
+
       // A box goes to two scanners at most. If these aren't worth it, no slower one is.
-      takers = fastest_first.first_items(2).filter(id => is_worth_moving(forecast, @speed(id)))
+      takers = @first_two_fresh(@register.ticket(number).box, fastest_first)
+        .filter(id => is_worth_moving(forecast, @speed(id)))
       if takers.is_empty() { continue }
       prove every id in fastest_first { @may_send(@register.issued[number - 1].box, id) }
       prove every id in takers { fastest_first.has(id) }
@@ -371,8 +376,10 @@ fn Central.send_to_best(edit self, box: BoxId, reason: Reason, avoid: ScannerId?
   proved require @places.get(box) == :returned
   claim @places[box] is :out(_) and @has_moved_only(box, old self)
 
-  scanner = @best_scanners(@book.boxes[box].label.layout, avoid).first()
-    else panic("a box leaves the shelf only if some scanner is configured for it")
+  var scanners = @best_scanners(@book.boxes[box].label.layout, avoid)
+  if reason is not :ordered(:divide) { scanners = @prefer_fresh(box, scanners) }
+  scanner =
+    scanners.first() else panic("a box leaves the shelf only if some scanner is configured for it")
   @send(box, scanner, reason)
 }
 

@@ -66,7 +66,7 @@ fn describe_action(center: Central, action: Action) -> Text {
 fn why(center: Central, reason: Reason) -> Text {
   match reason {
     :next_on_shelf => ""
-    :ordered => ", as staff asked"
+    :ordered(_) => ", as staff asked"
     :wrong_count => ", since its count was wrong"
     :taken_from_trouble(scanner, health) =>
       ", since {center.register.name_of(scanner)} is {health.name}"

@@ -141,6 +141,19 @@ pub fn Ledger.undivided_parts(self, id: BoxId) -> List<BoxId> {
   @undivided_parts(front) + @undivided_parts(back)
 }
 
+// Returns the boxes that this one came from, starting with its batch, and then the box itself.
+pub fn Ledger.lineage(self, id: BoxId) -> List<BoxId> {
+  label = @boxes[id].label
+  var at = BoxId(label.batch), boxes = List<BoxId>()
+  while at != id and @boxes[at].parts is some((front, back)) {
+    boxes.push(at)
+    at = if @boxes[front].label.holds(label.first) { front } else { back }
+  }
+
+  boxes.push(id)
+  boxes
+}
+
 pub fn Ledger.is_scanned(self, id: BoxId) -> Bool { @boxes[id].scans.accepted is not none }
 
 // Says whether the scans of this box, or of its parts, cover all of its sheets.

@@ -31,13 +31,13 @@ fn Central.obey(edit self, order: Order) {
     :rescan => for part in @book.undivided_parts(box) {
       avoid = @last_scanner(part)
       @recall(part)
-      @send_to_best(part, :ordered, avoid)
+      @send_to_best(part, :ordered(:rescan), avoid)
     }
     :move(scanner) => {
       if not @register.can_scan(scanner, label.layout) { fail Refusal.wrong_layout }
       for part in @book.undivided_parts(box) {
         @recall(part)
-        @send(part, scanner, :ordered)
+        @send(part, scanner, :ordered(order.task))
       }
     }
     :divide => {
@@ -45,8 +45,8 @@ fn Central.obey(edit self, order: Order) {
       if label.sheets() < 2 { fail Refusal.single_sheet }
       @recall(box)
       (front, back) = @divide(box)
-      @send_to_best(front, :ordered)
-      @send_to_best(back, :ordered, avoid: @last_scanner(front))
+      @send_to_best(front, :ordered(:divide))
+      @send_to_best(back, :ordered(:divide), avoid: @last_scanner(front))
     }
   }
 }

@@ -60,6 +60,13 @@ pub fn Scans.has(self, ticket: Int) -> Bool {
     or @held.any(scan => scan.ticket == ticket)
 }
 
+// Returns the ticket of every result, good or held.
+pub fn Scans.tickets(self) -> List<Int> {
+  var tickets = @held.map(scan => scan.ticket) + @replaced.map(scan => scan.ticket)
+  if @accepted is some(scan) { tickets.push(scan.ticket) }
+  tickets
+}
+
 pub fn Scans.record(edit self, scan: Scan) -> Verdict {
   claim is_recorded(scan, old self, self)
   claim is_verdict_on(scan, old self, result)

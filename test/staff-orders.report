@@ -39,11 +39,9 @@
 0:07:00 * Ash now feeds 6 sheets a minute
 0:07:00 * staff ask to move box 1 to Ash
 0:07:00   box 1 goes to Ash on ticket 10, as staff asked
-0:07:31   box 1 is taken back from Ash
-0:07:31   box 1 goes to Birch on ticket 11, since Ash is behind
-0:08:42   Birch reports 40 sheets in box 1 on ticket 11: accepted in place of the earlier scan
+0:14:14   Ash reports 40 sheets in box 1 on ticket 10: accepted in place of the earlier scan
 
-The night ended at 0:08:44, with 130 of 130 sheets counted.
+The night ended at 0:14:15, with 130 of 130 sheets counted.
 
 Totals
   Levy  Yes      57
@@ -64,7 +62,7 @@ The simulator's check
   A hand count of the counted boxes gives the same totals.
 
 Ancestry
-  1      1-40   #1 Ash replaced, #4 Birch replaced, #11 Birch counted
+  1      1-40   #1 Ash replaced, #4 Birch replaced, #10 Ash counted
   2      1-60   #2 Birch spare
     2.1  1-30   #5 Ash held, #9 Ash counted
     2.2  31-60  #8 Ash counted
