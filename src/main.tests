@@ -188,3 +188,15 @@ test "after two wrong counts, an order to rescan finds a third scanner" with sce
     )
   )
 }
+
+test "a box stays at the slow scanner that staff moved it to" with scenarios {
+  with_tool(
+    () => expect_counted(
+      "{fast_and_slow}at 10s move 1 slow",
+      "0:04:41, with 200 of 200",
+      totals_of_200,
+      ["None."],
+      "1  1-200  #2 slow counted",
+    )
+  )
+}
