@@ -13,6 +13,7 @@ pub fn checked_night(scenario: Scenario, seed: Int, until: Duration) -> Night {
   check_tally(night)
   check_trips(night, scenario)
   check_second_opinions(night, scenario)
+  check_orders_stand(night, scenario)
   check_scans(night, scenario, Paper { seed, actual_sheets: scenario.actual_sheets })
   if night.is_over() { check_outstanding(night, scenario) }
   night
@@ -97,11 +98,11 @@ fn check_trips(night: Night, scenario: Scenario) {
   if night.is_over() { expect away.is_empty() }
 }
 
-// Goes by names, so box 12.1.2 came from 12.1 and from 12.
+// Goes by names, so box 12.1.2 is within itself, 12.1 and 12.
+fn is_within(label: Label, box: Str) -> Bool { "{label.name}.".starts_with("{box}.") }
+
 fn is_fresh(scanner: ScannerId, label: Label, heard: [Ticket]) -> Bool {
-  not heard.any(
-    ticket => ticket.scanner == scanner and "{label.name}.".starts_with("{ticket.label.name}.")
-  )
+  not heard.any(ticket => ticket.scanner == scanner and is_within(label, ticket.label.name))
 }
 
 // A box goes to a scanner that has reported on it only if staff or the shelf send it there, or if
@@ -129,6 +130,29 @@ fn check_second_opinions(night: Night, scenario: Scenario) {
           :ordered(_) | :wrong_count | :taken_from_trouble(_, _) =>
             expect fresh.has(ticket.scanner) or fresh.is_empty()
         }
+      }
+      else => {}
+    }
+  }
+}
+
+// A box that staff moved or had rescanned is taken back only from a scanner in trouble, or by
+// another order for it.
+fn check_orders_stand(night: Night, scenario: Scenario) {
+  var placed_by_staff = List<Ticket>(), task: Task? = none
+  var is_ready = List.filled(scenario.setup.scanners.size, true)
+  for entry in night.journal {
+    match entry.happening {
+      :scripted(:order(order)) => task = order.task
+      :acted(:notice(scanner, health)) => is_ready[Int(scanner)] = health is :ready
+      :acted(:deliver(ticket, :ordered(_))) if task != :divide => placed_by_staff.push(ticket)
+      :acted(:fetch(ticket)) if placed_by_staff.has(ticket) => {
+        is_ordered = scenario.script.any(
+          scripted => scripted.at == entry.at
+            and scripted.event is :order(order)
+            and is_within(ticket.label, order.box)
+        )
+        expect is_ordered or not is_ready[Int(ticket.scanner)]
       }
       else => {}
     }
