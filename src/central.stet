@@ -251,6 +251,7 @@ fn Central.relieve_slow_scanners(edit self, now: Duration) {
       invariant @are_open(numbers[at..])
       invariant are_configured(idle, @register.scanners)
 
+      if @register.ticket(number).is_pinned { continue }
       fastest_first = idle.get(@register.ticket(number).label.layout) else continue
       forecast = @stations[from].watch.forecast(now, number) else continue
 
@@ -394,7 +395,9 @@ fn Central.send(edit self, box: BoxId, scanner: ScannerId, reason: Reason) {
   proved require @places.get(box) == :returned
   claim @places[box] is :out(_) and @has_moved_only(box, old self)
 
-  ticket = @register.issue(@book, box, scanner)
+  // Staff may know something about a machine that the central node doesn't.
+  is_pinned = reason is :ordered(:move(_) | :rescan)
+  ticket = @register.issue(@book, box, scanner, is_pinned)
   @places[box] = :out(ticket.number)
   @stations[scanner].open_tickets.push(ticket.number)
   @actions.push(:deliver(ticket, reason))

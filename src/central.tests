@@ -121,7 +121,8 @@ test "a late result for a divided box is filed under that box, however far off i
 fn Central.hear_forecast(edit self, from: ScannerId, ticket: Int, time_left: Duration) {
   sheets = u32(@register.ticket(ticket).label.sheets())
   forecasts = Map.of_pairs([(ticket, Forecast { sheets, time_left })])
-  _ = @receive(0s, from, :status(Status { sequence: 1, is_jammed: false, speed: 10, forecasts }))
+  sequence = @stations[from].watch.latest.sequence + 1
+  _ = @receive(0s, from, :status(Status { sequence, is_jammed: false, speed: 10, forecasts }))
 }
 
 test "idle scanners share a slow one's box, if that saves a minute" {
@@ -259,6 +260,46 @@ test "an order to rescan leaves a box with the only fresh scanner" {
 test "an order to move goes to the scanner that it names, fresh or not" {
   var central = rescan_at_birch(10)
   expect central.order("1", :move(ash)) == "fetch #2, #3 1 to Ash"
+}
+
+test "a slow scanner keeps a box that staff moved or had rescanned, but not one that they divided" {
+  var central = central_with([("town", 200)])
+  (task, expected) =
+    each((Task.move(ash), ""), (Task.rescan, ""), (Task.divide, "fetch #1, #3 1.1 to Cedar"))
+  _ = central.order("1", task)
+  central.hear_forecast(ash, 1, 1h)
+  expect central.plan() == expected
+}
+
+test "a box that staff moved is taken from a scanner in trouble, and is then an ordinary one" {
+  var central = central_with([("town", 10)])
+  _ = central.order("1", :move(ash))
+  if each(true, false) {
+    _ = central.hear_status(1s, ash, is_jammed: true)
+    expect central.plan(1s) == "fetch #1, #2 1 to Birch"
+  } else {
+    for scanner in [birch, cedar] { _ = central.hear_status(1s, scanner) }
+    expect central.plan(90s) == "Ash silent, fetch #1, #2 1 to Birch"
+  }
+
+  central.hear_forecast(birch, 2, 1h)
+  expect central.plan(2s) == "fetch #2, #3 1 to Cedar"
+}
+
+test "a slow scanner gives up the ordinary box that's ahead of one that staff moved there" {
+  var central = central_with([("town", 10), ("town", 10)])
+  _ = central.plan()
+  expect central.order("2", :move(ash)) == "fetch #2, #3 2 to Ash"
+  forecast = Forecast { sheets: 10, time_left: 1h }
+  forecasts = Map.of_pairs([(1, forecast), (3, forecast)])
+  _ = central.receive(0s, ash, :status(Status {
+    sequence: 1,
+    is_jammed: false,
+    speed: 1,
+    forecasts,
+  }))
+
+  expect central.plan() == "fetch #1, #4 1 to Birch"
 }
 
 type Which = Int where 0 <= it <= 8

@@ -53,6 +53,19 @@ test "a half is spare until the other half joins it" {
     """
 }
 
+test "the log says why a box is moved" {
+  text = """
+    contest Levy Yes No
+    layout town Levy
+    scanner Ash 6 town
+    scanner Birch 60 town
+    batch 7 town 40
+    delay 1s 1s
+    """
+  expect log(simulate_night(parser.parse(text), 1, 1h))
+    .contains("0:00:31   box 7 goes to Birch on ticket 2, since Ash is behind\n")
+}
+
 test "the log says when a first scan arrives after its rescan" {
   text = """
     contest Levy Yes No

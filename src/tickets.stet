@@ -8,6 +8,7 @@ pub type Ticket {
   pub readonly box: BoxId,
   pub readonly label: Label,
   pub readonly scanner: ScannerId,
+  pub readonly is_pinned: Bool,  // Its box stays at that scanner, however far behind it falls.
 }
 
 pub type Register {
@@ -43,13 +44,27 @@ pub fn Register.can_scan(self, scanner: ScannerId, layout: Str) -> Bool {
   @scanners[Int(scanner)].layouts.any(configured => configured == layout)
 }
 
-pub fn Register.issue(edit self, book: Ledger, box: BoxId, scanner: ScannerId) -> Ticket {
+pub fn Register.issue(
+  edit self,
+  book: Ledger,
+  box: BoxId,
+  scanner: ScannerId,
+  is_pinned: Bool,
+) -> Ticket {
   proved require may_carry(@scanners, book, box, scanner)
   claim @scanners == old @scanners
   claim result.box == box and result.label == book.boxes[box].label and result.scanner == scanner
+  claim result.is_pinned == is_pinned
   claim @issued == old @issued + [result]
 
-  ticket = Ticket { number: @issued.size + 1, box, label: book.boxes[box].label, scanner }
+  ticket = Ticket {
+    number: @issued.size + 1,
+    box,
+    label: book.boxes[box].label,
+    scanner,
+    is_pinned,
+  }
+
   @issued.push(ticket)
   ticket
 }

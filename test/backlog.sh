@@ -37,6 +37,15 @@ for idle in "600 rural" "1 town"; do
   } > "deep $idle"
   check "deep $idle" 1h "The night was stopped at 1:00:00, with 71.,.00 of 1,600,000 sheets"
 
+  # Boxes that staff moved stay put, so these reach Ash by way of a jam, while Birch is jammed too.
+  {
+    printf 'scanner Ash 12000 town\nscanner Birch %s\nscanner Cedar 1 town\n' "$idle"
+    repeat 8000 'batch & town 200'
+    repeat 8000 'at 0s move & Cedar'
+    printf 'at 0s jam Birch 1m\nat 10s jam Cedar 2h\n'
+  } > "rescued $idle"
+  check "rescued $idle" 1h "The night was stopped at 1:00:00, with 71.,.00 of 1,600,000 sheets"
+
   {
     repeat 4000 'scanner Busy& 10 town'
     repeat 4000 "scanner Idle& $idle"
@@ -44,5 +53,15 @@ for idle in "600 rural" "1 town"; do
   } > "wide $idle"
   check "wide $idle" 1h "The night ended at .*, with 800,000 of 800,000 sheets counted."
 done
+
+# Birch is idle and fast enough, but it has read every box before.
+{
+  printf 'scanner Ash 12000 town\nscanner Birch 12000 town\nscanner Cedar 1 town\n'
+  repeat 4000 'batch & town 200'
+  repeat 4000 'at 0s move & Birch'
+  repeat 4000 'at 70m move & Cedar'
+  echo 'at 70m jam Cedar 2h'
+} > reread
+check reread 12h "The night ended at 2:17:.., with 800,000 of 800,000 sheets counted."
 
 exit $failed
