@@ -200,3 +200,11 @@ test "a box stays at the slow scanner that staff moved it to" with scenarios {
     )
   )
 }
+
+test "a candidate can't be named (blank)" with scenarios {
+  with_tool(() => {
+    input = "contest mayor ada (blank)\nlayout town mayor\nscanner s1 60 town\nbatch 1 town 30\n"
+    stderr = "ballots: line 1: a candidate can't be named (blank)\n"
+    expect run_command("run -", input: input) == CommandResult { exit_code: 2, stderr }
+  })
+}
