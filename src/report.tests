@@ -132,3 +132,22 @@ test "a difference names only the lines that changed" {
   expect differences(setup, Map.of_pairs([(no, 4), (blank, 2)]), Map.of_pairs([(yes, 2), (no, 4)]))
     == "Levy Yes +2, Levy (blank) -2"
 }
+
+// Returns the name on each line of the totals, for a contest with these candidates.
+fn names_in_totals(candidates: [Text]) -> List<Text> {
+  night = simulate_night(parser.parse("contest Mayor {candidates.join(" ")}"), 1, 0s)
+  lines_under(summary(night), "Totals")
+    .map(line => copy line.trim_prefix("Mayor ").trim_suffix(" 0"))
+}
+
+test "no two lines of a contest's totals have the same name" {
+  // The names come from the report, so they include any that it adds by itself.
+  printed = names_in_totals(["Okafor", "Reyes"])
+  candidates = [each(printed), each(printed), "Lindqvist"]
+  names = names_in_totals(candidates) catch _ {
+    expect Set.of(candidates) != Set.of(["Okafor", "Reyes", "Lindqvist"])
+    return
+  }
+
+  expect Set.of(names).size == names.size
+}
