@@ -2,6 +2,9 @@
 
 pub type Positive = u32 where it >= 1
 
+// What the totals call a contest's blank ballots, so no candidate may have this name.
+pub const blank_name = "(blank)"
+
 pub data Contest { name: Text, candidates: List<Text> } where candidates.size >= 1
 
 pub data ScannerSetup {

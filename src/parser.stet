@@ -1,6 +1,6 @@
 // Reads a scenario file, which README.md describes. A name has to be declared before it's used.
 import ./central { Order }
-import ./county { Batch, Contest, Positive, ScannerId, ScannerSetup }
+import ./county { Batch, Contest, Positive, ScannerId, ScannerSetup, blank_name }
 import ./network { Conditions, Percent }
 import ./scenario { Event, Scenario, Scripted }
 
@@ -97,6 +97,7 @@ fn Parser.add_contest(edit self, name: Str, candidates: [Str]) {
 
   edit contests = @scenario.setup.contests
   if contests.any(contest => contest.name == name) { refuse("there's already a contest {name}") }
+  if candidates.has(blank_name) { refuse("a candidate can't be named {blank_name}") }
   contests.push(Contest { name, candidates: distinct_names(candidates) })
 }
 

@@ -1,7 +1,7 @@
 // The report that's printed at the end of a night.
 import unicode
 import ./central { Central, Order }
-import ./county { County }
+import ./county { County, blank_name }
 import ./labels { Label }
 import ./ledger { BoxId }
 import ./night { Night }
@@ -58,7 +58,7 @@ fn ballot_lines(setup: County) -> List<Line> {
     lines.push(Line {
       choice: Choice { contest: at, candidate: none },
       contest: contest.name,
-      candidate: "(blank)",
+      candidate: blank_name,
     })
   }
 
