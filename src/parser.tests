@@ -110,6 +110,7 @@ test complaint {
   "jam Ash 1m"                 => "11: expected: at TIME jam SCANNER LENGTH"
   "at 5m rescan 2.1"           => "11: there's no batch 2"
   "at 5m divide 1.3"           => "11: '1.3' isn't a box such as 12, 12.1 or 12.2.1"
+  "at 5m batch 2 town 20"      => "11: 'batch' sets up the night, so it can't be given a time"
   "at 5m flood Ash"            => "11: unknown word 'flood'"
 }
 
