@@ -14,23 +14,24 @@ const declarations = """
 
   """
 
+const other_lines = """
+  batch 2 rural 50 actual 49
+  delay 2s 1m
+  loss 10%
+  repeats 5
+  at 1h2m3s jam Ash 10m
+  at 0s outage Birch 1h
+  at 1m speed Ash 20
+  at 1m misfeed Ash
+  at 1m misread Birch
+  at 2m cut Ash 5s
+  at 2m stall Ash 90s
+  at 3m rescan 01
+  at 3m divide 2.1
+  at 3m move 1.2.1 Birch
+  """
+
 test "every kind of line is read" {
-  lines = """
-    batch 2 rural 50 actual 49
-    delay 2s 1m
-    loss 10%
-    repeats 5
-    at 1h2m3s jam Ash 10m
-    at 0s outage Birch 1h
-    at 1m speed Ash 20
-    at 1m misfeed Ash
-    at 1m misread Birch
-    at 2m cut Ash 5s
-    at 2m stall Ash 90s
-    at 3m rescan 01
-    at 3m divide 2.1
-    at 3m move 1.2.1 Birch
-    """
   script: List<(Duration, Event)> = [
     (3723s, :scanner_fault(ash, :jam(10m))),
     (0s, :scanner_fault(birch, :outage(1h))),
@@ -43,7 +44,7 @@ test "every kind of line is read" {
     (3m, :order(Order { box: "2.1", task: :divide })),
     (3m, :order(Order { box: "1.2.1", task: :move(birch) })),
   ]
-  expect parse("{declarations}{lines}") == Scenario {
+  expect parse("{declarations}{other_lines}") == Scenario {
     setup: samples.county_with([("town", 200), ("rural", 50)]),
     actual_sheets: [200, 49],
     conditions: Conditions { min_delay: 2s, max_delay: 1m, loss: 10, repeats: 5 },
@@ -112,6 +113,14 @@ test complaint {
   "at 5m divide 1.3"           => "11: '1.3' isn't a box such as 12, 12.1 or 12.2.1"
   "at 5m batch 2 town 20"      => "11: 'batch' sets up the night, so it can't be given a time"
   "at 5m flood Ash"            => "11: unknown word 'flood'"
+}
+
+test "every kind of line that needs no time says that it can't be given one" {
+  line = each("{declarations}{other_lines}".lines().map(text => copy text))
+  keyword = line.words().first() else return
+  if keyword == "at" { return }
+  expect complaint("at 5m {each(line, keyword)}")
+    == "11: '{keyword}' sets up the night, so it can't be given a time"
 }
 
 test "bytes that aren't text are refused" {
