@@ -70,6 +70,8 @@ fn Parser.event(self, words: [Str]) -> Event {
     ["rescan", box] => :order(Order { box: @box_name(box), task: :rescan })
     ["divide", box] => :order(Order { box: @box_name(box), task: :divide })
     ["move", box, scanner] => :order(Order { box: @box_name(box), task: :move(@scanner(scanner)) })
+    ["contest" | "layout" | "scanner" | "batch" | "delay" | "loss" | "repeats", ..] =>
+      refuse("'{words[0]}' sets up the night, so it can't be given a time")
     else => refuse(usage(words[0]))
   }
 }
