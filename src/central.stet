@@ -232,6 +232,10 @@ fn Central.rescue_boxes(edit self) {
       ticket = copy @register.ticket(number)
       ready =
         @best_scanners(@book.boxes[ticket.box].label.layout).filter(id => @health(id) is :ready)
+      prove every id: ScannerId {
+        ready.has(id) == (@is_ready(id) and @may_send(ticket.box, id))
+      }
+
       if ready.is_empty() { stranded_layouts.add(ticket.label.layout) }
       @hand_over(ticket, @prefer_fresh(ticket.box, ready), :taken_from_trouble(from, @health(from)))
     }
@@ -303,6 +307,7 @@ fn Central.is_idle(self, scanner: ScannerId) -> Bool {
 // Moves a box to the first of the takers, or divides a large one between the first two.
 fn Central.hand_over(edit self, ticket: Ticket, takers: [ScannerId], reason: Reason) {
   proved require every taker in takers { @may_send(ticket.box, taker) }
+  proved require every taker in takers { @suits(taker, ticket.box, reason) }
   proved require @is_open(ticket)
   claim @has_moved_only(ticket.box, old self)
 
@@ -355,6 +360,10 @@ fn Central.next_on_shelf(self, scanner: ScannerId) -> BoxId? {
 
 // Returns the scanners that are configured for a layout, with the ready and least busy first.
 fn Central.best_scanners(self, layout: Str, avoid: ScannerId? = none) -> List<ScannerId> {
+  claim every id: ScannerId {
+    result.has(id) == tickets.is_configured(@register.scanners, id, layout)
+  }
+
   @scanners()
     .filter(id => @register.can_scan(id, layout))
     .sorted_by(id => (@health(id) is not :ready, id == avoid, @workload(id)))
@@ -375,6 +384,7 @@ fn Central.scanners(self) -> List<ScannerId> {
 
 fn Central.send_to_best(edit self, box: BoxId, reason: Reason, avoid: ScannerId? = none) {
   proved require @places.get(box) == :returned
+  proved require reason is :wrong_count | :ordered(:rescan | :divide)
   claim @places[box] is :out(_) and @has_moved_only(box, old self)
 
   var scanners = @best_scanners(@book.boxes[box].label.layout, avoid)
@@ -389,11 +399,12 @@ spec fn Central.may_send(self, box: BoxId, scanner: ScannerId) -> Bool {
 }
 
 fn Central.send(edit self, box: BoxId, scanner: ScannerId, reason: Reason) {
-  proved require @may_send(box, scanner)
+  proved require @may_send(box, scanner) and @suits(scanner, box, reason)
 
   // The paper can only be in one place.
   proved require @places.get(box) == :returned
   claim @places[box] is :out(_) and @has_moved_only(box, old self)
+  claim every other: BoxId { @has_same_choices(other, old self, other) }
 
   // Staff may know something about a machine that the central node doesn't.
   is_pinned = reason is :ordered(:move(_) | :rescan)
@@ -409,6 +420,7 @@ fn Central.divide(edit self, box: BoxId) -> (BoxId, BoxId) {
   claim Int(result.0) == old @book.boxes.size and Int(result.1) == Int(result.0) + 1
   claim @book.boxes.size == old @book.boxes.size + 2
   claim @places[result.0] is :returned and @places[result.1] is :returned
+  claim @has_same_choices(result.0, old self, box) and @has_same_choices(result.1, old self, box)
 
   parts = @book.divide(box)
   @places[box] = :divided
@@ -419,6 +431,7 @@ fn Central.divide(edit self, box: BoxId) -> (BoxId, BoxId) {
 
 fn Central.withdraw(edit self, ticket: Ticket) {
   proved require @is_open(ticket)
+  claim @has_same_choices(ticket.box, old self, ticket.box)
 
   @close(ticket)
   @actions.push(:fetch(ticket))

@@ -4,11 +4,70 @@ part of central
 // scanner is fresh for a box if no result has been heard from it, good or held, for that box or for
 // any box that it came from.
 
+spec fn Central.is_fresh(self, scanner: ScannerId, box: BoxId) -> Bool {
+  every ticket in @register.issued { not (ticket.scanner == scanner and @has_heard(ticket, box)) }
+}
+
+// The ticket was for this box or one that it came from, and its result has arrived.
+spec fn Central.has_heard(self, ticket: Ticket, box: BoxId) -> Bool {
+  @book.is_in_lineage(Int(ticket.box), box)
+    and @book.boxes.get(Int(ticket.box)) is some(entry)
+    and entry.scans.has(ticket.number)
+}
+
+// The same scanners are ready for `box`, and fresh for it, as were for `was`.
+spec fn Central.has_same_choices(self, box: BoxId, before: Central, was: BoxId) -> Bool {
+  every scanner: ScannerId {
+    @is_fresh(scanner, box) == before.is_fresh(scanner, was)
+      and @is_ready(scanner) == before.is_ready(scanner)
+      and @may_send(box, scanner) == before.may_send(was, scanner)
+  }
+}
+
+// What has to be true of a scanner for a box to be sent there for this reason.
+spec fn Central.suits(self, scanner: ScannerId, box: BoxId, reason: Reason) -> Bool {
+  match reason {
+    :taken_from_behind(_) => @is_fresh(scanner, box)
+    :wrong_count | :ordered(:rescan) | :taken_from_trouble(_, _) => @is_second_opinion(scanner, box)
+      or every other: ScannerId { not @is_second_opinion(other, box) }
+    :ordered(:move(named)) => scanner == named
+    :ordered(:divide) | :next_on_shelf => true
+  }
+}
+
+spec fn Central.is_second_opinion(self, scanner: ScannerId, box: BoxId) -> Bool {
+  @is_ready(scanner) and @may_send(box, scanner) and @is_fresh(scanner, box)
+}
+
+spec fn Central.is_ready(self, scanner: ScannerId) -> Bool {
+  @stations.items.get(Int(scanner)) is some(station) and station.watch.health is :ready
+}
+
 // Returns the scanners that aren't fresh for a box.
 fn Central.readers_of(self, box: BoxId) -> Set<ScannerId> {
+  claim every scanner: ScannerId { result.has(scanner) == not @is_fresh(scanner, box) }
+
   var readers = Set<ScannerId>()
-  for id in @book.lineage(box) {
-    for number in @book.boxes[id].scans.tickets() { readers.add(@register.ticket(number).scanner) }
+  lineage = @book.lineage(box)
+  for at, id in lineage {
+    invariant every scanner in readers { not @is_fresh(scanner, box) }
+    invariant every ticket in @register.issued {
+      if lineage[..at].has(ticket.box) and @has_heard(ticket, box) { readers.has(ticket.scanner) }
+    }
+
+    numbers = @book.boxes[id].scans.tickets()
+    for done, number in numbers {
+      invariant every scanner in readers { not @is_fresh(scanner, box) }
+      invariant every ticket in @register.issued {
+        if (lineage[..at].has(ticket.box) and @has_heard(ticket, box))
+            or numbers[..done].has(ticket.number) {
+          readers.has(ticket.scanner)
+        }
+      }
+
+      prove @has_heard(@register.issued[number - 1], box)
+      readers.add(@register.ticket(number).scanner)
+    }
   }
 
   readers
@@ -17,6 +76,11 @@ fn Central.readers_of(self, box: BoxId) -> Set<ScannerId> {
 // Keeps the scanners that are ready and fresh. If there's none, it keeps them all, so that the box
 // still gets counted.
 fn Central.prefer_fresh(self, box: BoxId, scanners: [ScannerId]) -> List<ScannerId> {
+  claim every id in result { scanners.has(id) }
+  claim if any id in scanners { @is_ready(id) and @is_fresh(id, box) } {
+    every id in result { @is_ready(id) and @is_fresh(id, box) }
+  }
+
   readers = @readers_of(box)
   fresh = scanners.filter(id => @health(id) is :ready and not readers.has(id))
   if fresh.is_empty() { copy scanners } else { fresh }
@@ -24,6 +88,8 @@ fn Central.prefer_fresh(self, box: BoxId, scanners: [ScannerId]) -> List<Scanner
 
 // Returns the first two scanners that are fresh, without a search of what may be thousands.
 fn Central.first_two_fresh(self, box: BoxId, scanners: [ScannerId]) -> List<ScannerId> {
+  claim every id in result { scanners.has(id) and @is_fresh(id, box) }
+
   readers = @readers_of(box)
   var fresh = List<ScannerId>()
   for id in scanners {

@@ -143,15 +143,30 @@ pub fn Ledger.undivided_parts(self, id: BoxId) -> List<BoxId> {
 
 // Returns the boxes that this one came from, starting with its batch, and then the box itself.
 pub fn Ledger.lineage(self, id: BoxId) -> List<BoxId> {
+  claim every box: BoxId { result.has(box) == @is_in_lineage(Int(box), id) }
+
   label = @boxes[id].label
   var at = BoxId(label.batch), boxes = List<BoxId>()
   while at != id and @boxes[at].parts is some((front, back)) {
+    invariant @is_in_lineage(Int(at), id)
+    invariant every box: BoxId {
+      boxes.has(box) == (Int(box) < Int(at) and @is_in_lineage(Int(box), id))
+    }
+
     boxes.push(at)
     at = if @boxes[front].label.holds(label.first) { front } else { back }
   }
 
   boxes.push(id)
   boxes
+}
+
+// Two boxes share a sheet only if the later one came from the earlier.
+pub spec fn Ledger.is_in_lineage(self, at: Int, id: BoxId) -> Bool {
+  at <= Int(id)
+    and @boxes.get(at) is some(earlier)
+    and @boxes.get(Int(id)) is some(box)
+    and share_a_sheet(earlier.label, box.label)
 }
 
 pub fn Ledger.is_scanned(self, id: BoxId) -> Bool { @boxes[id].scans.accepted is not none }

@@ -62,6 +62,8 @@ pub fn Scans.has(self, ticket: Int) -> Bool {
 
 // Returns the ticket of every result, good or held.
 pub fn Scans.tickets(self) -> List<Int> {
+  claim every ticket: Int { result.has(ticket) == @has(ticket) }
+
   var tickets = @held.map(scan => scan.ticket) + @replaced.map(scan => scan.ticket)
   if @accepted is some(scan) { tickets.push(scan.ticket) }
   tickets
