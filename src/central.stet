@@ -96,6 +96,11 @@ pub type Central {
   claim every method except [divide, withdraw, close, recall, take_from_shelf] {
     @has_no_new_strays(old self)
   }
+  // Only an order takes a pinned box from a ready scanner. The last two exceptions are the steps
+  // that take any box back, so their callers answer for it.
+  claim every method except [take_order, obey, recall, withdraw, close] {
+    @has_left_pinned_boxes(old self)
+  }
   // Only a result changes any box's scans.
   claim every method except [receive, record] { @book.has_same_scans_as(old @book) }
   // A sheet that has been counted stays counted.
@@ -308,7 +313,7 @@ fn Central.is_idle(self, scanner: ScannerId) -> Bool {
 fn Central.hand_over(edit self, ticket: Ticket, takers: [ScannerId], reason: Reason) {
   proved require every taker in takers { @may_send(ticket.box, taker) }
   proved require every taker in takers { @suits(taker, ticket.box, reason) }
-  proved require @is_open(ticket)
+  proved require @is_open(ticket) and not (ticket.is_pinned and @is_ready(ticket.scanner))
   claim @has_moved_only(ticket.box, old self)
 
   first = takers.first() else return

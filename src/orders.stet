@@ -17,6 +17,11 @@ pub table Refusal | message: Str {
 pub fn Central.take_order(edit self, order: Order) -> List<Action> {
   claim confirms_only_kept(result, @book)
 
+  // The tickets of an order to move or rescan are pinned, and those of an order to divide aren't.
+  claim every ticket in @register.issued[old @register.issued.size..] {
+    ticket.is_pinned == (order.task is not :divide)
+  }
+
   @obey(order) catch refusal { @actions.push(:refuse(order, refusal)) }
   replace(edit @actions, [])
 }

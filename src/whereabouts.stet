@@ -103,6 +103,15 @@ spec fn Central.has_no_new_strays(self, before: Central) -> Bool {
   }
 }
 
+// Each pinned box at a ready scanner is still out on the same ticket, unless its result has come.
+spec fn Central.has_left_pinned_boxes(self, before: Central) -> Bool {
+  every ticket in before.register.issued {
+    if ticket.is_pinned and before.is_open(ticket) and @is_ready(ticket.scanner) {
+      @is_open(ticket) or @has_heard(ticket, ticket.box)
+    }
+  }
+}
+
 spec fn Central.has_moved_only(self, box: BoxId, before: Central) -> Bool {
   every at, place in before.places.items { at == Int(box) or @places.items.get(at) == place }
 }
