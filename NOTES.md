@@ -64,6 +64,3 @@
   result is confirmed.
 - A scenario's numbers have to fit in 32 bits. Of two `delay`, `loss` or `repeats` lines, the later
   applies to the whole night.
-- A candidate can't be named `(blank)`.
-- A line that sets up the night is refused after `at TIME`, and the message says that it can't be
-  given a time.

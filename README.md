@@ -27,11 +27,11 @@ with the simulator's own hand count, which shows mistakes that no node could see
 ## Scenarios
 Each line is one of these, and ends with LF or CR LF. `#` starts a comment. A name is one word, and is
 declared before it's used. Times look like `45s`, `10m` or `1h30m`, and count from the start of the
-night.
+night. The lines that set up the night can't be given a time.
 
 | Line | Meaning |
 |-|-|
-| `contest NAME CANDIDATE...` | A contest. Each sheet picks one candidate, or is blank. |
+| `contest NAME CANDIDATE...` | A contest. Each sheet picks one candidate, or is blank. No candidate may be named `(blank)`. |
 | `layout NAME CONTEST...` | A ballot layout, and the contests on it. |
 | `scanner NAME SPEED LAYOUT...` | A scanner, its sheets a minute, and the layouts it's configured for. |
 | `batch NUMBER LAYOUT SHEETS [actual SHEETS]` | A line of the intake record, and what's really in the box if that differs. |
@@ -50,10 +50,13 @@ night.
 Every trip of a box to a scanner has a numbered ticket, so the central node can tell a rescan from a
 delayed first scan. It records every result against its box, and works out the tally from that record.
 
+A rescan should be a second opinion, so it goes to a *fresh* scanner if one is ready. That's one from
+which no result has been heard, good or held, for that box or for any box that it came from.
+
 | Part | In src/ |
 |-|-|
 | What counts | labels, scans, ledger, tally |
-| The central node | central, orders, whereabouts, watch, tickets |
+| The central node | central, freshness, orders, whereabouts, watch, tickets |
 | A scanner | scanner |
 | The simulated world | night, network, messages, paper, scenario, county |
 | The command | main, parser, invent, report, history |
@@ -84,6 +87,11 @@ ones for its box. It has nothing else, and nothing twice.
 
 **Where boxes go**
 - Every ticket is for a scanner that's configured for the box's layout.
+- A box that's moved or divided because its scanner is behind goes only to fresh scanners.
+- When a box or its halves are sent on after a wrong count, an order to rescan, a jam or a silence,
+  each goes to a fresh scanner that's ready, if there's one with its layout.
+- A box that's out on the ticket of an order to move or rescan stays there until its result arrives,
+  unless its scanner is jammed or silent, or staff give an order.
 - In the central node's records, a box is out on at most one ticket, and a divided box on none.
 - A night doesn't end until each undivided box has a good scan, has had two wrong counts, or has a
   layout that no scanner reads. Nor does it end while the records have any box out, even a counted
@@ -100,8 +108,8 @@ night ever ends, or that the program never panics.
   fetch the boxes that its records say and do so, and each scan equals a hand count unless a fault
   spoiled it. src/audit.tests checks those nights for this, and checks their tallies a sheet at a time.
 - That the totals equal a hand count, on nights with a true intake record and no spoiled scan.
-- When boxes are moved or divided, that an order does what it asks, and how scanners and the network
-  behave.
+- When boxes are moved or divided, which of the permitted scanners gets one, that an order does what it
+  asks and touches no other box, and how scanners and the network behave.
 - Reading scenarios, and that the report prints the whole tally and review list, in order, with a true
   note on each held result.
 - Speed. Scripts run a night of four million sheets, and backlogs of thousands of boxes and scanners.
