@@ -1,37 +1,46 @@
 # Notes
 
 ## Open questions
-- **Should an order to rescan send a box back to the scanner that has it now?** That scanner is still
-  fresh if it hasn't reported on the box. So if it's the only fresh one that's ready, the box starts
-  again there, and stays even if that scanner is behind. The alternative is to send it to another
-  scanner that has read it before. Staff can get that today with an order to move.
+- **Can staff amend an empty part?** It's refused with "it's empty", like any other order for it, though
+  the ticket's list of an amendment's refusals doesn't have that one. They can refill it by amending
+  its batch. An empty *batch* can be amended and signed off, and other orders for it get "it's empty".
+- **Should an amendment send out a part that has no good scan, if a box that it came from counts in its
+  place?** It doesn't, since that part isn't outstanding. So the night can end without a scan of it.
+- **Where does a batch go if it's emptied on the shelf, and then refilled?** It has its old place on the
+  shelf. The alternative is to send it straight out, ahead of the batches that were before it.
 
 ## Rules that must always hold
-1. No sheet counts twice, and none goes missing: each is in the tally or in an outstanding box.
+1. No sheet counts twice, and none goes missing: each sheet in the intake record, as it's been amended,
+   is in the tally or in an outstanding box.
 2. A batch and its own subdivisions never both count.
 3. An accepted rescan replaces the earlier scan whole, whichever result arrives first.
-4. A result with the wrong sheet count never counts, and is held for review.
+4. A result with the wrong sheet count never counts, and is held for review. That's judged by the
+   record as it now stands, whenever the result was heard.
 5. A batch only goes to a scanner that's configured for its ballot layout.
-6. Once the jams and outages are over, every box is counted, unless it's held for review or no
-   scanner can read it.
+6. Once the jams and outages are over, every box is counted, unless it's empty, it's held for review or
+   no scanner can read it.
 7. A box is never moved for speed to a scanner that isn't fresh for it, nor away from where staff's
    order to move or rescan sent it. A scanner is *fresh* for a box if the central node has heard no
    result from it, good or held, for that box or for any box that it came from.
+8. Only an amendment takes a counted sheet out of the tally.
+9. A sign-off never changes the totals, and never covers a result or an amendment that came after it.
 
 ## Other rules
 - A late scan of a whole box counts until every part has a good scan, and then the parts replace it
   together. So the tally depends on which results have arrived, and not on their order.
 - A rescan that reads other votes counts at once, and the scan that it replaced is listed for review.
 - A good scan counts even if another scan found more sheets in that box.
-- Nothing ends a review. A held result stays on the list even after a rescan has counted its sheets,
-  and nobody can accept it or amend the intake record.
+- A held result stays on the list for review even after a rescan has counted its sheets, until an
+  amendment makes it good or staff sign its batch off.
 - A scanner reports only whole boxes. After a jam or an outage, it starts its box again.
 - A scanner sends its status every 15 s, and repeats a result every 20 s until it's confirmed.
 - A scanner is silent after 90 s with no newer status. Each time it comes back, it's given 90 s more.
 - Ready scanners are topped up to two boxes from the shelf, in the order of the intake record.
-- After a wrong count, an order to rescan, a jam or a silence, only fresh scanners are chosen from, if
-  one is ready and has the box's layout. Otherwise all are. An order to move or divide, and the shelf,
-  take no notice of which are fresh.
+- After a wrong count, an amendment, an order to rescan, a jam or a silence, only fresh scanners are
+  chosen from, if one is ready and has the box's layout. Otherwise all are. An order to move or divide,
+  and the shelf, take no notice of which are fresh.
+- The scanner that has a box is fresh until it reports on it, so an order to rescan may restart the box
+  there.
 - A jammed or silent scanner's boxes go to the least busy ready scanners that have their layout. If
   there's none, they stay.
 - A scanner is behind if a fresh, idle one would finish one of its boxes at least a minute sooner, and
@@ -53,14 +62,32 @@
   parts can still count.
 - The central node checks only the number of sheets. So it accepts a misread, or a misfeed that
   cancels out a surplus sheet, and the simulator's hand count shows the difference.
-- An order to rescan or move a divided box applies to all of its parts. Moving a box that's already
-  counted rescans it. An order that can't be carried out changes nothing, and is listed in the report.
+- An order to rescan or move a divided box applies to all of its parts that aren't empty. Moving a box
+  that's already counted rescans it. An order that can't be carried out changes nothing, and is listed
+  in the report.
 - A box that's out on the ticket of an order to move or rescan is neither moved nor divided because
   its scanner is behind. A jam, a silence or another order still takes it back, and its next ticket is
   an ordinary one unless that too comes from such an order. The tickets of an order to divide are
   ordinary.
+- An amendment names a batch, or a part that holds its batch's last recorded sheet, and changes the
+  batch's size by the difference. It's refused for any other part, or if the size is the same.
+- An amendment moves only the batch's end. Boxes stay divided at the same sheets, so sheets that are
+  added beyond a division go to the next part, even if the amendment named this one. The paper doesn't
+  change, so a scanner finds in each box what was there before.
+- A box that begins past its batch's end is *empty*, until an amendment refills it. It's taken back if
+  it's out, is never sent out, counted or outstanding, and needs no scan to cover it. Its latest scan of
+  no sheets is spare, and its held results have no closing note.
+- After an amendment, any other box that's out carries on, and one on the shelf keeps its place. The rest
+  of the batch's outstanding boxes are sent out as after a wrong count, in the order of their sheets,
+  unless two of a box's results are now wrong.
+- Whether a box is large enough to halve, where it's halved and how busy it makes a scanner all go by the
+  amended record.
+- The log shows each result that an amendment turns from held to good, or from good to held.
+- Staff can sign off a batch that has no outstanding box and has lines for review, even while a rescan is
+  out. Its lines move, unchanged, to "Signed off". The sign-off lapses when the batch is amended, or when
+  a result that isn't a repeat arrives for any of its boxes, even an empty one.
 - A cut or a stall affects the messages that would arrive during it, whenever they were sent.
 - The night ends when the scenario's last event has begun, no box is out or can be sent, and every
   result is confirmed.
-- A scenario's numbers have to fit in 32 bits. Of two `delay`, `loss` or `repeats` lines, the later
-  applies to the whole night.
+- A scenario's numbers have to fit in 32 bits, though amending a part can make its batch larger than
+  that. Of two `delay`, `loss` or `repeats` lines, the later applies to the whole night.
