@@ -20,21 +20,22 @@ pub fn checked_night(scenario: Scenario, seed: Int, until: Duration) -> Night {
 }
 
 // A result that has reached the central node.
-data Heard { ticket: Int, label: Label, is_good: Bool }
+data Heard { ticket: Int, label: Label, last: Int, is_good: Bool }
 
 fn results_heard(night: Night) -> List<Heard> {
   var heard = List<Heard>()
   for entry in night.journal {
     :acted(:confirm(ticket, sheets, _)) = entry.happening else continue
-    is_good = sheets == Int(ticket.label.last) - ticket.label.first + 1
-    heard.push_unique(Heard { ticket: ticket.number, label: ticket.label, is_good })
+    last = ticket.label.cut else Int(night.setup.intake[ticket.label.batch].sheets)
+    is_good = sheets == last - ticket.label.first + 1
+    heard.push_unique(Heard { ticket: ticket.number, label: ticket.label, last, is_good })
   }
 
   heard
 }
 
-fn is_read_by(result: Heard, batch: Int, sheet: u32) -> Bool {
-  result.label.batch == batch and result.label.first <= sheet <= result.label.last
+fn is_read_by(result: Heard, batch: Int, sheet: Int) -> Bool {
+  result.label.batch == batch and result.label.first <= sheet <= result.last
 }
 
 // Checks the tally a sheet at a time, from the results that were heard and not from the ancestry.
@@ -56,7 +57,7 @@ fn check_tally(night: Night) {
   // No scan counts once later ones have read all of its sheets.
   for result in counted {
     expect result.is_good
-    expect any sheet in result.label.first..=result.label.last {
+    expect any sheet in result.label.first..=result.last {
       not good.any(
         later => later.ticket > result.ticket and is_read_by(later, result.label.batch, sheet)
       )
@@ -74,6 +75,8 @@ fn has_layout(scenario: Scenario, scanner: ScannerId, label: Label) -> Bool {
   scenario.setup.scanners[Int(scanner)].layouts.has(scenario.setup.intake[label.batch].layout)
 }
 
+fn ends_before(one: Label, other: Label) -> Bool { one.cut is some(last) and last < other.first }
+
 // A sheet only goes to a scanner that can read it, and is never at two at once.
 fn check_trips(night: Night, scenario: Scenario) {
   var away = List<Ticket>()
@@ -84,8 +87,8 @@ fn check_trips(night: Night, scenario: Scenario) {
         expect has_layout(scenario, ticket.scanner, label)
         expect away.all(
           other => other.label.batch != label.batch
-            or other.label.last < label.first
-            or label.last < other.label.first
+            or ends_before(other.label, label)
+            or ends_before(label, other.label)
         )
         away.push(ticket)
       }

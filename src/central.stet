@@ -318,7 +318,7 @@ fn Central.hand_over(edit self, ticket: Ticket, takers: [ScannerId], reason: Rea
 
   first = takers.first() else return
   @withdraw(ticket)
-  if takers.get(1) is some(second) and ticket.label.sheets() >= min_sheets_to_divide {
+  if takers.get(1) is some(second) and @book.boxes[ticket.box].sheets() >= min_sheets_to_divide {
     (front, back) = @divide(ticket.box)
     @send(front, first, reason)
     @send(back, second, reason)
@@ -375,7 +375,9 @@ fn Central.best_scanners(self, layout: Str, avoid: ScannerId? = none) -> List<Sc
 }
 
 fn Central.workload(self, scanner: ScannerId) -> Duration {
-  sheets = @stations[scanner].open_tickets.sum(number => @register.ticket(number).label.sheets())
+  sheets = @stations[scanner].open_tickets.sum(
+    number => @book.boxes[@register.ticket(number).box].sheets()
+  )
   time_to_scan(sheets, @speed(scanner))
 }
 

@@ -1,5 +1,4 @@
 import ./county { Positive }
-import ./labels { Label }
 import ./messages { Status }
 import ./samples { ash, birch, cedar }
 
@@ -119,7 +118,7 @@ test "a late result for a divided box is filed under that box, however far off i
 }
 
 fn Central.hear_forecast(edit self, from: ScannerId, ticket: Int, time_left: Duration) {
-  sheets = u32(@register.ticket(ticket).label.sheets())
+  sheets = u32(@book.boxes[@register.ticket(ticket).box].sheets())
   forecasts = Map.of_pairs([(ticket, Forecast { sheets, time_left })])
   sequence = @stations[from].watch.latest.sequence + 1
   _ = @receive(0s, from, :status(Status { sequence, is_jammed: false, speed: 10, forecasts }))
@@ -306,7 +305,9 @@ type Which = Int where 0 <= it <= 8
 type Chore = rescan | move | divide | finish
 type Chores = List<(Which, Chore)> where it.size <= 12
 
-fn sheets_of(label: Label) -> List<Int> { List.filled_by(label.sheets(), at => label.first + at) }
+fn sheets_of(box: ledger.Entry) -> List<Int> {
+  List.filled_by(box.sheets(), at => box.label.first + at)
+}
 
 test "an order sends out each sheet of its box once, counted or not, and no others" (
   chores: Chores,
@@ -315,25 +316,25 @@ test "an order sends out each sheet of its box once, counted or not, and no othe
   _ = central.order("1", :divide)
   for (which, chore) in chores {
     box = BoxId(which % central.book.boxes.size)
-    label = copy central.book.boxes[box].label
+    entry = copy central.book.boxes[box]
     task: Task = match chore {
       :rescan => :rescan
       :move => :move(cedar)
-      :divide if central.places[box] is not :divided and label.sheets() >= 2 => :divide
+      :divide if central.places[box] is not :divided and entry.sheets() >= 2 => :divide
       :divide => continue
       :finish => {
-        if central.places[box] is :out(ticket) { _ = central.hear_result(ticket, label.sheets()) }
+        if central.places[box] is :out(ticket) { _ = central.hear_result(ticket, entry.sheets()) }
         continue
       }
     }
 
     var sent = List<Int>()
-    for action in central.take_order(Order { box: label.name, task }) {
+    for action in central.take_order(Order { box: entry.label.name, task }) {
       :deliver(ticket, _) = action else continue
       if task is :move(scanner) { expect ticket.scanner == scanner }
-      sent.append(sheets_of(ticket.label))
+      sent.append(sheets_of(central.book.boxes[ticket.box]))
     }
 
-    expect sent == sheets_of(label)
+    expect sent == sheets_of(entry)
   }
 }

@@ -109,7 +109,7 @@ fn add_family(
   )
   rows.push([
     "  ".repeat(depth) + box.label.name,
-    "{box.label.first}-{box.label.last}",
+    "{box.label.first}-{box.label.first + box.sheets() - 1}",
     scans.join(", "),
   ])
 

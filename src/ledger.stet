@@ -10,13 +10,21 @@ pub type BoxId = index of Ledger.boxes
 // A box keeps its entry after it's divided, since a result for it may still be on the network.
 pub data Entry { label: Label, scans: Scans, parts: (BoxId, BoxId)? = none }
 
+// How many sheets the intake record gives this box.
+pub fn Entry.sheets(self) -> Size { @scans.expected_sheets }
+
+pub spec fn Entry.holds(self, batch: Int, sheet: Size) -> Bool {
+  @label.batch == batch and @label.first <= sheet < @label.first + @sheets()
+}
+
 pub type Ledger { pub readonly intake: List<Batch>, pub readonly boxes: List<Entry> }
   // The first boxes are the batches as they came in.
   claim @intake.size <= @boxes.size
   claim every at, batch in @intake { is_whole_batch(@boxes[at].label, at, batch) }
-  // A batch is expected to have the sheets that the intake record gives it.
-  claim every at, batch in @intake { @boxes[at].scans.expected_sheets == batch.sheets }
-  claim every box in @boxes { box.scans.expected_sheets == box.label.sheets() }
+  // A box is expected to have the sheets that the intake record gives it.
+  claim every box in @boxes {
+    @intake.get(box.label.batch) is some(batch) and box.sheets() == box.label.sheets(batch.sheets)
+  }
   // A divided box's parts come after it, and share out its sheets.
   claim every at, box in @boxes {
     if box.parts is some((front, back)) {
@@ -27,9 +35,7 @@ pub type Ledger { pub readonly intake: List<Batch>, pub readonly boxes: List<Ent
   }
   // No box is an orphan. Each holds sheets of a batch that came in, and two boxes share a sheet
   // only if the later one came from the earlier.
-  claim every at, box in @boxes {
-    box.label.batch <= at and has_sheet(@intake, box.label.batch, box.label.last)
-  }
+  claim every at, box in @boxes { box.label.batch <= at and box.sheets() >= 1 }
   claim every at, box in @boxes {
     every later_at, later in @boxes {
       if at < later_at and share_a_sheet(box.label, later.label) {
@@ -43,17 +49,16 @@ pub type Ledger { pub readonly intake: List<Batch>, pub readonly boxes: List<Ent
   claim every method { @has_read_as_much_as(old self) }
 
 pub spec fn share_a_sheet(one: Label, other: Label) -> Bool {
-  one.batch == other.batch and one.first <= other.last and other.first <= one.last
+  one.batch == other.batch and (one.spans(other.first) or other.spans(one.first))
 }
 
 spec fn is_whole_batch(label: Label, at: Int, batch: Batch) -> Bool {
-  label.batch == at
-    and label.layout == batch.layout
-    and label.first == 1
-    and label.last == batch.sheets
+  label.batch == at and label.layout == batch.layout and label.first == 1 and label.cut is none
 }
 
-fn Entry.new(label: Label) -> Entry { Entry { label, scans: Scans.new(label.sheets()) } }
+fn Entry.new(label: Label, batch_size: Size) -> Entry {
+  Entry { label, scans: Scans.new(label.sheets(batch_size)) }
+}
 
 pub fn Ledger.new(intake: [Batch]) -> Ledger {
   claim result.intake == intake and result.boxes.size == intake.size
@@ -61,21 +66,15 @@ pub fn Ledger.new(intake: [Batch]) -> Ledger {
 
   var boxes = List<Entry>()
   for at, batch in intake {
-    name = "{batch.number}"
-    boxes.push(Entry.new(Label {
-      name,
-      batch: at,
-      layout: batch.layout,
-      first: 1,
-      last: batch.sheets,
-    }))
+    label = Label { name: "{batch.number}", batch: at, layout: batch.layout, first: 1 }
+    boxes.push(Entry.new(label, batch.sheets))
   }
 
   Ledger { intake: copy intake, boxes }
 }
 
 pub fn Ledger.divide(edit self, id: BoxId) -> (BoxId, BoxId) {
-  require @boxes[id].parts is none and @boxes[id].label.sheets() >= 2
+  require @boxes[id].parts is none and @boxes[id].sheets() >= 2
 
   // It adds two unscanned parts.
   claim Int(result.0) == old @boxes.size and Int(result.1) == old @boxes.size + 1
@@ -91,9 +90,10 @@ pub fn Ledger.divide(edit self, id: BoxId) -> (BoxId, BoxId) {
   }
 
   parts = (BoxId(@boxes.size), BoxId(@boxes.size + 1))
-  (front, back) = @boxes[id].label.halves()
-  @boxes.push(Entry.new(front))
-  @boxes.push(Entry.new(back))
+  batch_size = @intake[@boxes[id].label.batch].sheets
+  (front, back) = @boxes[id].label.halves(batch_size)
+  @boxes.push(Entry.new(front, batch_size))
+  @boxes.push(Entry.new(back, batch_size))
   @boxes[id].parts = parts
   parts
 }
@@ -154,7 +154,7 @@ pub fn Ledger.lineage(self, id: BoxId) -> List<BoxId> {
     }
 
     boxes.push(at)
-    at = if @boxes[front].label.holds(label.first) { front } else { back }
+    at = if @boxes[front].label.spans(label.first) { front } else { back }
   }
 
   boxes.push(id)
@@ -189,15 +189,14 @@ pub fn Ledger.is_covered(self, id: BoxId) -> Bool {
 pub fn Ledger.standing_for(self, id: BoxId) -> List<BoxId> {
   claim terminates
   decreases @boxes.size - Int(id)
-  spec whole = @boxes[id].label
+  spec whole = @boxes[id]
 
   claim every box in result { Int(id) <= Int(box) < @boxes.size }
 
   // Each sheet of the box is in exactly one of them, and they hold no other sheets.
   claim every batch: Int {
-    every sheet: u32 {
-      @times_listed(result, batch, sheet)
-        == if batch == whole.batch and whole.holds(sheet) { 1 } else { 0 }
+    every sheet: Size {
+      @times_listed(result, batch, sheet) == if whole.holds(batch, sheet) { 1 } else { 0 }
     }
   }
 
@@ -221,7 +220,8 @@ pub fn Ledger.standing_for(self, id: BoxId) -> List<BoxId> {
 
   // A box is outstanding only if no good scan of this box or its parts has read any of its sheets.
   claim every box in result {
-    is_within(@boxes[box].label, whole) and (@is_scanned(box) or @is_unread(box, from: Int(id)))
+    is_within(@boxes[box].label, whole.label)
+      and (@is_scanned(box) or @is_unread(box, from: Int(id)))
   }
 
   (front, back) = @boxes[id].parts else return [id]
@@ -236,7 +236,7 @@ pub fn Ledger.standing(self) -> List<BoxId> {
 
   // Every sheet in the intake record is in exactly one of these boxes, and they hold no others.
   claim every batch: Int {
-    every sheet: u32 {
+    every sheet: Size {
       @times_listed(result, batch, sheet) == if has_sheet(@intake, batch, sheet) { 1 } else { 0 }
     }
   }
@@ -255,7 +255,7 @@ pub fn Ledger.standing(self) -> List<BoxId> {
   var boxes = List<BoxId>()
   for next in 0..@intake.size {
     invariant every batch: Int {
-      every sheet: u32 {
+      every sheet: Size {
         @times_listed(boxes, batch, sheet)
           == if batch < next and has_sheet(@intake, batch, sheet) { 1 } else { 0 }
       }
@@ -273,27 +273,23 @@ pub fn Ledger.standing(self) -> List<BoxId> {
   boxes
 }
 
-pub spec fn has_sheet(intake: [Batch], batch: Int, sheet: u32) -> Bool {
+pub spec fn has_sheet(intake: [Batch], batch: Int, sheet: Size) -> Bool {
   0 <= batch < intake.size and 1 <= sheet <= intake[batch].sheets
 }
 
 // How many of these boxes hold this sheet of this batch.
-pub spec fn Ledger.times_listed(self, ids: [BoxId], batch: Int, sheet: u32) -> Int {
-  ids.count(
-    id => @boxes.get(Int(id)) is some(box) and box.label.batch == batch and box.label.holds(sheet)
-  )
+pub spec fn Ledger.times_listed(self, ids: [BoxId], batch: Int, sheet: Size) -> Int {
+  ids.count(id => @boxes.get(Int(id)) is some(box) and box.holds(batch, sheet))
 }
 
 // Says whether any scan with the right count has read this sheet, with no regard to the ancestry.
-pub spec fn Ledger.has_read(self, batch: Int, sheet: u32) -> Bool {
-  any box in @boxes {
-    box.scans.accepted is not none and box.label.batch == batch and box.label.holds(sheet)
-  }
+pub spec fn Ledger.has_read(self, batch: Int, sheet: Size) -> Bool {
+  any box in @boxes { box.scans.accepted is not none and box.holds(batch, sheet) }
 }
 
 pub spec fn Ledger.has_read_as_much_as(self, before: Ledger) -> Bool {
   every batch: Int {
-    every sheet: u32 {
+    every sheet: Size {
       if before.has_read(batch, sheet) { @has_read(batch, sheet) }
     }
   }
@@ -356,7 +352,9 @@ pub spec fn Ledger.is_subdivision(self, part: BoxId, whole: BoxId) -> Bool {
 }
 
 spec fn is_within(part: Label, whole: Label) -> Bool {
-  part.batch == whole.batch and whole.first <= part.first and part.last <= whole.last
+  part.batch == whole.batch
+    and whole.first <= part.first
+    and if whole.cut is some(last) { part.cut is some(cut) and cut <= last }
 }
 
 proof fn subdivision_repeats_a_sheet(ledger: Ledger, ids: [BoxId], part: BoxId, whole: BoxId) {

@@ -3,7 +3,7 @@ fn one_batch(sheets: county.Positive) -> Ledger {
 }
 
 fn Ledger.scan(edit self, id: BoxId, ticket: Int, missed: Int = 0) {
-  _ = @record(id, Scan { ticket, sheets: @boxes[id].label.sheets() - missed, votes: Map() })
+  _ = @record(id, Scan { ticket, sheets: @boxes[id].sheets() - missed, votes: Map() })
 }
 
 // Names the boxes that stand, with a question mark after each that's outstanding.
@@ -58,7 +58,7 @@ test "a counted sheet stays counted, and the order of results doesn't matter" (s
     match step {
       :divide(pick) => {
         id = BoxId(Int(pick) % ledger.boxes.size)
-        if ledger.boxes[id].parts is none and ledger.boxes[id].label.sheets() >= 2 {
+        if ledger.boxes[id].parts is none and ledger.boxes[id].sheets() >= 2 {
           expect ledger.divide(id) == unscanned.divide(id)
         }
       }
@@ -72,9 +72,8 @@ test "a counted sheet stays counted, and the order of results doesn't matter" (s
 
     var now_counted = Set<Int>()
     for id in ledger.standing().filter(id => ledger.is_scanned(id)) {
-      for sheet in ledger.boxes[id].label.first..=ledger.boxes[id].label.last {
-        expect now_counted.add(sheet)
-      }
+      box = ledger.boxes[id]
+      for at in 0..box.sheets() { expect now_counted.add(box.label.first + at) }
     }
 
     expect now_counted.has_all(counted)

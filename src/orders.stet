@@ -47,7 +47,7 @@ fn Central.obey(edit self, order: Order) {
     }
     :divide => {
       if @places[box] is :divided { fail Refusal.already_divided }
-      if label.sheets() < 2 { fail Refusal.single_sheet }
+      if @book.boxes[box].sheets() < 2 { fail Refusal.single_sheet }
       @recall(box)
       (front, back) = @divide(box)
       @send_to_best(front, :ordered(:divide))

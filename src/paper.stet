@@ -26,12 +26,11 @@ data PrintedContest { contest: Int, candidates: Int }
 pub fn Paper.stack_in(self, setup: County, label: Label) -> Stack {
   batch = setup.intake[label.batch]
   actual = @actual_sheets[label.batch]
-  sheets_before = min(label.first - 1, actual)
-  end = if label.last == batch.sheets { actual } else { min(label.last, actual) }
+  sheets_before = u32(min(label.first - 1, Int(actual)))
   Stack {
     batch_seed: (i128(@seed) << 32) + batch.number,
     sheets_before,
-    size: end - sheets_before,
+    size: u32(label.sheets(actual)),
     contests: setup.layouts[label.layout].map(contest => PrintedContest {
       contest,
       candidates: setup.contests[contest].candidates.size,

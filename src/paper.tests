@@ -16,7 +16,7 @@ test "dividing a box keeps its paper, whatever the intake record says" (
   setup = samples.county_with([("town", recorded)])
   paper = Paper { seed, actual_sheets: [actual] }
   whole = Ledger.new(setup.intake).boxes[BoxId(0)].label
-  (front, back) = whole.halves()
+  (front, back) = whole.halves(recorded)
 
   expect paper.stack_in(setup, whole).size == actual
   expect paper.stack_in(setup, whole).all_marks()

@@ -2,7 +2,6 @@
 import unicode
 import ./central { Central, Order }
 import ./county { County, blank_name }
-import ./labels { Label }
 import ./ledger { BoxId }
 import ./night { Night }
 import ./scans { Choice, Votes, votes_for }
@@ -11,7 +10,7 @@ import ./tally { Discrepancy, Tally, discrepancies }
 pub fn summary(night: Night) -> Text {
   book = night.central.book
   count = Tally.of(book)
-  counted = count.counted.sum(id => book.boxes[id].label.sheets())
+  counted = count.counted.sum(id => book.boxes[id].sheets())
   recorded = book.intake.sum(batch => Int(batch.sheets))
   state = if night.is_over() { "ended" } else { "was stopped" }
 
@@ -78,8 +77,8 @@ fn totals(setup: County, votes: Votes) -> List<Text> {
 fn outstanding(center: Central, count: Tally) -> List<Text> {
   var rows = List<List<Text>>()
   for id in count.outstanding {
-    label = center.book.boxes[id].label
-    rows.push([label.name, label.layout, sheets(label.sheets()), whereabouts(center, id)])
+    box = center.book.boxes[id]
+    rows.push([box.label.name, box.label.layout, sheets(box.sheets()), whereabouts(center, id)])
   }
 
   aligned(rows, [:left, :left, :right])
@@ -111,18 +110,19 @@ fn reviews(night: Night, count: Tally) -> List<Text> {
   discrepancies(book).map(found => {
     label = book.boxes[found.box].label
     has_uncounted =
-      uncounted.get(label.batch) is some(parts) and parts.any(part => label.holds(part.first))
-    "Box {label.name}, {finding(night, found, label, has_uncounted)}"
+      uncounted.get(label.batch) is some(parts) and parts.any(part => label.spans(part.first))
+    "Box {label.name}, {finding(night, found, has_uncounted)}"
   })
 }
 
-fn finding(night: Night, found: Discrepancy, label: Label, has_uncounted: Bool) -> Text {
+fn finding(night: Night, found: Discrepancy, has_uncounted: Bool) -> Text {
+  expected = night.central.book.boxes[found.box].sheets()
   register = night.central.register
   source =
     "ticket {found.scan.ticket} on {register.name_of(register.ticket(found.scan.ticket).scanner)}"
   match found.problem {
     :wrong_count => {
-      surplus = found.scan.sheets - label.sheets()
+      surplus = found.scan.sheets - expected
       note = if has_uncounted {
         ""
       } else if surplus > 0 {
@@ -131,7 +131,7 @@ fn finding(night: Night, found: Discrepancy, label: Label, has_uncounted: Bool) 
         " Its sheets count by another scan."
       }
 
-      "{source}: held, with {sheets(found.scan.sheets)} in place of {label.sheets().with_commas()}.{note}"
+      "{source}: held, with {sheets(found.scan.sheets)} in place of {expected.with_commas()}.{note}"
     }
     :different_votes(latest) => "{source}: replaced by a rescan that differs: {differences(night.setup, found.scan.votes, latest)}."
   }

@@ -37,8 +37,8 @@ test "the report has every total, outstanding box and discrepancy" (seed: Int, m
   outstanding = lines_under(report, "Outstanding boxes")
   expect outstanding.size == count.outstanding.size
   for at, id in count.outstanding {
-    label = book.boxes[id].label
-    expect outstanding[at].starts_with("{label.name} {label.layout} {label.sheets()} sheet")
+    box = book.boxes[id]
+    expect outstanding[at].starts_with("{box.label.name} {box.label.layout} {box.sheets()} sheet")
   }
 
   check_reviews(night)
@@ -51,10 +51,11 @@ fn check_reviews(night: Night) {
   expect for_review.size == discrepancies(book).size
   for at, found in discrepancies(book) {
     label = book.boxes[found.box].label
+    recorded = book.boxes[found.box].sheets()
     is_held = found.problem is :wrong_count
     var in_totals = 0
-    for sheet in label.first..=label.last {
-      if counted.any(box => box.batch == label.batch and box.holds(sheet)) { in_totals += 1 }
+    for sheet in label.first..label.first + recorded {
+      if counted.any(box => box.batch == label.batch and box.spans(sheet)) { in_totals += 1 }
     }
 
     expect for_review[at].starts_with("Box {label.name}, ticket {found.scan.ticket} on ")
@@ -62,7 +63,7 @@ fn check_reviews(night: Night) {
 
     // A reviewer is told not to worry only if the totals have every sheet that anyone knows of.
     expect for_review[at].ends_with("Its sheets count by another scan.")
-      == (is_held and in_totals >= label.sheets() and in_totals >= found.scan.sheets)
+      == (is_held and in_totals >= recorded and in_totals >= found.scan.sheets)
   }
 }
 

@@ -18,7 +18,7 @@ pub type Verdict =
   | repeated  // The network had delivered it before.
 
 pub type Scans {
-  pub readonly expected_sheets: Int,
+  pub readonly expected_sheets: Size,
   pub readonly accepted: Scan? = none,
   pub readonly replaced: List<Scan> = [],
   pub readonly held: List<Scan> = [],
@@ -38,7 +38,7 @@ pub spec fn times_in(scans: [Scan], ticket: Int) -> Int {
   scans.count(scan => scan.ticket == ticket)
 }
 
-pub fn Scans.new(expected_sheets: Int) -> Scans { Scans { expected_sheets } }
+pub fn Scans.new(expected_sheets: Size) -> Scans { Scans { expected_sheets } }
 
 pub spec fn Scans.is_empty(self) -> Bool {
   @accepted is none and @replaced.is_empty() and @held.is_empty()

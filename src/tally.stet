@@ -7,7 +7,7 @@ pub data Tally { counted: List<BoxId>, outstanding: List<BoxId>, votes: Votes }
 pub fn Tally.of(book: Ledger) -> Tally {
   // Every sheet in the intake record is counted once or is outstanding, and never both.
   claim every batch: Int {
-    every sheet: u32 {
+    every sheet: Size {
       book.times_listed(result.counted, batch, sheet)
           + book.times_listed(result.outstanding, batch, sheet)
         == if ledger.has_sheet(book.intake, batch, sheet) { 1 } else { 0 }
@@ -16,7 +16,7 @@ pub fn Tally.of(book: Ledger) -> Tally {
 
   // A sheet counts if any good scan has read it, and not otherwise.
   claim every batch: Int {
-    every sheet: u32 {
+    every sheet: Size {
       book.times_listed(result.counted, batch, sheet)
         == if book.has_read(batch, sheet) { 1 } else { 0 }
     }
@@ -32,7 +32,7 @@ pub fn Tally.of(book: Ledger) -> Tally {
 
   // A box counts only by a scan with the right number of sheets, and none with one is outstanding.
   claim every id in result.counted {
-    book.boxes[id].scans.accepted is some(scan) and scan.sheets == book.boxes[id].label.sheets()
+    book.boxes[id].scans.accepted is some(scan) and scan.sheets == book.boxes[id].sheets()
   }
 
   claim every id in result.outstanding { book.boxes[id].scans.accepted is none }
@@ -57,7 +57,7 @@ pub fn Tally.of(book: Ledger) -> Tally {
     }
 
     invariant every batch: Int {
-      every sheet: u32 {
+      every sheet: Size {
         book.times_listed(counted, batch, sheet) + book.times_listed(outstanding, batch, sheet)
           == book.times_listed(standing[..at], batch, sheet)
       }
