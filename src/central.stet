@@ -103,7 +103,7 @@ pub type Central {
   }
   // Only a result changes any box's scans.
   claim every method except [receive, record] { @book.has_same_scans_as(old @book) }
-  // A sheet that has been counted stays counted.
+  // A sheet that has been counted stays counted, unless its batch is amended.
   claim every method { @book.has_read_as_much_as(old @book) }
   // A ticket is never altered, so a late result still finds its box.
   claim every method {

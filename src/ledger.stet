@@ -3,7 +3,7 @@
 // late result could leave wrong.
 import ./county { Batch }
 import ./labels { Label }
-import ./scans { Choice, Scan, Scans, Verdict }
+import ./scans { Choice, Reversal, Scan, Scans, Verdict }
 
 pub type BoxId = index of Ledger.boxes
 
@@ -13,17 +13,31 @@ pub data Entry { label: Label, scans: Scans, parts: (BoxId, BoxId)? = none }
 // How many sheets the intake record gives this box.
 pub fn Entry.sheets(self) -> Size { @scans.expected_sheets }
 
+// An amendment has left this box past the end of its batch.
+pub fn Entry.is_empty(self) -> Bool { @sheets() == 0 }
+
 pub spec fn Entry.holds(self, batch: Int, sheet: Size) -> Bool {
   @label.batch == batch and @label.first <= sheet < @label.first + @sheets()
 }
 
-pub type Ledger { pub readonly intake: List<Batch>, pub readonly boxes: List<Entry> }
+// What the intake record now says of a batch.
+pub data Record { sheets: Size, times_amended: Size = 0 }
+
+pub type Ledger {
+  pub readonly intake: List<Batch>,  // as it came in
+  pub readonly records: List<Record>,
+  pub readonly boxes: List<Entry>,
+}
   // The first boxes are the batches as they came in.
-  claim @intake.size <= @boxes.size
+  claim @intake.size == @records.size <= @boxes.size
   claim every at, batch in @intake { is_whole_batch(@boxes[at].label, at, batch) }
-  // A box is expected to have the sheets that the intake record gives it.
+  // A box is expected to have the sheets that the intake record now gives it.
+  claim every at, batch in @intake {
+    @records[at].times_amended > 0 or @records[at].sheets == batch.sheets
+  }
   claim every box in @boxes {
-    @intake.get(box.label.batch) is some(batch) and box.sheets() == box.label.sheets(batch.sheets)
+    @records.get(box.label.batch) is some(record)
+      and box.sheets() == box.label.sheets(record.sheets)
   }
   // A divided box's parts come after it, and share out its sheets.
   claim every at, box in @boxes {
@@ -33,9 +47,9 @@ pub type Ledger { pub readonly intake: List<Batch>, pub readonly boxes: List<Ent
         and labels.is_divided_into(box.label, @boxes[front].label, @boxes[back].label)
     }
   }
-  // No box is an orphan. Each holds sheets of a batch that came in, and two boxes share a sheet
+  // No box is an orphan. Each lies in a batch that came in, and two boxes share a sheet
   // only if the later one came from the earlier.
-  claim every at, box in @boxes { box.label.batch <= at and box.sheets() >= 1 }
+  claim every at, box in @boxes { box.label.batch <= at }
   claim every at, box in @boxes {
     every later_at, later in @boxes {
       if at < later_at and share_a_sheet(box.label, later.label) {
@@ -45,7 +59,7 @@ pub type Ledger { pub readonly intake: List<Batch>, pub readonly boxes: List<Ent
       }
     }
   }
-  // Nothing undoes a good scan, so a sheet that has been counted stays counted.
+  // A sheet that has been counted stays counted, unless its batch is amended.
   claim every method { @has_read_as_much_as(old self) }
 
 pub spec fn share_a_sheet(one: Label, other: Label) -> Bool {
@@ -62,7 +76,11 @@ fn Entry.new(label: Label, batch_size: Size) -> Entry {
 
 pub fn Ledger.new(intake: [Batch]) -> Ledger {
   claim result.intake == intake and result.boxes.size == intake.size
-  claim every box in result.boxes { box.parts is none and box.scans.is_empty() }
+  claim every box in result.boxes {
+    box.parts is none and box.scans.is_empty() and not box.is_empty()
+  }
+
+  claim every record in result.records { record.times_amended == 0 }
 
   var boxes = List<Entry>()
   for at, batch in intake {
@@ -70,7 +88,11 @@ pub fn Ledger.new(intake: [Batch]) -> Ledger {
     boxes.push(Entry.new(label, batch.sheets))
   }
 
-  Ledger { intake: copy intake, boxes }
+  Ledger {
+    intake: copy intake,
+    records: intake.map(batch => Record { sheets: batch.sheets }),
+    boxes,
+  }
 }
 
 pub fn Ledger.divide(edit self, id: BoxId) -> (BoxId, BoxId) {
@@ -79,10 +101,12 @@ pub fn Ledger.divide(edit self, id: BoxId) -> (BoxId, BoxId) {
   // It adds two unscanned parts.
   claim Int(result.0) == old @boxes.size and Int(result.1) == old @boxes.size + 1
   claim @boxes.size == old @boxes.size + 2 and @boxes[id].parts == result
-  claim every part in @boxes[old @boxes.size..] { part.parts is none and part.scans.is_empty() }
+  claim every part in @boxes[old @boxes.size..] {
+    part.parts is none and part.scans.is_empty() and not part.is_empty()
+  }
 
   // Every box keeps its label and its scans, and no other is divided.
-  claim @intake == old @intake
+  claim @intake == old @intake and @records == old @records
   claim every at, was in old @boxes {
     @boxes[at].label == was.label
       and identical(@boxes[at].scans, was.scans)
@@ -90,7 +114,7 @@ pub fn Ledger.divide(edit self, id: BoxId) -> (BoxId, BoxId) {
   }
 
   parts = (BoxId(@boxes.size), BoxId(@boxes.size + 1))
-  batch_size = @intake[@boxes[id].label.batch].sheets
+  batch_size = @records[@boxes[id].label.batch].sheets
   (front, back) = @boxes[id].label.halves(batch_size)
   @boxes.push(Entry.new(front, batch_size))
   @boxes.push(Entry.new(back, batch_size))
@@ -106,37 +130,81 @@ pub fn Ledger.record(edit self, id: BoxId, scan: Scan) -> Verdict {
   @boxes[id].scans.record(scan)
 }
 
-pub spec fn Ledger.differs_only_in_scans_of(self, id: BoxId, before: Ledger) -> Bool {
-  @intake == before.intake and @boxes.size == before.boxes.size and every at, was in before.boxes {
-    @boxes[at].label == was.label
-      and @boxes[at].parts == was.parts
-      and (at == Int(id) or identical(@boxes[at].scans, was.scans))
+// Moves the end of a batch, and returns the results that are now judged differently, by ticket.
+pub fn Ledger.amend(edit self, batch: Size, sheets: Size) -> List<Reversal> {
+  claim @is_amended_from(old self, batch, sheets)
+
+  @records[batch] = Record { sheets, times_amended: @records[batch].times_amended + 1 }
+  var reversals = List<Reversal>()
+  for edit box in @boxes {
+    if box.label.batch == batch { reversals.append(box.scans.amend(box.label.sheets(sheets))) }
   }
+
+  reversals.sort_by(reversal => reversal.ticket)
+  reversals
 }
 
-// Boxes may have been divided since `before`, but no scan has been added, changed or lost.
-pub spec fn Ledger.has_same_scans_as(self, before: Ledger) -> Bool {
-  @intake == before.intake and @boxes.size >= before.boxes.size and every at, box in @boxes {
-    if at < before.boxes.size {
-      box.label == before.boxes[at].label and identical(box.scans, before.boxes[at].scans)
-    } else {
-      box.scans.is_empty()
+// The batch has its new size. Its boxes are divided as they were and have the same results, and no
+// other batch has changed.
+pub spec fn Ledger.is_amended_from(self, before: Ledger, batch: Int, sheets: Int) -> Bool {
+  @intake == before.intake
+    and @boxes.size == before.boxes.size
+    and (every at, was in before.records {
+      if at == batch {
+        @records[at].sheets == sheets and @records[at].times_amended == was.times_amended + 1
+      } else {
+        @records[at] == was
+      }
+    })
+    and every at, was in before.boxes {
+      @boxes[at].label == was.label
+        and @boxes[at].parts == was.parts
+        and @boxes[at].scans.has_same_results_as(was.scans)
+        and (was.label.batch == batch or identical(@boxes[at].scans, was.scans))
     }
-  }
+}
+
+pub spec fn Ledger.differs_only_in_scans_of(self, id: BoxId, before: Ledger) -> Bool {
+  @intake == before.intake
+    and @records == before.records
+    and @boxes.size == before.boxes.size
+    and every at, was in before.boxes {
+      @boxes[at].label == was.label
+        and @boxes[at].parts == was.parts
+        and (at == Int(id) or identical(@boxes[at].scans, was.scans))
+    }
+}
+
+// Boxes may have been divided since `before`, but nothing has been amended, and no scan has been
+// added, changed or lost.
+pub spec fn Ledger.has_same_scans_as(self, before: Ledger) -> Bool {
+  @intake == before.intake
+    and @records == before.records
+    and @boxes.size >= before.boxes.size
+    and every at, box in @boxes {
+      if at < before.boxes.size {
+        box.label == before.boxes[at].label and identical(box.scans, before.boxes[at].scans)
+      } else {
+        box.scans.is_empty()
+      }
+    }
 }
 
 pub fn Ledger.find(self, name: Str) -> BoxId? {
   BoxId(try @boxes.find_where(box => box.label.name == name))
 }
 
-// Returns the boxes that now hold this one's paper, which is just itself if it's undivided.
+// Returns the undivided boxes that now hold this one's recorded sheets, in their order.
 pub fn Ledger.undivided_parts(self, id: BoxId) -> List<BoxId> {
   claim terminates
   decreases @boxes.size - Int(id)
   claim every part in result {
-    Int(part) < @boxes.size and @boxes[part].label.layout == @boxes[id].label.layout
+    Int(part) < @boxes.size
+      and @boxes[part].label.layout == @boxes[id].label.layout
+      and not @boxes[part].is_empty()
   }
 
+  if @boxes[id].is_empty() { return [] }
   (front, back) = @boxes[id].parts else return [id]
   @undivided_parts(front) + @undivided_parts(back)
 }
@@ -171,13 +239,15 @@ pub spec fn Ledger.is_in_lineage(self, at: Int, id: BoxId) -> Bool {
 
 pub fn Ledger.is_scanned(self, id: BoxId) -> Bool { @boxes[id].scans.accepted is not none }
 
-// Says whether the scans of this box, or of its parts, cover all of its sheets.
+// Says whether the scans of this box, or of its parts, cover all of its sheets. An empty box needs
+// none.
 pub fn Ledger.is_covered(self, id: BoxId) -> Bool {
   claim result == @has_cover(id)
   claim terminates
   decreases @boxes.size - Int(id)
 
   @is_scanned(id)
+    or @boxes[id].is_empty()
     or (@boxes[id].parts is some((front, back)) and @is_covered(front) and @is_covered(back))
 }
 
@@ -191,7 +261,9 @@ pub fn Ledger.standing_for(self, id: BoxId) -> List<BoxId> {
   decreases @boxes.size - Int(id)
   spec whole = @boxes[id]
 
-  claim every box in result { Int(id) <= Int(box) < @boxes.size }
+  claim every box in result {
+    Int(id) <= Int(box) < @boxes.size and not @boxes[box].is_empty()
+  }
 
   // Each sheet of the box is in exactly one of them, and they hold no other sheets.
   claim every batch: Int {
@@ -206,7 +278,7 @@ pub fn Ledger.standing_for(self, id: BoxId) -> List<BoxId> {
     == if @boxes[id].parts is some((front, back)) {
       @is_scanned(id) and not (@has_cover(front) and @has_cover(back))
     } else {
-      true
+      not whole.is_empty()
     }
 
   claim @has_cover(id) == result.all(box => @is_scanned(box))
@@ -224,6 +296,7 @@ pub fn Ledger.standing_for(self, id: BoxId) -> List<BoxId> {
       and (@is_scanned(box) or @is_unread(box, from: Int(id)))
   }
 
+  if @boxes[id].is_empty() { return [] }
   (front, back) = @boxes[id].parts else return [id]
   if @is_scanned(id) and not (@is_covered(front) and @is_covered(back)) { return [id] }
 
@@ -232,12 +305,12 @@ pub fn Ledger.standing_for(self, id: BoxId) -> List<BoxId> {
 
 // Returns the boxes that stand for the whole intake, in its order.
 pub fn Ledger.standing(self) -> List<BoxId> {
-  claim every box in result { Int(box) < @boxes.size }
+  claim every box in result { Int(box) < @boxes.size and not @boxes[box].is_empty() }
 
   // Every sheet in the intake record is in exactly one of these boxes, and they hold no others.
   claim every batch: Int {
     every sheet: Size {
-      @times_listed(result, batch, sheet) == if has_sheet(@intake, batch, sheet) { 1 } else { 0 }
+      @times_listed(result, batch, sheet) == if @has_sheet(batch, sheet) { 1 } else { 0 }
     }
   }
 
@@ -257,7 +330,7 @@ pub fn Ledger.standing(self) -> List<BoxId> {
     invariant every batch: Int {
       every sheet: Size {
         @times_listed(boxes, batch, sheet)
-          == if batch < next and has_sheet(@intake, batch, sheet) { 1 } else { 0 }
+          == if batch < next and @has_sheet(batch, sheet) { 1 } else { 0 }
       }
     }
 
@@ -273,8 +346,9 @@ pub fn Ledger.standing(self) -> List<BoxId> {
   boxes
 }
 
-pub spec fn has_sheet(intake: [Batch], batch: Int, sheet: Size) -> Bool {
-  0 <= batch < intake.size and 1 <= sheet <= intake[batch].sheets
+// The intake record, as it now stands, has this sheet.
+pub spec fn Ledger.has_sheet(self, batch: Int, sheet: Size) -> Bool {
+  @records.get(batch) is some(record) and 1 <= sheet <= record.sheets
 }
 
 // How many of these boxes hold this sheet of this batch.
@@ -287,11 +361,16 @@ pub spec fn Ledger.has_read(self, batch: Int, sheet: Size) -> Bool {
   any box in @boxes { box.scans.accepted is not none and box.holds(batch, sheet) }
 }
 
+// Each batch has been amended since `before`, or else has every sheet read that it had then.
 pub spec fn Ledger.has_read_as_much_as(self, before: Ledger) -> Bool {
-  every batch: Int {
-    every sheet: Size {
-      if before.has_read(batch, sheet) { @has_read(batch, sheet) }
-    }
+  every batch, was in before.records {
+    @records.get(batch) is some(record)
+      and record.times_amended >= was.times_amended
+      and if record.times_amended == was.times_amended {
+        every sheet: Size {
+          if before.has_read(batch, sheet) { @has_read(batch, sheet) }
+        }
+      }
   }
 }
 
@@ -321,6 +400,7 @@ pub spec fn Ledger.latest_votes(self, id: BoxId, choice: Choice) -> Int {
   decreases max(@boxes.size - Int(id), 0)
 
   box = @boxes.get(Int(id)) else return 0
+  if box.is_empty() { return 0 }
   if box.parts is some((front, back)) and @has_given_way(id) {
     @latest_votes(front, choice) + @latest_votes(back, choice)
   } else {
@@ -334,6 +414,7 @@ pub spec fn Ledger.has_cover(self, id: BoxId) -> Bool {
 
   box = @boxes.get(Int(id)) else return false
   box.scans.accepted is not none
+    or box.is_empty()
     or (box.parts is some((front, back)) and @has_cover(front) and @has_cover(back))
 }
 
@@ -358,7 +439,10 @@ spec fn is_within(part: Label, whole: Label) -> Bool {
 }
 
 proof fn subdivision_repeats_a_sheet(ledger: Ledger, ids: [BoxId], part: BoxId, whole: BoxId) {
-  claim if ids.has(part) and ids.has(whole) and ledger.is_subdivision(part, whole) {
+  claim if ids.has(part)
+      and ids.has(whole)
+      and ledger.is_subdivision(part, whole)
+      and not ledger.boxes[part].is_empty() {
     ledger.times_listed(ids, ledger.boxes[part].label.batch, ledger.boxes[part].label.first) >= 2
   }
 }

@@ -49,6 +49,66 @@ test "a scan of the whole batch that comes after its parts changes nothing" {
 
 test "an empty intake has nothing outstanding" { expect Ledger.new([]).summary() == "" }
 
+fn Ledger.sizes(self) -> List<Size> { @boxes.map(box => box.sheets()) }
+
+test "an amendment moves only the end of its batch" {
+  var ledger =
+    Ledger.new([12, 13].map(number => Batch { number: u32(number), layout: "town", sheets: 10 }))
+  (front, _) = ledger.divide(whole)
+  _ = ledger.amend(0, 13)
+  expect ledger.sizes() == [13, 10, 5, 8]
+  _ = ledger.amend(0, 4)
+  expect ledger.sizes() == [4, 10, 4, 0] and ledger.summary() == "12.1? 13?"
+
+  // It's halved by its amended size, and its back half still ends where it did.
+  _ = ledger.divide(front)
+  _ = ledger.amend(0, 10)
+  expect ledger.sizes() == [10, 10, 5, 5, 2, 3]
+  _ = ledger.amend(0, 0)
+  expect ledger.sizes() == [0, 10, 0, 0, 0, 0] and ledger.summary() == "13?"
+}
+
+test "an empty part needs no scan to cover it, until it's refilled" {
+  var ledger = one_batch(10)
+  (front, _) = ledger.divide(whole)
+  ledger.scan(whole, 1, missed: 5)
+  _ = ledger.amend(0, 5)
+  expect ledger.summary() == "12"
+  ledger.scan(front, 2)
+  expect ledger.summary() == "12.1"
+  _ = ledger.amend(0, 6)
+  expect ledger.summary() == "12.1 12.2?"
+}
+
+type Sheets = Int where 0 <= it <= 6
+type Results = List<(u8, Sheets)> where it.size <= 12
+
+test "it doesn't matter whether a result comes before an amendment or after" (
+  results: Results,
+  sizes: [Sheets; 2],
+) {
+  var late = one_batch(4)
+  (_, back) = late.divide(whole)
+  _ = late.divide(back)
+  var early = copy late
+  _ = early.amend(0, sizes[1])
+  for ticket, (pick, sheets) in results {
+    if ticket == results.size / 2 { _ = late.amend(0, sizes[0]) }
+    scan = Scan { ticket, sheets, votes: Map() }
+    _ = early.record(BoxId(Int(pick) % 5), scan)
+    _ = late.record(BoxId(Int(pick) % 5), scan)
+  }
+
+  _ = late.amend(0, sizes[1])
+  expect late.summary() == early.summary()
+  for at, box in late.boxes {
+    other = early.boxes[at].scans
+    expect box.scans.accepted == other.accepted
+    expect box.scans.held.sorted_by(scan => scan.ticket) == other.held
+    expect box.scans.replaced.sorted_by(scan => scan.ticket) == other.replaced
+  }
+}
+
 type Step = divide(u8) | scan(u8) | misfeed(u8)
 
 test "a counted sheet stays counted, and the order of results doesn't matter" (steps: List<Step>) {

@@ -17,6 +17,9 @@ pub type Verdict =
   | held      // Its sheet count is wrong.
   | repeated  // The network had delivered it before.
 
+// A result that was held and is now good, or the other way around.
+pub data Reversal { ticket: Int, sheets: Int, verdict: Verdict }
+
 pub type Scans {
   pub readonly expected_sheets: Size,
   pub readonly accepted: Scan? = none,
@@ -93,6 +96,40 @@ pub fn Scans.record(edit self, scan: Scan) -> Verdict {
   earlier = replace(edit @accepted, scan) else return :accepted
   @replaced.push(earlier)
   :replaces
+}
+
+// Judges every result afresh, against a corrected sheet count.
+pub fn Scans.amend(edit self, expected_sheets: Size) -> List<Reversal> {
+  claim @expected_sheets == expected_sheets and @has_same_results_as(old self)
+  claim if expected_sheets == old @expected_sheets { identical(self, old self) }
+
+  if expected_sheets == @expected_sheets { return [] }
+  var results = @held + @replaced
+  if @accepted is some(scan) { results.push(scan) }
+
+  var good = results.filter(scan => scan.sheets == expected_sheets).sorted_by(scan => scan.ticket)
+  accepted = good.pop()
+  held = results.filter(scan => scan.sheets != expected_sheets)
+
+  var reversals = good.map(scan => reversal(scan, :outdated))
+  if accepted is some(scan) { reversals.push(reversal(scan, :accepted)) }
+  for scan in held {
+    if scan.sheets == @expected_sheets { reversals.push(reversal(scan, :held)) }
+  }
+
+  self = Scans { expected_sheets, accepted, replaced: good, held }
+  reversals
+}
+
+fn reversal(scan: Scan, verdict: Verdict) -> Reversal {
+  Reversal { ticket: scan.ticket, sheets: scan.sheets, verdict }
+}
+
+// No result has been added, changed or lost, though some may be judged differently.
+pub spec fn Scans.has_same_results_as(self, before: Scans) -> Bool {
+  (every ticket: Int { @has(ticket) == before.has(ticket) }) and every scan: Scan {
+    (@good() + @held).has(scan) == (before.good() + before.held).has(scan)
+  }
 }
 
 // All that a result does to its box's scans. Each function that passes a result on claims this.

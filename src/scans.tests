@@ -27,6 +27,20 @@ test "a rescan with too few or too many sheets is held, and the earlier scan sta
   expect scans.held == [rescan] and scans.accepted == scan_for(0, 1, 10)
 }
 
+test "an amendment judges every result again, and names those that it judges differently" {
+  var scans = Scans.new(10)
+  for (ticket, sheets) in [(4, 11), (1, 10), (2, 11), (3, 9)] {
+    _ = scans.record(scan_for(0, ticket, sheets))
+  }
+
+  expect scans.amend(10) == []
+  expect scans.amend(11).map(changed => (changed.ticket, changed.verdict.name)).sorted()
+    == [(1, "held"), (2, "outdated"), (4, "accepted")]
+  expect scans.accepted == scan_for(0, 4, 11) and scans.replaced == [scan_for(0, 2, 11)]
+  expect scans.held.map(scan => scan.ticket).sorted() == [1, 3]
+  expect scans.record(scan_for(0, 1, 10)) == :repeated
+}
+
 type TicketNumber = Int where 1 <= it <= 6
 
 test "the latest good scan stands, however results are ordered or repeated" (

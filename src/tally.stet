@@ -5,12 +5,12 @@ import ./scans { Choice, Scan, Votes, add_votes, are_same_votes, votes_for }
 pub data Tally { counted: List<BoxId>, outstanding: List<BoxId>, votes: Votes }
 
 pub fn Tally.of(book: Ledger) -> Tally {
-  // Every sheet in the intake record is counted once or is outstanding, and never both.
+  // Every sheet in the amended record is counted once or is outstanding, and never both.
   claim every batch: Int {
     every sheet: Size {
       book.times_listed(result.counted, batch, sheet)
           + book.times_listed(result.outstanding, batch, sheet)
-        == if ledger.has_sheet(book.intake, batch, sheet) { 1 } else { 0 }
+        == if book.has_sheet(batch, sheet) { 1 } else { 0 }
     }
   }
 
@@ -36,6 +36,9 @@ pub fn Tally.of(book: Ledger) -> Tally {
   }
 
   claim every id in result.outstanding { book.boxes[id].scans.accepted is none }
+
+  // An empty box is neither counted nor outstanding.
+  claim every id in result.counted + result.outstanding { not book.boxes[id].is_empty() }
 
   // What's outstanding is a box that really holds paper, and not one that's been divided.
   claim every id in result.outstanding { book.boxes[id].parts is none }
