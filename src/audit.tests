@@ -130,7 +130,7 @@ fn check_second_opinions(night: Night, scenario: Scenario) {
           :next_on_shelf => {}
           :ordered(_) if task != :rescan => {}
           :taken_from_behind(_) => expect fresh.has(ticket.scanner)
-          :ordered(_) | :wrong_count | :taken_from_trouble(_, _) =>
+          :ordered(_) | :wrong_count | :amended | :taken_from_trouble(_, _) =>
             expect fresh.has(ticket.scanner) or fresh.is_empty()
         }
       }

@@ -1,6 +1,6 @@
 // The rules that the central node follows. It knows only the county's setup and what scanners
 // report, and it acts only by the actions that it returns.
-part freshness, orders, whereabouts
+part amendments, freshness, orders, whereabouts
 
 import ./county { County, Positive, ScannerId, ScannerSetup }
 import ./ledger { BoxId, Ledger }
@@ -27,6 +27,7 @@ const min_time_saved = 1m
 pub type Reason =
   | next_on_shelf
   | wrong_count
+  | amended
   | taken_from_trouble(ScannerId, Health)
   | taken_from_behind(ScannerId)
   | ordered(Task)
@@ -38,6 +39,8 @@ pub type Action =
   | notice(ScannerId, Health)
   | refuse(Order, Refusal)
   | confirm(Ticket, sheets: Int, Verdict)  // A scanner is told that its result has arrived.
+  | amend(batch: Size, was: Size, sheets: Size)
+  | rejudge(Ticket, sheets: Int, Verdict)  // An amendment has made a result good, or held.
 
 pub type Place =
   | shelf  // It hasn't been sent anywhere yet.
@@ -52,7 +55,7 @@ pub type Central {
   pub readonly book: Ledger,
   pub readonly register: Register,
   pub readonly places: SideTable<BoxId, Place>,
-  shelves: Map<Text, Deque<BoxId>>,  // by layout, each in the order of the intake record
+  shelves: Map<Text, Deque<BoxId>>,  // by layout, in intake order, without empty batches
   stations: SideTable<ScannerId, Station>,
   actions: List<Action> = [],
 }
@@ -91,18 +94,20 @@ pub type Central {
   claim trips_are_open(@places.items, @stations.items, @register.issued, @book)
   claim open_tickets_are_out(@places.items, @stations.items, @register.issued)
   claim shelves_match_places(@places.items, @shelves, @book)
-  // No box is taken back and then forgotten. The exceptions are the steps that take one back, so
-  // their callers have to send it on.
-  claim every method except [divide, withdraw, close, recall, take_from_shelf] {
+  // No box is taken back and then forgotten. The exceptions are the steps that take one back
+  // or judge its results again, so their callers have to send it on.
+  claim every method except [divide, withdraw, close, recall, take_from_shelf, correct_record] {
     @has_no_new_strays(old self)
   }
   // Only an order takes a pinned box from a ready scanner. The last two exceptions are the steps
   // that take any box back, so their callers answer for it.
-  claim every method except [take_order, obey, recall, withdraw, close] {
+  claim every method except [take_order, obey, amend, recall, withdraw, close] {
     @has_left_pinned_boxes(old self)
   }
-  // Only a result changes any box's scans.
-  claim every method except [receive, record] { @book.has_same_scans_as(old @book) }
+  // Only a result or an amendment changes any box's scans.
+  claim every method except [receive, record, take_order, obey, amend, correct_record] {
+    @book.has_same_scans_as(old @book)
+  }
   // A sheet that has been counted stays counted, unless its batch is amended.
   claim every method { @book.has_read_as_much_as(old @book) }
   // A ticket is never altered, so a late result still finds its box.
@@ -353,8 +358,8 @@ fn Central.take_from_shelf(edit self, box: BoxId) {
 fn Central.next_on_shelf(self, scanner: ScannerId) -> BoxId? {
   claim match result {
     some(box) => @is_first_on_shelf(box) and @may_send(box, scanner)
-    none => every box: BoxId, _ in @book.boxes {
-      not (@places[box] is :shelf and @may_send(box, scanner))
+    none => every box: BoxId, entry in @book.boxes {
+      not (@places[box] is :shelf and not entry.is_empty() and @may_send(box, scanner))
     }
   }
 
@@ -391,7 +396,8 @@ fn Central.scanners(self) -> List<ScannerId> {
 
 fn Central.send_to_best(edit self, box: BoxId, reason: Reason, avoid: ScannerId? = none) {
   proved require @places.get(box) == :returned
-  proved require reason is :wrong_count | :ordered(:rescan | :divide)
+  proved require not @book.boxes[box].is_empty()
+  proved require reason is :wrong_count | :amended | :ordered(:rescan | :divide)
   claim @places[box] is :out(_) and @has_moved_only(box, old self)
 
   var scanners = @best_scanners(@book.boxes[box].label.layout, avoid)
@@ -408,8 +414,8 @@ spec fn Central.may_send(self, box: BoxId, scanner: ScannerId) -> Bool {
 fn Central.send(edit self, box: BoxId, scanner: ScannerId, reason: Reason) {
   proved require @may_send(box, scanner) and @suits(scanner, box, reason)
 
-  // The paper can only be in one place.
-  proved require @places.get(box) == :returned
+  // The paper can only be in one place, and an empty box is never sent out.
+  proved require @places.get(box) == :returned and not @book.boxes[box].is_empty()
   claim @places[box] is :out(_) and @has_moved_only(box, old self)
   claim every other: BoxId { @has_same_choices(other, old self, other) }
 
@@ -426,6 +432,7 @@ fn Central.divide(edit self, box: BoxId) -> (BoxId, BoxId) {
   claim @places[box] is :divided and @has_moved_only(box, old self)
   claim Int(result.0) == old @book.boxes.size and Int(result.1) == Int(result.0) + 1
   claim @book.boxes.size == old @book.boxes.size + 2
+  claim not @book.boxes[result.0].is_empty() and not @book.boxes[result.1].is_empty()
   claim @places[result.0] is :returned and @places[result.1] is :returned
   claim @has_same_choices(result.0, old self, box) and @has_same_choices(result.1, old self, box)
 

@@ -28,10 +28,12 @@ spec fn Central.has_same_choices(self, box: BoxId, before: Central, was: BoxId) 
 spec fn Central.suits(self, scanner: ScannerId, box: BoxId, reason: Reason) -> Bool {
   match reason {
     :taken_from_behind(_) => @is_fresh(scanner, box)
-    :wrong_count | :ordered(:rescan) | :taken_from_trouble(_, _) => @is_second_opinion(scanner, box)
-      or every other: ScannerId { not @is_second_opinion(other, box) }
+    :wrong_count | :amended | :ordered(:rescan) | :taken_from_trouble(_, _) => @is_second_opinion(
+      scanner, box,
+    ) or every other: ScannerId { not @is_second_opinion(other, box) }
     :ordered(:move(named)) => scanner == named
     :ordered(:divide) | :next_on_shelf => true
+    :ordered(:amend(_)) => false
   }
 }
 

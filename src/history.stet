@@ -3,6 +3,7 @@ import ./central { Action, Central, Reason }
 import ./ledger { BoxId }
 import ./night { Night }
 import ./report { aligned, clock, describe_order, section, sheets }
+import ./scans { Verdict }
 import ./scenario { Event }
 import ./tally { Tally }
 
@@ -49,17 +50,19 @@ fn describe_action(center: Central, action: Action) -> Text {
     :divide(box) => "box {center.book.boxes[box].label.name} is divided"
     :notice(scanner, health) => "{register.name_of(scanner)} is {health.name}"
     :refuse(_, refusal) => "the order is refused: {refusal.message}"
-    :confirm(ticket, count, verdict) => {
-      outcome = match verdict {
-        :accepted => "accepted"
-        :replaces => "accepted in place of the earlier scan"
-        :outdated => "already replaced by a rescan"
-        :held => "held for review"
-        :repeated => "a repeat"
-      }
+    :confirm(ticket, count, verdict) => "{register.name_of(ticket.scanner)} reports {sheets(count)} in box {ticket.label.name} on ticket {ticket.number}: {outcome(verdict)}"
+    :amend(batch, was, size) => "batch {center.book.intake[batch].number} now has {sheets(size)} in place of {was.with_commas()}"
+    :rejudge(ticket, count, verdict) => "{register.name_of(ticket.scanner)}'s result of {sheets(count)} in box {ticket.label.name} on ticket {ticket.number} is judged again: {outcome(verdict)}"
+  }
+}
 
-      "{register.name_of(ticket.scanner)} reports {sheets(count)} in box {ticket.label.name} on ticket {ticket.number}: {outcome}"
-    }
+fn outcome(verdict: Verdict) -> Str {
+  match verdict {
+    :accepted => "accepted"
+    :replaces => "accepted in place of the earlier scan"
+    :outdated => "already replaced by a rescan"
+    :held => "held for review"
+    :repeated => "a repeat"
   }
 }
 
@@ -68,6 +71,7 @@ fn why(center: Central, reason: Reason) -> Text {
     :next_on_shelf => ""
     :ordered(_) => ", as staff asked"
     :wrong_count => ", since its count was wrong"
+    :amended => ", since its batch was amended"
     :taken_from_trouble(scanner, health) =>
       ", since {center.register.name_of(scanner)} is {health.name}"
     :taken_from_behind(scanner) => ", since {center.register.name_of(scanner)} is behind"

@@ -239,6 +239,17 @@ pub spec fn Ledger.is_in_lineage(self, at: Int, id: BoxId) -> Bool {
 
 pub fn Ledger.is_scanned(self, id: BoxId) -> Bool { @boxes[id].scans.accepted is not none }
 
+// Says whether this box, or one that it came from, has a good scan. Its sheets then count.
+pub fn Ledger.is_read(self, id: BoxId) -> Bool {
+  claim result == @has_good_lineage(id)
+
+  @lineage(id).any(box => @is_scanned(box))
+}
+
+pub spec fn Ledger.has_good_lineage(self, id: BoxId) -> Bool {
+  any at, box in @boxes { @is_in_lineage(at, id) and box.scans.accepted is not none }
+}
+
 // Says whether the scans of this box, or of its parts, cover all of its sheets. An empty box needs
 // none.
 pub fn Ledger.is_covered(self, id: BoxId) -> Bool {

@@ -1,9 +1,9 @@
 part of central
 
 // Staff can have the central node rescan, move or divide a box, wherever it is. Such a box doesn't
-// wait on the shelf, but goes straight to a scanner.
+// wait on the shelf, but goes straight to a scanner. They can also amend the intake record.
 
-pub type Task = rescan | move(ScannerId) | divide
+pub type Task = rescan | move(ScannerId) | divide | amend(sheets: u32)
 pub data Order { box: Text, task: Task }
 
 pub table Refusal | message: Str {
@@ -12,14 +12,19 @@ pub table Refusal | message: Str {
   wrong_layout    | "that scanner isn't configured for its layout"
   already_divided | "it's already divided"
   single_sheet    | "it has only one sheet"
+  empty           | "it's empty"
+  not_at_end      | "it doesn't hold its batch's last sheet"
+  same_size       | "that's already its size"
 }
 
 pub fn Central.take_order(edit self, order: Order) -> List<Action> {
   claim confirms_only_kept(result, @book)
 
-  // The tickets of an order to move or rescan are pinned, and those of an order to divide aren't.
+  claim order.task is :amend(_) or @book.has_same_scans_as(old @book)
+
+  // The tickets of an order to move or rescan are pinned, and those of any other order aren't.
   claim every ticket in @register.issued[old @register.issued.size..] {
-    ticket.is_pinned == (order.task is not :divide)
+    ticket.is_pinned == (order.task is :move(_) | :rescan)
   }
 
   @obey(order) catch refusal { @actions.push(:refuse(order, refusal)) }
@@ -29,8 +34,10 @@ pub fn Central.take_order(edit self, order: Order) -> List<Action> {
 // Every refusal comes before the first change.
 fn Central.obey(edit self, order: Order) {
   box = @book.find(order.box) else fail Refusal.no_such_box
-  label = copy @book.boxes[box].label
-  if not @register.has_scanner_for(label.layout) { fail Refusal.no_scanner }
+  if order.task is :rescan | :move(_) | :divide {
+    if @book.boxes[box].is_empty() { fail Refusal.empty }
+    if not @register.has_scanner_for(@book.boxes[box].label.layout) { fail Refusal.no_scanner }
+  }
 
   match order.task {
     :rescan => for part in @book.undivided_parts(box) {
@@ -39,7 +46,10 @@ fn Central.obey(edit self, order: Order) {
       @send_to_best(part, :ordered(:rescan), avoid)
     }
     :move(scanner) => {
-      if not @register.can_scan(scanner, label.layout) { fail Refusal.wrong_layout }
+      if not @register.can_scan(scanner, @book.boxes[box].label.layout) {
+        fail Refusal.wrong_layout
+      }
+
       for part in @book.undivided_parts(box) {
         @recall(part)
         @send(part, scanner, :ordered(order.task))
@@ -53,6 +63,7 @@ fn Central.obey(edit self, order: Order) {
       @send_to_best(front, :ordered(:divide))
       @send_to_best(back, :ordered(:divide), avoid: @last_scanner(front))
     }
+    :amend(sheets) => @amend(box, sheets)
   }
 }
 

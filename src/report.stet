@@ -152,6 +152,7 @@ pub fn describe_order(center: Central, order: Order) -> Text {
     :rescan => "rescan box {order.box}"
     :move(scanner) => "move box {order.box} to {center.register.name_of(scanner)}"
     :divide => "divide box {order.box}"
+    :amend(count) => "amend box {order.box} to {sheets(count)}"
   }
 }
 

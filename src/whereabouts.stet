@@ -9,7 +9,8 @@ spec fn places_match_ledger(places: [Place], book: Ledger) -> Bool {
     and every at, place in places { (place is :divided) == (book.boxes[at].parts is not none) }
 }
 
-// A box that's out has an open ticket at its scanner, and that ticket's result is still to come.
+// A box that's out isn't empty. It has an open ticket at its scanner, and that ticket's result is
+// still to come.
 spec fn trips_are_open(
   places: [Place],
   stations: [Station],
@@ -23,6 +24,7 @@ spec fn trips_are_open(
         and stations.get(Int(ticket.scanner)) is some(station)
         and station.open_tickets.has(number)
         and book.boxes.get(at) is some(box)
+        and not box.is_empty()
         and not box.scans.has(number)
     }
   }
@@ -47,38 +49,52 @@ spec fn shelves_match_places(
 ) -> Bool {
   (every at, place in places {
     if place is :shelf {
-      book.boxes.get(at) is some(box)
+      at < book.intake.size
+        and book.boxes.get(at) is some(box)
         and shelves.get(box.label.layout) is some(shelf)
-        and any waiting in shelf { Int(waiting) == at }
+        and (box.is_empty() or any waiting in shelf { Int(waiting) == at })
     }
   })
     and every _, shelf in shelves {
       every box in shelf {
-        places.get(Int(box)) == :shelf and shelf.items().count_of(box) == 1
+        places.get(Int(box)) == :shelf
+          and book.boxes.get(Int(box)) is some(entry)
+          and not entry.is_empty()
+          and shelf.items().count_of(box) == 1
       }
     }
 }
 
-// A stray box is off the shelf and at no scanner, though it's neither scanned nor left for a
-// person.
+// A stray box is off the shelf and at no scanner, though it's neither scanned, excused nor left
+// for a person.
 pub spec fn Central.is_stray(self, at: Int) -> Bool {
   @places.items.get(at) == :returned
     and @book.boxes.get(at) is some(box)
     and box.scans.accepted is none
     and box.scans.held.size < 2
+    and not is_excused(@book, at)
+}
+
+// An amendment has left this box empty, or with its sheets counted by a box that it came from.
+spec fn is_excused(book: Ledger, at: Int) -> Bool {
+  book.boxes.get(at) is some(box)
+    and book.records.get(box.label.batch) is some(record)
+    and record.times_amended > 0
+    and (box.is_empty() or book.has_good_lineage(BoxId(at)))
 }
 
 pub spec fn Central.has_no_strays(self) -> Bool {
   every at in 0..@book.boxes.size { not @is_stray(at) }
 }
 
-// Each box that holds paper has a good scan, has had two wrong counts, or can't be read by any
-// scanner.
+// Each box that holds paper has a good scan, has had two wrong counts, is excused by an amendment,
+// or can't be read by any scanner.
 pub spec fn Central.has_dealt_with_every_box(self) -> Bool {
-  every box in @book.boxes {
+  every at, box in @book.boxes {
     box.parts is not none
       or box.scans.accepted is not none
       or box.scans.held.size >= 2
+      or is_excused(@book, at)
       or every scanner in @register.scanners { not scanner.layouts.has(box.label.layout) }
   }
 }
@@ -93,7 +109,9 @@ spec fn Central.has_nothing_for(self, scanner: Int) -> Bool {
     and station.open_tickets.is_empty()
     and @register.scanners.get(scanner) is some(setup)
     and every at, box in @book.boxes {
-      not (@places.items.get(at) == :shelf and setup.layouts.has(box.label.layout))
+      not (@places.items.get(at) == :shelf
+        and not box.is_empty()
+        and setup.layouts.has(box.label.layout))
     }
 }
 
