@@ -100,7 +100,7 @@ fn add_family(
   var fates = box.scans.held.map(scan => (scan.ticket, "held"))
   for scan in box.scans.replaced { fates.push((scan.ticket, "replaced")) }
   if box.scans.accepted is some(scan) {
-    // A good scan is spare if the box's parts, or a box that it came from, count in its place.
+    // A good scan is spare if the box is empty, or if its parts or a box that it came from count.
     fates.push((scan.ticket, if counted.has(id) { "counted" } else { "spare" }))
   }
 
@@ -113,7 +113,7 @@ fn add_family(
   )
   rows.push([
     "  ".repeat(depth) + box.label.name,
-    "{box.label.first}-{box.label.first + box.sheets() - 1}",
+    if box.is_empty() { "empty" } else { "{box.label.first}-{box.label.first + box.sheets() - 1}" },
     scans.join(", "),
   ])
 

@@ -80,3 +80,27 @@ test "the log says when a first scan arrives after its rescan" {
     "0:05:35   Ash reports 10 sheets in box 7 on ticket 1: already replaced by a rescan\n"
   )
 }
+
+test "the log shows an amendment, and each result that it judges differently" {
+  text = """
+    contest Levy Yes No
+    layout town Levy
+    scanner Ash 60 town
+    scanner Birch 60 town
+    batch 7 town 10 actual 11
+    delay 1s 1s
+    at 5m amend 7 11
+    at 6m amend 7 12
+    """
+  expect log(simulate_night(parser.parse(text), 1, 1h)).ends_with("""
+    0:05:00 * staff ask to amend box 7 to 11 sheets
+    0:05:00   batch 7 now has 11 sheets in place of 10
+    0:05:00   Ash's result of 11 sheets in box 7 on ticket 1 is judged again: already replaced by a rescan
+    0:05:00   Birch's result of 11 sheets in box 7 on ticket 2 is judged again: accepted
+    0:06:00 * staff ask to amend box 7 to 12 sheets
+    0:06:00   batch 7 now has 12 sheets in place of 11
+    0:06:00   Ash's result of 11 sheets in box 7 on ticket 1 is judged again: held for review
+    0:06:00   Birch's result of 11 sheets in box 7 on ticket 2 is judged again: held for review
+
+    """)
+}

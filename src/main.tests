@@ -208,3 +208,141 @@ test "a candidate can't be named (blank)" with scenarios {
     expect run_command("run -", input: input) == CommandResult { exit_code: 2, stderr }
   })
 }
+
+// Runs a night with one contest and two scanners, and expects all that it prints.
+fn expect_report(lines: Str, stdout: Str) {
+  input = "contest mayor ada bo\nlayout town mayor\ndelay 1s 1s\n{two_alike}{lines}"
+  with_tool(() => {
+    expect run_command("run - --ancestry", input: input) == CommandResult { stdout }
+  })
+}
+
+test "an amendment holds a counted result, and the box is rescanned" with scenarios {
+  lines = "batch 1 town 60 actual 61\nat 0s misfeed s1\nat 5m amend 1 61"
+  expect_report(lines, """
+    The night ended at 0:06:32, with 61 of 61 sheets counted.
+
+    Totals
+      mayor  ada      26
+             bo       35
+             (blank)   0
+
+    Outstanding boxes
+      None.
+
+    For review
+      Box 1, ticket 1 on s1: held, with 60 sheets in place of 61. Its sheets count by another scan.
+
+    Amendments
+      0:05:00 batch 1: 61 sheets in place of 60
+
+    The simulator's check
+      A hand count of the counted boxes gives the same totals.
+
+    Ancestry
+      1  1-61  #1 s1 held, #2 s2 counted
+
+    """)
+}
+
+test "only the last part of a batch can be amended" with scenarios {
+  lines = "batch 1 town 120 actual 125\nat 10s divide 1\nat 9m amend 1.1 59\nat 10m amend 1.2 65"
+  expect_report(lines, """
+    The night ended at 0:10:00, with 125 of 125 sheets counted.
+
+    Totals
+      mayor  ada      54
+             bo       69
+             (blank)   2
+
+    Outstanding boxes
+      None.
+
+    For review
+      None.
+
+    Amendments
+      0:10:00 batch 1: 125 sheets in place of 120
+
+    Refused orders
+      0:09:00 amend box 1.1 to 59 sheets: it doesn't hold its batch's last sheet
+
+    The simulator's check
+      A hand count of the counted boxes gives the same totals.
+
+    Ancestry
+      1      1-125
+        1.1  1-60    #2 s1 counted
+        1.2  61-125  #3 s2 replaced, #4 s1 counted
+
+    """)
+}
+
+test "a part that's past the amended end is empty" with scenarios {
+  lines = "batch 1 town 120 actual 50\nat 10s divide 1\nat 10m amend 1 50\nat 11m rescan 1.2"
+  expect_report(lines, """
+    The night ended at 0:11:00, with 50 of 50 sheets counted.
+
+    Totals
+      mayor  ada      22
+             bo       28
+             (blank)   0
+
+    Outstanding boxes
+      None.
+
+    For review
+      None.
+
+    Amendments
+      0:10:00 batch 1: 50 sheets in place of 120
+
+    Refused orders
+      0:11:00 rescan box 1.2: it's empty
+
+    The simulator's check
+      A hand count of the counted boxes gives the same totals.
+
+    Ancestry
+      1      1-50
+        1.1  1-50   #2 s1 replaced, #5 s2 counted
+        1.2  empty  #3 s2 replaced, #4 s1 spare
+
+    """)
+}
+
+test "a result that's heard after an amendment is judged by it" with scenarios {
+  lines = "batch 1 town 60 actual 61\nat 1m20s stall s1 40s\nat 1m50s amend 1 61"
+  expect_report(lines, """
+    The night ended at 0:02:01, with 61 of 61 sheets counted.
+
+    Totals
+      mayor  ada      26
+             bo       35
+             (blank)   0
+
+    Outstanding boxes
+      None.
+
+    For review
+      None.
+
+    Amendments
+      0:01:50 batch 1: 61 sheets in place of 60
+
+    The simulator's check
+      A hand count of the counted boxes gives the same totals.
+
+    Ancestry
+      1  1-61  #1 s1 counted
+
+    """)
+}
+
+test "a box can't be amended to fewer than no sheets" with scenarios {
+  with_tool(() => {
+    input = "contest mayor ada bo\nlayout town mayor\ndelay 1s 1s\n{two_alike}batch 1 town 60\nat 5m amend 1 -3\n"
+    stderr = "ballots: line 7: '-3' isn't a whole number from 0 to 4,294,967,295\n"
+    expect run_command("run -", input: input) == CommandResult { exit_code: 2, stderr }
+  })
+}

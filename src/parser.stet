@@ -70,6 +70,8 @@ fn Parser.event(self, words: [Str]) -> Event {
     ["rescan", box] => :order(Order { box: @box_name(box), task: :rescan })
     ["divide", box] => :order(Order { box: @box_name(box), task: :divide })
     ["move", box, scanner] => :order(Order { box: @box_name(box), task: :move(@scanner(scanner)) })
+    ["amend", box, sheets] =>
+      :order(Order { box: @box_name(box), task: :amend(whole_number(sheets, 0)) })
     ["contest" | "layout" | "scanner" | "batch" | "delay" | "loss" | "repeats", ..] =>
       refuse("'{words[0]}' sets up the night, so it can't be given a time")
     else => refuse(usage(words[0]))
@@ -90,6 +92,7 @@ fn usage(keyword: Str) -> Text {
     "misfeed" | "misread" => "expected: at TIME {keyword} SCANNER"
     "rescan" | "divide" => "expected: at TIME {keyword} BOX"
     "move" => "expected: at TIME move BOX SCANNER"
+    "amend" => "expected: at TIME amend BOX SHEETS"
     else => "unknown word '{keyword}'"
   }
 }

@@ -29,6 +29,7 @@ const other_lines = """
   at 3m rescan 01
   at 3m divide 2.1
   at 3m move 1.2.1 Birch
+  at 4m amend 2.2 0
   """
 
 test "every kind of line is read" {
@@ -43,6 +44,7 @@ test "every kind of line is read" {
     (3m, :order(Order { box: "1", task: :rescan })),
     (3m, :order(Order { box: "2.1", task: :divide })),
     (3m, :order(Order { box: "1.2.1", task: :move(birch) })),
+    (4m, :order(Order { box: "2.2", task: :amend(0) })),
   ]
   expect parse("{declarations}{other_lines}") == Scenario {
     setup: samples.county_with([("town", 200), ("rural", 50)]),
@@ -111,6 +113,9 @@ test complaint {
   "jam Ash 1m"                 => "11: expected: at TIME jam SCANNER LENGTH"
   "at 5m rescan 2.1"           => "11: there's no batch 2"
   "at 5m divide 1.3"           => "11: '1.3' isn't a box such as 12, 12.1 or 12.2.1"
+  "at 5m amend 1"              => "11: expected: at TIME amend BOX SHEETS"
+  "at 5m amend 2 10"           => "11: there's no batch 2"
+  "at 5m amend 1 4294967296"   => "11: '4294967296' isn't a whole number from 0 to 4,294,967,295"
   "at 5m batch 2 town 20"      => "11: 'batch' sets up the night, so it can't be given a time"
   "at 5m flood Ash"            => "11: unknown word 'flood'"
 }

@@ -11,14 +11,15 @@ pub fn summary(night: Night) -> Text {
   book = night.central.book
   count = Tally.of(book)
   counted = count.counted.sum(id => book.boxes[id].sheets())
-  recorded = book.intake.sum(batch => Int(batch.sheets))
+  recorded = book.records.sum(record => record.sheets)
   state = if night.is_over() { "ended" } else { "was stopped" }
 
   "The night {state} at {clock(night.now)}, with {counted.with_commas()} of {sheets(recorded)} counted.\n"
     + section("Totals", totals(night.setup, count.votes))
     + section("Outstanding boxes", outstanding(night.central, count))
     + section("For review", reviews(night, count))
-    + refused_orders(night)
+    + section_if_any("Amendments", amendments(night))
+    + section_if_any("Refused orders", refused_orders(night))
     + section("The simulator's check", hand_check(night, count))
 }
 
@@ -35,6 +36,10 @@ pub fn section(title: Str, lines: [Text]) -> Text {
   for line in lines { text.add("  {line}\n") }
   if lines.is_empty() { text.add("  None.\n") }
   text
+}
+
+fn section_if_any(title: Str, lines: [Text]) -> Text {
+  if lines.is_empty() { "" } else { section(title, lines) }
 }
 
 pub fn aligned(rows: [List<Text>], alignments: [unicode.Align] = []) -> List<Text> {
@@ -123,7 +128,7 @@ fn finding(night: Night, found: Discrepancy, has_uncounted: Bool) -> Text {
   match found.problem {
     :wrong_count => {
       surplus = found.scan.sheets - expected
-      note = if has_uncounted {
+      note = if has_uncounted or expected == 0 {
         ""
       } else if surplus > 0 {
         " Another scan counts in its place, which leaves {sheets(surplus)} unaccounted for."
@@ -137,14 +142,25 @@ fn finding(night: Night, found: Discrepancy, has_uncounted: Bool) -> Text {
   }
 }
 
-fn refused_orders(night: Night) -> Text {
+fn amendments(night: Night) -> List<Text> {
+  var lines = List<Text>()
+  for entry in night.journal {
+    :acted(:amend(batch, was, size)) = entry.happening else continue
+    number = night.setup.intake[batch].number
+    lines.push("{clock(entry.at)} batch {number}: {sheets(size)} in place of {was.with_commas()}")
+  }
+
+  lines
+}
+
+fn refused_orders(night: Night) -> List<Text> {
   var lines = List<Text>()
   for entry in night.journal {
     :acted(:refuse(order, refusal)) = entry.happening else continue
     lines.push("{clock(entry.at)} {describe_order(night.central, order)}: {refusal.message}")
   }
 
-  if lines.is_empty() { "" } else { section("Refused orders", lines) }
+  lines
 }
 
 pub fn describe_order(center: Central, order: Order) -> Text {

@@ -117,6 +117,29 @@ test "a surplus stays unaccounted for when a misfed rescan happens to match the 
   ]
 }
 
+test "an empty box isn't outstanding, and its held results have no closing note" {
+  report = report_of("batch 1 town 20\nat 0s divide 1\nat 5m amend 1.2 0")
+  expect report.starts_with("The night ended at 0:05:00, with 10 of 10 sheets counted.\n")
+  expect lines_under(report, "Outstanding boxes") == []
+  expect lines_under(report, "For review")
+    == ["Box 1.2, ticket 2 on Birch: held, with 10 sheets in place of 0."]
+}
+
+test "amendments are listed in the order that they were made" {
+  report = report_of("batch 7 town 1200\nbatch 3 town 5\nat 2s amend 7 1\nat 1s amend 3 0", 2s)
+  expect report.starts_with("The night was stopped at 0:00:02, with 0 of 1 sheet counted.\n")
+  expect lines_under(report, "Amendments")
+    == ["0:00:01 batch 3: 0 sheets in place of 5", "0:00:02 batch 7: 1 sheet in place of 1,200"]
+}
+
+test "an amendment doesn't change the paper in a box" {
+  report = report_of("batch 1 town 20\nat 0s divide 1\nat 1s amend 1 8")
+  expect lines_under(report, "For review") == [
+    "Box 1.1, ticket 1 on Ash: held, with 10 sheets in place of 8.",
+    "Box 1.1, ticket 3 on Birch: held, with 10 sheets in place of 8.",
+  ]
+}
+
 test "an outstanding box's scanner is only said to be in trouble if it is" {
   events = "batch 1 town 500\nat 0s cut Ash 1h\nat 0s cut Birch 1h"
   expect lines_under(report_of(events, 89s), "Outstanding boxes")
