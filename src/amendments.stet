@@ -44,6 +44,7 @@ fn Central.correct_record(edit self, batch: Size, sheets: Size) {
   claim @book.is_amended_from(old @book, batch, sheets) and @places.items == old @places.items
 
   @actions.push(:amend(batch, @book.records[batch].sheets, sheets))
+  if @book.signed_off.has(batch) { @actions.push(:lapse(batch)) }
   for reversal in @book.amend(batch, sheets) {
     @actions.push(:rejudge(@register.ticket(reversal.ticket), reversal.sheets, reversal.verdict))
   }

@@ -6,6 +6,7 @@ import ./county { County, Positive, ScannerId, ScannerSetup }
 import ./ledger { BoxId, Ledger }
 import ./messages { Forecast, Report, time_to_scan }
 import ./scans { Scan, Verdict }
+import ./tally { has_discrepancies }
 import ./tickets { Register, Ticket }
 import ./watch { Health, Watch }
 
@@ -41,6 +42,8 @@ pub type Action =
   | confirm(Ticket, sheets: Int, Verdict)  // A scanner is told that its result has arrived.
   | amend(batch: Size, was: Size, sheets: Size)
   | rejudge(Ticket, sheets: Int, Verdict)  // An amendment has made a result good, or held.
+  | sign_off(batch: Size)
+  | lapse(batch: Size)  // Its sign-off no longer holds.
 
 pub type Place =
   | shelf  // It hasn't been sent anywhere yet.
@@ -110,6 +113,10 @@ pub type Central {
   }
   // A sheet that has been counted stays counted, unless its batch is amended.
   claim every method { @book.has_read_as_much_as(old @book) }
+  // A sign-off never covers a result or an amendment that came after it.
+  claim every method except [take_order, obey, sign_off] {
+    @book.has_nothing_new_signed_off(old @book)
+  }
   // A ticket is never altered, so a late result still finds its box.
   claim every method {
     @register.scanners == old @register.scanners
@@ -203,8 +210,11 @@ fn Central.record(edit self, scan: Scan) {
   was_open = @places[ticket.box] == :out(ticket.number)
   if was_open { @close(ticket) }
 
+  batch = ticket.label.batch
+  was_signed_off = @book.signed_off.has(batch)
   verdict = @book.record(ticket.box, scan)
   @actions.push(:confirm(ticket, scan.sheets, verdict))
+  if was_signed_off and not @book.signed_off.has(batch) { @actions.push(:lapse(batch)) }
   if was_open and verdict is :held and @book.boxes[ticket.box].scans.held.size < max_wrong_counts {
     @send_to_best(ticket.box, :wrong_count, avoid: ticket.scanner)
   }

@@ -17,6 +17,8 @@ fn describe(actions: [Action]) -> Text {
       :confirm(ticket, _, verdict) => "#{ticket.number} {verdict.name}"
       :amend(_, was, sheets) => "{was} to {sheets}"
       :rejudge(ticket, _, verdict) => "#{ticket.number} now {verdict.name}"
+      :sign_off(_) => "signed off"
+      :lapse(_) => "lapse"
     })
     .join(", ")
 }
@@ -393,6 +395,49 @@ test "an amendment has to change the size of a box at the end of its batch" {
   expect central.order("1.2", :amend(5)) == "same_size"
   expect central.order("1", :amend(10)) == "same_size"
   expect central.order("1.2", :amend(4_294_967_295)) == "10 to 4294967300"
+}
+
+test "a batch is signed off only if it's fully counted, and has lines for review" {
+  var central = central_with([("town", 10), ("town", 10)])
+  _ = central.order("1", :divide)
+  _ = central.plan()
+  expect central.order("2", :sign) == "not_counted"
+  _ = central.hear_result(1, 5)
+  expect central.hear_result(2, 4) == "#2 held, #4 1.2 to Ash"
+  _ = central.hear_result(3, 10)
+  expect central.order("1", :sign) == "not_counted"
+  _ = central.hear_result(4, 5)
+  expect central.order("2", :sign) == "nothing_to_review"
+  expect central.order("1", :sign) == "signed off"
+  expect central.order("1", :sign) == "nothing_to_review"
+}
+
+test "an empty batch can be signed off" {
+  var central = rescan_at_birch(10)
+  expect central.order("1", :amend(0)) == "fetch #2, 10 to 0"
+  expect central.order("1", :sign) == "signed off"
+  expect central.hear_result(2, 10) == "#2 held, lapse"
+}
+
+test "a sign-off lapses only for an amendment or a new result in its own batch" {
+  var central = central_with([("town", 10), ("town", 10)])
+  _ = central.plan()
+  _ = central.hear_result(1, 9)
+  _ = central.hear_result(3, 10)
+  expect central.order("1", :sign) == "signed off"
+  expect central.hear_result(3, 10) == "#3 repeated"
+  expect central.hear_result(2, 10) == "#2 accepted"
+  expect central.order("2", :amend(0)) == "10 to 0, #2 now held"
+  expect central.order("1", :amend(10)) == "same_size"
+  expect central.order("1", :divide) == "divide, #4 1.1 to Ash, #5 1.2 to Birch"
+  expect central.book.signed_off.has(0)
+  if each(true, false) {
+    expect central.hear_result(5, 5) == "#5 accepted, lapse"
+  } else {
+    expect central.order("1", :amend(9)) == "10 to 9, lapse, #1 now accepted, #3 now held"
+  }
+
+  expect central.order("1", :sign) == "signed off"
 }
 
 type Which = Int where 0 <= it <= 8

@@ -53,6 +53,8 @@ fn describe_action(center: Central, action: Action) -> Text {
     :confirm(ticket, count, verdict) => "{register.name_of(ticket.scanner)} reports {sheets(count)} in box {ticket.label.name} on ticket {ticket.number}: {outcome(verdict)}"
     :amend(batch, was, size) => "batch {center.book.intake[batch].number} now has {sheets(size)} in place of {was.with_commas()}"
     :rejudge(ticket, count, verdict) => "{register.name_of(ticket.scanner)}'s result of {sheets(count)} in box {ticket.label.name} on ticket {ticket.number} is judged again: {outcome(verdict)}"
+    :sign_off(batch) => "batch {center.book.intake[batch].number} is signed off"
+    :lapse(batch) => "the sign-off of batch {center.book.intake[batch].number} lapses"
   }
 }
 

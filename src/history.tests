@@ -104,3 +104,25 @@ test "the log shows an amendment, and each result that it judges differently" {
 
     """)
 }
+
+test "the log shows each sign-off, and each lapse" {
+  text = """
+    contest Levy Yes No
+    layout town Levy
+    scanner Ash 60 town
+    batch 7 town 10
+    delay 1s 1s
+    at 0s misfeed Ash
+    at 5m sign 7
+    at 6m rescan 7
+    """
+  expect log(simulate_night(parser.parse(text), 1, 1h)).ends_with("""
+    0:05:00 * staff ask to sign off batch 7
+    0:05:00   batch 7 is signed off
+    0:06:00 * staff ask to rescan box 7
+    0:06:00   box 7 goes to Ash on ticket 3, as staff asked
+    0:06:40   Ash reports 10 sheets in box 7 on ticket 3: accepted in place of the earlier scan
+    0:06:40   the sign-off of batch 7 lapses
+
+    """)
+}

@@ -27,6 +27,7 @@ pub type Ledger {
   pub readonly intake: List<Batch>,  // as it came in
   pub readonly records: List<Record>,
   pub readonly boxes: List<Entry>,
+  pub readonly signed_off: Set<Size> = Set(),  // the batches whose discrepancies staff have settled
 }
   // The first boxes are the batches as they came in.
   claim @intake.size == @records.size <= @boxes.size
@@ -61,6 +62,8 @@ pub type Ledger {
   }
   // A sheet that has been counted stays counted, unless its batch is amended.
   claim every method { @has_read_as_much_as(old self) }
+  // A sign-off never covers a result or an amendment that came after it.
+  claim every method except [sign_off] { @has_nothing_new_signed_off(old self) }
 
 pub spec fn share_a_sheet(one: Label, other: Label) -> Bool {
   one.batch == other.batch and (one.spans(other.first) or other.spans(one.first))
@@ -81,6 +84,7 @@ pub fn Ledger.new(intake: [Batch]) -> Ledger {
   }
 
   claim every record in result.records { record.times_amended == 0 }
+  claim result.signed_off.is_empty()
 
   var boxes = List<Entry>()
   for at, batch in intake {
@@ -127,13 +131,22 @@ pub fn Ledger.record(edit self, id: BoxId, scan: Scan) -> Verdict {
   claim scans.is_verdict_on(scan, old @boxes[id].scans, result)
   claim @differs_only_in_scans_of(id, old self)
 
-  @boxes[id].scans.record(scan)
+  // A sign-off lapses only for a new result in its own batch.
+  claim every batch in old @signed_off {
+    @signed_off.has(batch) == (batch != @boxes[id].label.batch or result is :repeated)
+  }
+
+  verdict = @boxes[id].scans.record(scan)
+  if verdict is not :repeated { @signed_off.swap_remove(@boxes[id].label.batch) }
+  verdict
 }
 
 // Moves the end of a batch, and returns the results that are now judged differently, by ticket.
 pub fn Ledger.amend(edit self, batch: Size, sheets: Size) -> List<Reversal> {
   claim @is_amended_from(old self, batch, sheets)
+  claim every other in old @signed_off { @signed_off.has(other) == (other != batch) }
 
+  @signed_off.swap_remove(batch)
   @records[batch] = Record { sheets, times_amended: @records[batch].times_amended + 1 }
   var reversals = List<Reversal>()
   for edit box in @boxes {
@@ -161,6 +174,35 @@ pub spec fn Ledger.is_amended_from(self, before: Ledger, batch: Int, sheets: Int
         and @boxes[at].parts == was.parts
         and @boxes[at].scans.has_same_results_as(was.scans)
         and (was.label.batch == batch or identical(@boxes[at].scans, was.scans))
+    }
+}
+
+pub fn Ledger.sign_off(edit self, batch: Size) {
+  claim @is_signed_off_from(old self, batch)
+
+  @signed_off.add(batch)
+}
+
+// This batch has been signed off, and nothing else has changed.
+pub spec fn Ledger.is_signed_off_from(self, before: Ledger, batch: Size) -> Bool {
+  identical(self, Ledger { ..before, signed_off: @signed_off }) and every other: Size {
+    @signed_off.has(other) == (other == batch or before.signed_off.has(other))
+  }
+}
+
+// Each batch that's signed off already was, and hasn't been amended or had a result since.
+pub spec fn Ledger.has_nothing_new_signed_off(self, before: Ledger) -> Bool {
+  (every batch in @signed_off {
+    before.signed_off.has(batch) and @records.get(batch) == before.records.get(batch)
+  })
+    and every at, box in @boxes {
+      if @signed_off.has(box.label.batch) {
+        if before.boxes.get(at) is some(was) {
+          identical(box.scans, was.scans)
+        } else {
+          box.scans.is_empty()
+        }
+      }
     }
 }
 

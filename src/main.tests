@@ -346,3 +346,96 @@ test "a box can't be amended to fewer than no sheets" with scenarios {
     expect run_command("run -", input: input) == CommandResult { exit_code: 2, stderr }
   })
 }
+
+test "an amendment ends a review, which leaves nothing to sign off" with scenarios {
+  lines = "batch 1 town 60 actual 61\nat 10m amend 1 61\nat 11m amend 1 61\nat 12m sign 1"
+  expect_report(lines, """
+    The night ended at 0:12:00, with 61 of 61 sheets counted.
+
+    Totals
+      mayor  ada      26
+             bo       35
+             (blank)   0
+
+    Outstanding boxes
+      None.
+
+    For review
+      None.
+
+    Amendments
+      0:10:00 batch 1: 61 sheets in place of 60
+
+    Refused orders
+      0:11:00 amend box 1 to 61 sheets: that's already its size
+      0:12:00 sign off batch 1: it has nothing to review
+
+    The simulator's check
+      A hand count of the counted boxes gives the same totals.
+
+    Ancestry
+      1  1-61  #1 s1 replaced, #2 s2 counted
+
+    """)
+}
+
+test "a batch that's held after a wrong amendment can't be signed off" with scenarios {
+  lines = "batch 1 town 60\nat 5m amend 1 59\nat 8m sign 1"
+  expect_report(lines, """
+    The night ended at 0:08:00, with 0 of 59 sheets counted.
+
+    Totals
+      mayor  ada      0
+             bo       0
+             (blank)  0
+
+    Outstanding boxes
+      1  town  59 sheets  held for review
+
+    For review
+      Box 1, ticket 1 on s1: held, with 60 sheets in place of 59.
+      Box 1, ticket 2 on s2: held, with 60 sheets in place of 59.
+
+    Amendments
+      0:05:00 batch 1: 59 sheets in place of 60
+
+    Refused orders
+      0:08:00 sign off batch 1: it isn't fully counted
+
+    The simulator's check
+      A hand count of the counted boxes gives the same totals.
+
+    Ancestry
+      1  1-59  #1 s1 held, #2 s2 held
+
+    """)
+}
+
+test "a sign-off moves a batch's lines, until a new result comes" with scenarios {
+  lines = "batch 1 town 60\nbatch 2 town 30\nat 0s misfeed s1\nat 0s misfeed s2\nat 10m sign 1\nat 10m sign 2\nat 11m rescan 2"
+  expect_report(lines, """
+    The night ended at 0:12:01, with 90 of 90 sheets counted.
+
+    Totals
+      mayor  ada      38
+             bo       50
+             (blank)   2
+
+    Outstanding boxes
+      None.
+
+    For review
+      Box 2, ticket 2 on s2: held, with 29 sheets in place of 30. Its sheets count by another scan.
+
+    Signed off
+      Box 1, ticket 1 on s1: held, with 59 sheets in place of 60. Its sheets count by another scan.
+
+    The simulator's check
+      A hand count of the counted boxes gives the same totals.
+
+    Ancestry
+      1  1-60  #1 s1 held, #4 s2 counted
+      2  1-30  #2 s2 held, #3 s1 replaced, #5 s2 counted
+
+    """)
+}

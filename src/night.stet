@@ -121,7 +121,13 @@ fn Night.carry_out(edit self, take actions: List<Action>) {
       :confirm(ticket, _, _) =>
         @network.send(@now, Packet { link: ticket.scanner, message: :received(ticket.number) })
       // A label is all that it takes to find a part's paper.
-      :divide(_) | :notice(_, _) | :refuse(_, _) | :amend(_, _, _) | :rejudge(_, _, _) => {}
+      :divide(_)
+        | :notice(_, _)
+        | :refuse(_, _)
+        | :amend(_, _, _)
+        | :rejudge(_, _, _)
+        | :sign_off(_)
+        | :lapse(_) => {}
     }
   }
 }

@@ -1,26 +1,31 @@
 part of central
 
 // Staff can have the central node rescan, move or divide a box, wherever it is. Such a box doesn't
-// wait on the shelf, but goes straight to a scanner. They can also amend the intake record.
+// wait on the shelf, but goes straight to a scanner. They can also amend the intake record, and
+// sign off a batch's discrepancies.
 
-pub type Task = rescan | move(ScannerId) | divide | amend(sheets: u32)
+pub type Task = rescan | move(ScannerId) | divide | amend(sheets: u32) | sign
 pub data Order { box: Text, task: Task }
 
-pub table Refusal | message: Str {
-  no_such_box     | "there's no such box"
-  no_scanner      | "no scanner is configured for its layout"
-  wrong_layout    | "that scanner isn't configured for its layout"
-  already_divided | "it's already divided"
-  single_sheet    | "it has only one sheet"
-  empty           | "it's empty"
-  not_at_end      | "it doesn't hold its batch's last sheet"
-  same_size       | "that's already its size"
+pub table Refusal   | message: Str {
+  no_such_box       | "there's no such box"
+  no_scanner        | "no scanner is configured for its layout"
+  wrong_layout      | "that scanner isn't configured for its layout"
+  already_divided   | "it's already divided"
+  single_sheet      | "it has only one sheet"
+  empty             | "it's empty"
+  not_at_end        | "it doesn't hold its batch's last sheet"
+  same_size         | "that's already its size"
+  not_counted       | "it isn't fully counted"
+  nothing_to_review | "it has nothing to review"
 }
 
 pub fn Central.take_order(edit self, order: Order) -> List<Action> {
   claim confirms_only_kept(result, @book)
 
   claim order.task is :amend(_) or @book.has_same_scans_as(old @book)
+
+  claim order.task is :sign or @book.has_nothing_new_signed_off(old @book)
 
   // The tickets of an order to move or rescan are pinned, and those of any other order aren't.
   claim every ticket in @register.issued[old @register.issued.size..] {
@@ -64,7 +69,24 @@ fn Central.obey(edit self, order: Order) {
       @send_to_best(back, :ordered(:divide), avoid: @last_scanner(front))
     }
     :amend(sheets) => @amend(box, sheets)
+    :sign => @sign_off(@book.boxes[box].label.batch)
   }
+}
+
+fn Central.sign_off(edit self, batch: Size) {
+  claim if fails { identical(self, old self) }
+  claim if succeeds {
+    @book.is_signed_off_from(old @book, batch) and @book.has_cover(BoxId(batch))
+  }
+
+  whole = BoxId(batch)
+  if not @book.is_covered(whole) { fail Refusal.not_counted }
+  if @book.signed_off.has(batch) or not has_discrepancies(@book, whole) {
+    fail Refusal.nothing_to_review
+  }
+
+  @book.sign_off(batch)
+  @actions.push(:sign_off(batch))
 }
 
 fn Central.recall(edit self, box: BoxId) {

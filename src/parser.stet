@@ -72,6 +72,7 @@ fn Parser.event(self, words: [Str]) -> Event {
     ["move", box, scanner] => :order(Order { box: @box_name(box), task: :move(@scanner(scanner)) })
     ["amend", box, sheets] =>
       :order(Order { box: @box_name(box), task: :amend(whole_number(sheets, 0)) })
+    ["sign", batch] => :order(Order { box: @batch_name(batch), task: :sign })
     ["contest" | "layout" | "scanner" | "batch" | "delay" | "loss" | "repeats", ..] =>
       refuse("'{words[0]}' sets up the night, so it can't be given a time")
     else => refuse(usage(words[0]))
@@ -93,6 +94,7 @@ fn usage(keyword: Str) -> Text {
     "rescan" | "divide" => "expected: at TIME {keyword} BOX"
     "move" => "expected: at TIME move BOX SCANNER"
     "amend" => "expected: at TIME amend BOX SHEETS"
+    "sign" => "expected: at TIME sign BATCH"
     else => "unknown word '{keyword}'"
   }
 }
@@ -155,6 +157,15 @@ fn Parser.box_name(self, word: Str) -> Text {
   for half in pieces[1..] {
     if half is not "1" | "2" { refuse("'{word}' isn't a box such as 12, 12.1 or 12.2.1") }
     name.add(".{half}")
+  }
+
+  name
+}
+
+fn Parser.batch_name(self, word: Str) -> Text {
+  name = @box_name(word)
+  if name.has('.') {
+    refuse("'{word}' is a part, and only a whole batch can be signed off")
   }
 
   name

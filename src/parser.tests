@@ -30,6 +30,7 @@ const other_lines = """
   at 3m divide 2.1
   at 3m move 1.2.1 Birch
   at 4m amend 2.2 0
+  at 5m sign 02
   """
 
 test "every kind of line is read" {
@@ -45,6 +46,7 @@ test "every kind of line is read" {
     (3m, :order(Order { box: "2.1", task: :divide })),
     (3m, :order(Order { box: "1.2.1", task: :move(birch) })),
     (4m, :order(Order { box: "2.2", task: :amend(0) })),
+    (5m, :order(Order { box: "2", task: :sign })),
   ]
   expect parse("{declarations}{other_lines}") == Scenario {
     setup: samples.county_with([("town", 200), ("rural", 50)]),
@@ -116,6 +118,9 @@ test complaint {
   "at 5m amend 1"              => "11: expected: at TIME amend BOX SHEETS"
   "at 5m amend 2 10"           => "11: there's no batch 2"
   "at 5m amend 1 4294967296"   => "11: '4294967296' isn't a whole number from 0 to 4,294,967,295"
+  "at 5m sign 1 2"             => "11: expected: at TIME sign BATCH"
+  "at 5m sign 2"               => "11: there's no batch 2"
+  "at 5m sign 1.2"             => "11: '1.2' is a part, and only a whole batch can be signed off"
   "at 5m batch 2 town 20"      => "11: 'batch' sets up the night, so it can't be given a time"
   "at 5m flood Ash"            => "11: unknown word 'flood'"
 }

@@ -2,7 +2,7 @@
 import unicode
 import ./central { Central, Order }
 import ./county { County, blank_name }
-import ./ledger { BoxId }
+import ./ledger { BoxId, Ledger }
 import ./night { Night }
 import ./scans { Choice, Votes, votes_for }
 import ./tally { Discrepancy, Tally, discrepancies }
@@ -12,12 +12,16 @@ pub fn summary(night: Night) -> Text {
   count = Tally.of(book)
   counted = count.counted.sum(id => book.boxes[id].sheets())
   recorded = book.records.sum(record => record.sheets)
+  found = discrepancies(book)
+  signed_off = found.filter(item => is_signed_off(book, item))
+  for_review = found.filter(item => not is_signed_off(book, item))
   state = if night.is_over() { "ended" } else { "was stopped" }
 
   "The night {state} at {clock(night.now)}, with {counted.with_commas()} of {sheets(recorded)} counted.\n"
     + section("Totals", totals(night.setup, count.votes))
     + section("Outstanding boxes", outstanding(night.central, count))
-    + section("For review", reviews(night, count))
+    + section("For review", reviews(night, count, for_review))
+    + section_if_any("Signed off", reviews(night, count, signed_off))
     + section_if_any("Amendments", amendments(night))
     + section_if_any("Refused orders", refused_orders(night))
     + section("The simulator's check", hand_check(night, count))
@@ -109,10 +113,14 @@ fn whereabouts(center: Central, id: BoxId) -> Text {
   }
 }
 
-fn reviews(night: Night, count: Tally) -> List<Text> {
+fn is_signed_off(book: Ledger, item: Discrepancy) -> Bool {
+  book.signed_off.has(book.boxes[item.box].label.batch)
+}
+
+fn reviews(night: Night, count: Tally, items: [Discrepancy]) -> List<Text> {
   book = night.central.book
   uncounted = count.outstanding.map(id => copy book.boxes[id].label).group_by(label => label.batch)
-  discrepancies(book).map(found => {
+  items.map(found => {
     label = book.boxes[found.box].label
     has_uncounted =
       uncounted.get(label.batch) is some(parts) and parts.any(part => label.spans(part.first))
@@ -169,6 +177,7 @@ pub fn describe_order(center: Central, order: Order) -> Text {
     :move(scanner) => "move box {order.box} to {center.register.name_of(scanner)}"
     :divide => "divide box {order.box}"
     :amend(count) => "amend box {order.box} to {sheets(count)}"
+    :sign => "sign off batch {order.box}"
   }
 }
 

@@ -119,6 +119,16 @@ pub fn discrepancies(book: Ledger) -> List<Discrepancy> {
   found
 }
 
+// Says whether this box, or any that came from it, has a result that a person should look at.
+pub fn has_discrepancies(book: Ledger, id: BoxId) -> Bool {
+  claim terminates
+  decreases book.boxes.size - Int(id)
+
+  if not discrepancies_in(book, id).is_empty() { return true }
+  (front, back) = book.boxes[id].parts else return false
+  has_discrepancies(book, front) or has_discrepancies(book, back)
+}
+
 fn discrepancies_in(book: Ledger, box: BoxId) -> List<Discrepancy> {
   claim every scan in book.boxes[box].scans.held { lists_as_held(result, Int(box), scan.ticket) }
   claim lists_differing_scans(result, book, box)
