@@ -4,30 +4,33 @@ import ./county { ScannerId }
 import ./labels { Label }
 import ./night { Night, simulate_night }
 import ./paper { Paper }
+import ./replay
 import ./scenario { Scenario }
 import ./tally { Tally, discrepancies }
 import ./tickets { Ticket }
 
 pub fn checked_night(scenario: Scenario, seed: Int, until: Duration) -> Night {
   night = simulate_night(scenario, seed, until)
-  check_tally(night)
+  sizes = replay.checked_sizes(night)
+  check_tally(night, sizes)
   check_trips(night, scenario)
   check_second_opinions(night, scenario)
   check_orders_stand(night, scenario)
   check_scans(night, scenario, Paper { seed, actual_sheets: scenario.actual_sheets })
-  if night.is_over() { check_outstanding(night, scenario) }
+  if night.is_over() { check_outstanding(night, scenario, sizes) }
   night
 }
 
-// A result that has reached the central node.
+// A result that has reached the central node, judged by the batches' final sizes.
 data Heard { ticket: Int, label: Label, last: Int, is_good: Bool }
 
-fn results_heard(night: Night) -> List<Heard> {
+fn results_heard(night: Night, sizes: [Int]) -> List<Heard> {
   var heard = List<Heard>()
   for entry in night.journal {
     :acted(:confirm(ticket, sheets, _)) = entry.happening else continue
-    last = ticket.label.cut else Int(night.setup.intake[ticket.label.batch].sheets)
-    is_good = sheets == last - ticket.label.first + 1
+    size = sizes[ticket.label.batch]
+    last = min(ticket.label.cut else size, size)
+    is_good = sheets == max(last - ticket.label.first + 1, 0)
     heard.push_unique(Heard { ticket: ticket.number, label: ticket.label, last, is_good })
   }
 
@@ -39,16 +42,16 @@ fn is_read_by(result: Heard, batch: Int, sheet: Int) -> Bool {
 }
 
 // Checks the tally a sheet at a time, from the results that were heard and not from the ancestry.
-fn check_tally(night: Night) {
+fn check_tally(night: Night, sizes: [Int]) {
   book = night.central.book
-  heard = results_heard(night)
+  heard = results_heard(night, sizes)
   good = heard.filter(result => result.is_good)
   tickets = Tally.of(book).counted.filter_map(id => book.boxes[id].scans.accepted?.ticket)
   counted = heard.filter(result => tickets.has(result.ticket))
 
   // A sheet counts once if any good scan has read it, and otherwise not at all.
-  for at, batch in night.setup.intake {
-    for sheet in 1..=batch.sheets {
+  for at, size in sizes {
+    for sheet in 1..=size {
       expect counted.count(result => is_read_by(result, at, sheet))
         == if good.any(result => is_read_by(result, at, sheet)) { 1 } else { 0 }
     }
@@ -153,6 +156,7 @@ fn check_orders_stand(night: Night, scenario: Scenario) {
         is_ordered = scenario.script.any(
           scripted => scripted.at == entry.at
             and scripted.event is :order(order)
+            and order.task is not :sign
             and is_within(ticket.label, order.box)
         )
         expect is_ordered or not is_ready[Int(ticket.scanner)]
@@ -187,9 +191,9 @@ fn check_scans(night: Night, scenario: Scenario, paper: Paper) {
 }
 
 // A night only ends without a box if no scanner can read it, or its count was wrong twice.
-fn check_outstanding(night: Night, scenario: Scenario) {
+fn check_outstanding(night: Night, scenario: Scenario, sizes: [Int]) {
   book = night.central.book
-  wrong = results_heard(night).filter(result => not result.is_good)
+  wrong = results_heard(night, sizes).filter(result => not result.is_good)
   for id in Tally.of(book).outstanding {
     label = book.boxes[id].label
     expect wrong.count(result => result.label == label) >= 2

@@ -105,6 +105,13 @@ test "the log shows an amendment, and each result that it judges differently" {
     """)
 }
 
+test "the log says when a box goes out because of an amendment" {
+  text =
+    "contest Levy Yes No\nlayout town Levy\nscanner Ash 60 town\nbatch 7 town 10\nat 5m amend 7 9"
+  expect log(simulate_night(parser.parse(text), 1, 1h))
+    .contains("0:05:00   box 7 goes to Ash on ticket 2, since its batch was amended\n")
+}
+
 test "the log shows each sign-off, and each lapse" {
   text = """
     contest Levy Yes No

@@ -142,23 +142,15 @@ type Mishaps = List<(Seconds, Which, Mishap, Seconds)> where 8 <= it.size <= 24
 type Sheets = u32 where it <= 500
 type Truth = as_recorded | one_short | one_over | really(Sheets)
 
-fn miscounted_night(truths: [Truth; 5], mishaps: Mishaps, conditions: Conditions) -> Scenario {
-  script = mishaps.map(((at, which, mishap, amount)) => {
-    scanner = [ash, birch, cedar][which]
-    event: Event = match mishap {
-      :trouble(trouble) => event_for(scanner, trouble, amount)
-      :misfeed => :scanner_fault(scanner, :misfeed)
-      :misread => :scanner_fault(scanner, :misread)
-    }
+fn mishap_at(scanner: ScannerId, mishap: Mishap, amount: Seconds) -> Event {
+  match mishap {
+    :trouble(trouble) => event_for(scanner, trouble, amount)
+    :misfeed => :scanner_fault(scanner, :misfeed)
+    :misread => :scanner_fault(scanner, :misread)
+  }
+}
 
-    (1s * at, event)
-  })
-
-  var scenario = scenario_with(
-    [("town", 130), ("rural", 40), ("town", 101), ("overseas", 9), ("town", 1)],
-    script,
-  )
-  scenario.conditions = conditions
+fn misrecord(edit scenario: Scenario, truths: [Truth; 5]) {
   for at, edit actual in scenario.actual_sheets {
     match truths[at] {
       :as_recorded => {}
@@ -167,7 +159,21 @@ fn miscounted_night(truths: [Truth; 5], mishaps: Mishaps, conditions: Conditions
       :really(sheets) => actual = sheets
     }
   }
+}
 
+fn miscounted_night(truths: [Truth; 5], mishaps: Mishaps, conditions: Conditions) -> Scenario {
+  script = mishaps.map(
+    ((at, which, mishap, amount)) => (
+      1s * at,
+      mishap_at([ash, birch, cedar][which], mishap, amount),
+    )
+  )
+  var scenario = scenario_with(
+    [("town", 130), ("rural", 40), ("town", 101), ("overseas", 9), ("town", 1)],
+    script,
+  )
+  scenario.conditions = conditions
+  misrecord(edit scenario, truths)
   scenario
 }
 
@@ -185,4 +191,62 @@ test "the rules hold when staff orders meet wrong counts and misreads" (
   _ = audit.checked_night(scenario, seed, 1s * partway)
   night = audit.checked_night(scenario, seed, 12h)
   expect night.is_over()
+}
+
+type Target = Int where 0 <= it <= 1
+type Half = Int where 0 <= it <= 6
+type Amount = as_found | nudged(Which) | halved | emptied | grown
+type Chore = mishap(Mishap) | divide | amend(Amount) | amend_part(Half, Amount) | sign
+type Chores = List<(Seconds, Target, Which, Chore)> where 12 <= it.size <= 30
+
+// Chooses sizes that are likely to match a scan, or to end a batch at one of its divisions.
+fn size_near(found: u32, size: Amount) -> u32 {
+  match size {
+    :as_found => found
+    :nudged(by) => u32(max(Int(found) + by - 1, 0))
+    :halved => (found + 1) / 2
+    :emptied => 0
+    :grown => found + 100
+  }
+}
+
+test "the rules hold when amendments and sign-offs meet every other trouble" (
+  seed: Int,
+  truths: [Truth; 5],
+  chores: Chores,
+  loss: Rate,
+  repeats: Rate,
+  max_delay: Rate,
+  partway: Seconds,
+) {
+  var scenario = scenario_with([("town", 104), ("town", 8), ("rural", 5)], [])
+  scenario.conditions = Conditions { min_delay: 0s, max_delay: 1s * max_delay, loss, repeats }
+  misrecord(edit scenario, truths)
+  var now = 0s
+  for (wait, batch, which, chore) in chores {
+    now += 1s * (wait % 150)
+    whole = "{batch + 1}"
+    actual = scenario.actual_sheets[batch]
+    event: Event = match chore {
+      :mishap(mishap) => mishap_at([ash, birch, cedar][which], mishap, wait)
+      :divide => :order(Order { box: whole + ["", ".1", ".2"][which], task: :divide })
+      :amend(size) => :order(Order { box: whole, task: :amend(size_near(actual, size)) })
+      :amend_part(half, size) => :order(Order {
+        box: whole + [".1", ".2", ".2", ".1.2", ".2.1", ".2.2", ".2.2"][half],
+        task: :amend(size_near(actual / 2, size)),
+      })
+      :sign => :order(Order { box: whole, task: :sign })
+    }
+
+    scenario.script.push(Scripted { at: now, event })
+  }
+
+  _ = audit.checked_night(scenario, seed, 1s * partway)
+  night = audit.checked_night(scenario, seed, 12h)
+  expect night.is_over()
+
+  // Sign-offs change nothing but the lists for review.
+  scenario.script.retain(scripted => not (scripted.event is :order(order) and order.task is :sign))
+  unsigned = simulate_night(scenario, seed, 12h)
+  expect Tally.of(unsigned.central.book) == Tally.of(night.central.book)
 }

@@ -63,7 +63,7 @@ fn check_reviews(night: Night) {
 
     // A reviewer is told not to worry only if the totals have every sheet that anyone knows of.
     expect for_review[at].ends_with("Its sheets count by another scan.")
-      == (is_held and in_totals >= recorded and in_totals >= found.scan.sheets)
+      == (is_held and in_totals >= recorded > 0 and in_totals >= found.scan.sheets)
   }
 }
 
@@ -71,24 +71,55 @@ type Actual = Int where 2 <= it <= 6
 type Step = misfeed_ash | misfeed_birch | rescan | divide | divide_back_half
 type Steps = List<Step> where it.size <= 8
 
+fn event_for(step: Step) -> Str {
+  match step {
+    :misfeed_ash => "misfeed Ash"
+    :misfeed_birch => "misfeed Birch"
+    :rescan => "rescan 1"
+    :divide => "divide 1"
+    :divide_back_half => "divide 1.2"
+  }
+}
+
 test "the review list is true when misfeeds meet a wrong intake record" (
   actual: Actual,
   steps: Steps,
 ) {
   var events = "batch 1 town 4 actual {actual}\n"
-  for at, step in steps {
-    event = match step {
-      :misfeed_ash => "misfeed Ash"
-      :misfeed_birch => "misfeed Birch"
-      :rescan => "rescan 1"
-      :divide => "divide 1"
-      :divide_back_half => "divide 1.2"
+  for at, step in steps { events.add("at {at}m {event_for(step)}\n") }
+  check_reviews(night_of(events))
+}
+
+type Recount = Int where 0 <= it <= 6
+type Paperwork = step(Step) | amend(Recount)
+type Papers = List<Paperwork> where it.size <= 8
+
+test "a sign-off moves its batch's lines, unchanged and in order, and no others" (
+  actual: Actual,
+  papers: Papers,
+) {
+  var events = "batch 1 town 4 actual {actual}\nbatch 2 town 3 actual 2\n"
+  for at, paper in papers {
+    event = match paper {
+      :step(step) => event_for(step)
+      :amend(sheets) => "amend 1 {sheets}"
     }
 
     events.add("at {at}m {event}\n")
   }
 
-  check_reviews(night_of(events))
+  night = night_of(events)
+  check_reviews(night)
+  before = summary(night)
+  after = report_of("{events}at 30m sign 1")
+  lines = lines_under(before, "For review")
+  own = lines.filter(line => line.starts_with("Box 1"))
+  if own.is_empty() or lines_under(before, "Outstanding boxes").any(box => box.starts_with("1")) {
+    expect lines_under(after, "For review") == lines and not after.contains("Signed off")
+  } else {
+    expect lines_under(after, "Signed off") == own
+    expect lines_under(after, "For review") == lines[own.size..]
+  }
 }
 
 fn night_of(events: Str, until: Duration = 1h) -> Night {
@@ -130,6 +161,23 @@ test "amendments are listed in the order that they were made" {
   expect report.starts_with("The night was stopped at 0:00:02, with 0 of 1 sheet counted.\n")
   expect lines_under(report, "Amendments")
     == ["0:00:01 batch 3: 0 sheets in place of 5", "0:00:02 batch 7: 1 sheet in place of 1,200"]
+}
+
+test "the new sections come between the review list and the refused orders" {
+  report = report_of("batch 1 town 5\nat 5m amend 1 0\nat 6m sign 1\nat 7m sign 1")
+  expect report.contains("""
+    For review
+      None.
+
+    Signed off
+      Box 1, ticket 1 on Ash: held, with 5 sheets in place of 0.
+
+    Amendments
+      0:05:00 batch 1: 0 sheets in place of 5
+
+    Refused orders
+      0:07:00 sign off batch 1: it has nothing to review
+    """)
 }
 
 test "an amendment doesn't change the paper in a box" {
