@@ -4,6 +4,7 @@ part of central
 
 fn Central.amend(edit self, box: BoxId, sheets: u32) {
   claim if fails { identical(self, old self) }
+  claim @has_pinned_new_tickets(old self, false)
   claim if succeeds {
     @book.is_amended_from(
       old @book,
@@ -13,34 +14,52 @@ fn Central.amend(edit self, box: BoxId, sheets: u32) {
   }
 
   label = copy @book.boxes[box].label
-  whole = BoxId(label.batch)
   was = @book.records[label.batch].sheets
   size = label.first - 1 + sheets
 
   // An empty batch can be amended, since nothing else could refill it.
-  if box != whole {
+  if box != BoxId(label.batch) {
     if @book.boxes[box].is_empty() { fail Refusal.empty }
     if not label.spans(was) { fail Refusal.not_at_end }
   }
 
   if size == was { fail Refusal.same_size }
 
-  for part in @book.undivided_parts(whole) {
-    if @places[part] is :out(number) and @book.boxes[part].label.first > size {
+  @take_back_past(label.batch, size)
+  @correct_record(label.batch, size)
+  prove every at, entry in @book.boxes {
+    if entry.label.batch != label.batch and is_excused(old @book, at) { is_excused(@book, at) }
+  }
+
+  prove every at, entry in @book.boxes {
+    if entry.label.batch != label.batch and @is_stray(at) { (old self).is_stray(at) }
+  }
+
+  @send_outstanding(label.batch)
+}
+
+// Takes back each of a batch's boxes that's out, and begins past this sheet.
+fn Central.take_back_past(edit self, batch: Size, last: Size) {
+  proved require batch < @book.records.size
+  claim identical(@book, old @book) and identical(@register, old @register)
+  claim @has_nothing_out_past(batch, last) and @has_moved_only_batch(batch, old self)
+
+  parts = @book.undivided_parts(BoxId(batch))
+  for done, part in parts {
+    invariant identical(@book, old @book) and @has_moved_only_batch(batch, old self)
+    invariant every earlier in parts[..done] {
+      @book.boxes[earlier].label.first <= last or @places[earlier] is not :out(_)
+    }
+
+    if @places[part] is :out(number) and @book.boxes[part].label.first > last {
       @withdraw(copy @register.ticket(number))
     }
   }
-
-  @correct_record(label.batch, size)
-  for part in @book.undivided_parts(whole) { @send_if_outstanding(part) }
 }
 
 fn Central.correct_record(edit self, batch: Size, sheets: Size) {
   proved require batch < @book.records.size
-  proved require every at, box in @book.boxes {
-    if box.label.batch == batch and box.label.first > sheets { @places.items[at] is not :out(_) }
-  }
-
+  proved require @has_nothing_out_past(batch, sheets)
   claim @book.is_amended_from(old @book, batch, sheets) and @places.items == old @places.items
 
   @actions.push(:amend(batch, @book.records[batch].sheets, sheets))
@@ -58,15 +77,29 @@ fn Central.correct_record(edit self, batch: Size, sheets: Size) {
   }
 }
 
-// Treats a box that an amendment has left outstanding as if its count had just come in wrong.
-fn Central.send_if_outstanding(edit self, box: BoxId) {
-  proved require @book.boxes.get(Int(box)) is some(entry) and not entry.is_empty()
-  claim @has_moved_only(box, old self) and identical(@book, old @book)
+// Treats each box that an amendment has left outstanding as if its count had just come in wrong.
+fn Central.send_outstanding(edit self, batch: Size) {
+  proved require @book.records.get(batch) is some(record) and record.times_amended > 0
+  claim identical(@book, old @book) and @has_pinned_new_tickets(old self, false)
+  claim every at, box in @book.boxes { box.label.batch != batch or not @is_stray(at) }
 
-  if @places[box] is not :returned or @book.is_read(box) { return }
-  held = @book.boxes[box].scans.held
-  if held.size >= max_wrong_counts { return }
+  parts = @book.undivided_parts(BoxId(batch))
+  prove every at, box in @book.boxes {
+    if box.label.batch == batch and @is_stray(at) {
+      any part in parts { Int(part) == at }
+    }
+  }
 
-  miscounter = held.first().map(scan => @register.ticket(scan.ticket).scanner)
-  @send_to_best(box, :amended, avoid: miscounter)
+  for done, part in parts {
+    invariant identical(@book, old @book) and @has_pinned_new_tickets(old self, false)
+    invariant @has_no_new_strays(old self)
+    invariant every earlier in parts[..done] { not @is_stray(Int(earlier)) }
+
+    if @places[part] is not :returned or @book.is_read(part) { continue }
+    held = @book.boxes[part].scans.held
+    if held.size >= max_wrong_counts { continue }
+
+    miscounter = held.first().map(scan => @register.ticket(scan.ticket).scanner)
+    @send_to_best(part, :amended, avoid: miscounter)
+  }
 }

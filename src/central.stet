@@ -99,12 +99,18 @@ pub type Central {
   claim shelves_match_places(@places.items, @shelves, @book)
   // No box is taken back and then forgotten. The exceptions are the steps that take one back
   // or judge its results again, so their callers have to send it on.
-  claim every method except [divide, withdraw, close, recall, take_from_shelf, correct_record] {
-    @has_no_new_strays(old self)
-  }
+  claim every method except [
+    divide,
+    withdraw,
+    close,
+    recall,
+    take_from_shelf,
+    take_back_past,
+    correct_record,
+  ] { @has_no_new_strays(old self) }
   // Only an order takes a pinned box from a ready scanner. The last two exceptions are the steps
   // that take any box back, so their callers answer for it.
-  claim every method except [take_order, obey, amend, recall, withdraw, close] {
+  claim every method except [take_order, obey, amend, take_back_past, recall, withdraw, close] {
     @has_left_pinned_boxes(old self)
   }
   // Only a result or an amendment changes any box's scans.

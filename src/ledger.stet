@@ -185,9 +185,13 @@ pub fn Ledger.sign_off(edit self, batch: Size) {
 
 // This batch has been signed off, and nothing else has changed.
 pub spec fn Ledger.is_signed_off_from(self, before: Ledger, batch: Size) -> Bool {
-  identical(self, Ledger { ..before, signed_off: @signed_off }) and every other: Size {
+  @differs_only_in_sign_offs(before) and every other: Size {
     @signed_off.has(other) == (other == batch or before.signed_off.has(other))
   }
+}
+
+pub spec fn Ledger.differs_only_in_sign_offs(self, before: Ledger) -> Bool {
+  identical(self, Ledger { ..before, signed_off: @signed_off })
 }
 
 // Each batch that's signed off already was, and hasn't been amended or had a result since.
@@ -244,6 +248,16 @@ pub fn Ledger.undivided_parts(self, id: BoxId) -> List<BoxId> {
     Int(part) < @boxes.size
       and @boxes[part].label.layout == @boxes[id].label.layout
       and not @boxes[part].is_empty()
+      and @boxes[part].label.batch == @boxes[id].label.batch
+  }
+
+  claim every at, box in @boxes {
+    if at >= Int(id)
+        and is_within(box.label, @boxes[id].label)
+        and box.parts is none
+        and not box.is_empty() {
+      any part in result { Int(part) == at }
+    }
   }
 
   if @boxes[id].is_empty() { return [] }
@@ -283,13 +297,17 @@ pub fn Ledger.is_scanned(self, id: BoxId) -> Bool { @boxes[id].scans.accepted is
 
 // Says whether this box, or one that it came from, has a good scan. Its sheets then count.
 pub fn Ledger.is_read(self, id: BoxId) -> Bool {
-  claim result == @has_good_lineage(id)
+  claim result == @has_good_lineage(Int(id))
 
   @lineage(id).any(box => @is_scanned(box))
 }
 
-pub spec fn Ledger.has_good_lineage(self, id: BoxId) -> Bool {
-  any at, box in @boxes { @is_in_lineage(at, id) and box.scans.accepted is not none }
+pub spec fn Ledger.has_good_lineage(self, at: Int) -> Bool {
+  @boxes.get(at) is some(box) and any earlier_at, earlier in @boxes {
+    earlier_at <= at
+      and share_a_sheet(earlier.label, box.label)
+      and earlier.scans.accepted is not none
+  }
 }
 
 // Says whether the scans of this box, or of its parts, cover all of its sheets. An empty box needs

@@ -27,17 +27,29 @@ pub fn Central.take_order(edit self, order: Order) -> List<Action> {
 
   claim order.task is :sign or @book.has_nothing_new_signed_off(old @book)
 
-  // The tickets of an order to move or rescan are pinned, and those of any other order aren't.
-  claim every ticket in @register.issued[old @register.issued.size..] {
-    ticket.is_pinned == (order.task is :move(_) | :rescan)
+  // A sign-off changes nothing that the tally is worked out from, and sends no box anywhere.
+  claim if order.task is :sign {
+    @book.differs_only_in_sign_offs(old @book) and @register.issued == old @register.issued
   }
+
+  // The tickets of an order to move or rescan are pinned, and those of any other order aren't.
+  claim @has_pinned_new_tickets(old self, order.task is :move(_) | :rescan)
 
   @obey(order) catch refusal { @actions.push(:refuse(order, refusal)) }
   replace(edit @actions, [])
 }
 
+// Each ticket that's been issued since `before` is pinned, or else none is.
+spec fn Central.has_pinned_new_tickets(self, before: Central, is_pinned: Bool) -> Bool {
+  every at, ticket in @register.issued {
+    at < before.register.issued.size or ticket.is_pinned == is_pinned
+  }
+}
+
 // Every refusal comes before the first change.
 fn Central.obey(edit self, order: Order) {
+  claim @has_pinned_new_tickets(old self, order.task is :move(_) | :rescan)
+
   box = @book.find(order.box) else fail Refusal.no_such_box
   if order.task is :rescan | :move(_) | :divide {
     if @book.boxes[box].is_empty() { fail Refusal.empty }
@@ -46,6 +58,8 @@ fn Central.obey(edit self, order: Order) {
 
   match order.task {
     :rescan => for part in @book.undivided_parts(box) {
+      invariant @has_pinned_new_tickets(old self, true)
+
       avoid = @last_scanner(part)
       @recall(part)
       @send_to_best(part, :ordered(:rescan), avoid)
@@ -56,6 +70,8 @@ fn Central.obey(edit self, order: Order) {
       }
 
       for part in @book.undivided_parts(box) {
+        invariant @has_pinned_new_tickets(old self, true)
+
         @recall(part)
         @send(part, scanner, :ordered(order.task))
       }

@@ -107,9 +107,32 @@ pub fn Scans.amend(edit self, expected_sheets: Size) -> List<Reversal> {
   var results = @held + @replaced
   if @accepted is some(scan) { results.push(scan) }
 
+  prove every ticket: Int { times_in(results, ticket) <= 1 }
+  prove results == @held + @good()
+
   var good = results.filter(scan => scan.sheets == expected_sheets).sorted_by(scan => scan.ticket)
+  prove every ticket: Int { times_in(good, ticket) <= 1 }
+  prove every scan: Scan {
+    good.has(scan) == (results.has(scan) and scan.sheets == expected_sheets)
+  }
+
+  spec all_good = good
   accepted = good.pop()
   held = results.filter(scan => scan.sheets != expected_sheets)
+  prove every scan: Scan {
+    held.has(scan) == (results.has(scan) and scan.sheets != expected_sheets)
+  }
+
+  prove if accepted is some(last) {
+    all_good == good + [last] and times_in(good, last.ticket) == 0
+  }
+
+  prove every earlier in good { accepted is some(last) and earlier.ticket < last.ticket }
+  prove every ticket: Int {
+    times_in(held, ticket) + times_in(all_good, ticket) == times_in(results, ticket)
+  } by {
+    counts_split(results, expected_sheets, ticket)
+  }
 
   var reversals = good.map(scan => reversal(scan, :outdated))
   if accepted is some(scan) { reversals.push(reversal(scan, :accepted)) }
@@ -118,7 +141,24 @@ pub fn Scans.amend(edit self, expected_sheets: Size) -> List<Reversal> {
   }
 
   self = Scans { expected_sheets, accepted, replaced: good, held }
+  prove every scan: Scan { (@good() + @held).has(scan) == results.has(scan) }
+  prove every scan in @good() + @held { results.has(scan) and (old self).has(scan.ticket) }
+  prove every scan in results { (@good() + @held).has(scan) and @has(scan.ticket) }
+  prove every ticket: Int {
+    @has(ticket) == any scan in @good() + @held { scan.ticket == ticket }
+  }
+
+  prove every ticket: Int {
+    (old self).has(ticket) == any scan in results { scan.ticket == ticket }
+  }
+
   reversals
+}
+
+proof fn counts_split(scans: [Scan], sheets: Int, ticket: Int) {
+  claim times_in(scans.filter(scan => scan.sheets == sheets), ticket)
+      + times_in(scans.filter(scan => scan.sheets != sheets), ticket)
+    == times_in(scans, ticket)
 }
 
 fn reversal(scan: Scan, verdict: Verdict) -> Reversal {

@@ -80,7 +80,7 @@ spec fn is_excused(book: Ledger, at: Int) -> Bool {
   book.boxes.get(at) is some(box)
     and book.records.get(box.label.batch) is some(record)
     and record.times_amended > 0
-    and (box.is_empty() or book.has_good_lineage(BoxId(at)))
+    and (box.is_empty() or book.has_good_lineage(at))
 }
 
 pub spec fn Central.has_no_strays(self) -> Bool {
@@ -132,6 +132,20 @@ spec fn Central.has_left_pinned_boxes(self, before: Central) -> Bool {
 
 spec fn Central.has_moved_only(self, box: BoxId, before: Central) -> Bool {
   every at, place in before.places.items { at == Int(box) or @places.items.get(at) == place }
+}
+
+spec fn Central.has_moved_only_batch(self, batch: Int, before: Central) -> Bool {
+  every at, box in before.book.boxes {
+    box.label.batch == batch or @places.items.get(at) == before.places.items.get(at)
+  }
+}
+
+spec fn Central.has_nothing_out_past(self, batch: Int, last: Int) -> Bool {
+  every at, box in @book.boxes {
+    if box.label.batch == batch and box.label.first > last {
+      @places.items.get(at) is not some(:out(_))
+    }
+  }
 }
 
 spec fn Central.has_taken_back(self, box: BoxId, before: Central) -> Bool {
