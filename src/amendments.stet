@@ -27,14 +27,6 @@ fn Central.amend(edit self, box: BoxId, sheets: u32) {
 
   @take_back_past(label.batch, size)
   @correct_record(label.batch, size)
-  prove every at, entry in @book.boxes {
-    if entry.label.batch != label.batch and is_excused(old @book, at) { is_excused(@book, at) }
-  }
-
-  prove every at, entry in @book.boxes {
-    if entry.label.batch != label.batch and @is_stray(at) { (old self).is_stray(at) }
-  }
-
   @send_outstanding(label.batch)
 }
 

@@ -319,7 +319,7 @@ spec fn are_configured(by_layout: Map<Text, List<ScannerId>>, setups: [ScannerSe
   }
 }
 
-// Both times have to be for the same number of sheets. Going by the label, a box with a large
+// Both times have to be for the same number of sheets. Going by the record, a box with a large
 // surplus would look quicker on any other scanner, and so would never stay long enough to be
 // scanned.
 fn is_worth_moving(forecast: Forecast, new_speed: Positive) -> Bool {

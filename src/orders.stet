@@ -23,8 +23,8 @@ pub table Refusal   | message: Str {
 pub fn Central.take_order(edit self, order: Order) -> List<Action> {
   claim confirms_only_kept(result, @book)
 
+  // Only an amendment changes the intake record or any box's scans, and only `sign` signs off.
   claim order.task is :amend(_) or @book.has_same_scans_as(old @book)
-
   claim order.task is :sign or @book.has_nothing_new_signed_off(old @book)
 
   // A sign-off changes nothing that the tally is worked out from, and sends no box anywhere.

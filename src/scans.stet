@@ -103,56 +103,41 @@ pub fn Scans.amend(edit self, expected_sheets: Size) -> List<Reversal> {
   claim @expected_sheets == expected_sheets and @has_same_results_as(old self)
   claim if expected_sheets == old @expected_sheets { identical(self, old self) }
 
-  if expected_sheets == @expected_sheets { return [] }
+  was = @expected_sheets
+  if expected_sheets == was { return [] }
   var results = @held + @replaced
   if @accepted is some(scan) { results.push(scan) }
-
-  prove every ticket: Int { times_in(results, ticket) <= 1 }
-  prove results == @held + @good()
-
-  var good = results.filter(scan => scan.sheets == expected_sheets).sorted_by(scan => scan.ticket)
-  prove every ticket: Int { times_in(good, ticket) <= 1 }
-  prove every scan: Scan {
-    good.has(scan) == (results.has(scan) and scan.sheets == expected_sheets)
-  }
-
-  spec all_good = good
-  accepted = good.pop()
-  held = results.filter(scan => scan.sheets != expected_sheets)
-  prove every scan: Scan {
-    held.has(scan) == (results.has(scan) and scan.sheets != expected_sheets)
-  }
-
-  prove if accepted is some(last) {
-    all_good == good + [last] and times_in(good, last.ticket) == 0
-  }
-
-  prove every earlier in good { accepted is some(last) and earlier.ticket < last.ticket }
   prove every ticket: Int {
-    times_in(held, ticket) + times_in(all_good, ticket) == times_in(results, ticket)
-  } by {
-    counts_split(results, expected_sheets, ticket)
+    @has(ticket) == any scan in results { scan.ticket == ticket }
   }
 
-  var reversals = good.map(scan => reversal(scan, :outdated))
-  if accepted is some(scan) { reversals.push(reversal(scan, :accepted)) }
-  for scan in held {
-    if scan.sheets == @expected_sheets { reversals.push(reversal(scan, :held)) }
-  }
-
-  self = Scans { expected_sheets, accepted, replaced: good, held }
-  prove every scan: Scan { (@good() + @held).has(scan) == results.has(scan) }
+  self = Scans.judged(results, expected_sheets)
   prove every scan in @good() + @held { results.has(scan) and (old self).has(scan.ticket) }
   prove every scan in results { (@good() + @held).has(scan) and @has(scan.ticket) }
   prove every ticket: Int {
     @has(ticket) == any scan in @good() + @held { scan.ticket == ticket }
   }
 
-  prove every ticket: Int {
-    (old self).has(ticket) == any scan in results { scan.ticket == ticket }
+  var reversals = @held.filter(scan => scan.sheets == was).map(scan => reversal(scan, :held))
+  reversals.append(@replaced.map(scan => reversal(scan, :outdated)))
+  if @accepted is some(scan) { reversals.push(reversal(scan, :accepted)) }
+  reversals
+}
+
+fn Scans.judged(results: [Scan], expected_sheets: Size) -> Scans {
+  proved require every ticket: Int { times_in(results, ticket) <= 1 }
+  claim result.expected_sheets == expected_sheets
+  claim every scan: Scan { (result.good() + result.held).has(scan) == results.has(scan) }
+
+  held = results.filter(scan => scan.sheets != expected_sheets)
+  var good = results.filter(scan => scan.sheets == expected_sheets).sorted_by(scan => scan.ticket)
+  prove every ticket: Int { times_in(held, ticket) + times_in(good, ticket) <= 1 } by {
+    counts_split(results, expected_sheets, ticket)
   }
 
-  reversals
+  accepted = good.pop()
+  prove if accepted is some(last) { times_in(good, last.ticket) == 0 }
+  Scans { expected_sheets, accepted, replaced: good, held }
 }
 
 proof fn counts_split(scans: [Scan], sheets: Int, ticket: Int) {
