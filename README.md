@@ -4,6 +4,7 @@ Simulates election night in an invented county. Scanners count numbered batches 
 and report over a network that delays, loses and repeats messages. When one jams, goes silent or
 falls behind, a central node moves or divides its boxes, even though a result for them may still be
 on its way. It then prints the totals, the outstanding boxes and what needs a person's review.
+Staff can end a review by amending the intake record, or by signing a batch off.
 
 ## Running it
 Build it with `stet release`, which writes out/main.
@@ -17,7 +18,8 @@ Build it with `stet release`, which writes out/main.
 - `--until TIME` stops a night that isn't over by then. It's 12h by default.
 - `--log` prints all that happened, with a `*` beside the scenario's own events.
 - `--ancestry` shows each batch's parts and scans. Batch 12 divides into 12.1 and 12.2, and so on. A
-  good scan is *spare* if the box's parts, or a box that it came from, count in its place.
+  good scan is *spare* if the box's parts, or a box that it came from, count in its place, or
+  if an amendment has left the box *empty*.
 
 It exits with 0 when it has printed a report, whatever that says, with 2 for a bad option or
 scenario, and with 3 if its output couldn't be written.
@@ -45,10 +47,14 @@ night. The lines that set up the night can't be given a time.
 | `at TIME cut SCANNER LENGTH` | Messages on its link are lost. |
 | `at TIME stall SCANNER LENGTH` | Messages on its link are held back until the stall ends. |
 | `at TIME rescan BOX`, `at TIME divide BOX`, `at TIME move BOX SCANNER` | An order from staff. |
+| `at TIME amend BOX SHEETS` | Staff correct the intake record, perhaps to 0. BOX is a batch, or a part that holds its last sheet. The batch's results are judged again, and the report lists it under "Amendments". |
+| `at TIME sign BATCH` | Staff have looked into a fully counted batch. Its lines move from "For review" to "Signed off", until it's amended or has a new result. |
 
 ## How it works
 Every trip of a box to a scanner has a numbered ticket, so the central node can tell a rescan from a
 delayed first scan. It records every result against its box, and works out the tally from that record.
+A box's label says only where its batch was divided, so an amendment can move the batch's end while
+tickets are out.
 
 A rescan should be a second opinion, so it goes to a *fresh* scanner if one is ready. That's one from
 which no result has been heard, good or held, for that box or for any box that it came from.
@@ -56,7 +62,7 @@ which no result has been heard, good or held, for that box or for any box that i
 | Part | In src/ |
 |-|-|
 | What counts | labels, scans, ledger, tally |
-| The central node | central, freshness, orders, whereabouts, watch, tickets |
+| The central node | central, amendments, freshness, orders, whereabouts, watch, tickets |
 | A scanner | scanner |
 | The simulated world | night, network, messages, paper, scenario, county |
 | The command | main, parser, invent, report, history |
@@ -65,37 +71,48 @@ NOTES.md has the rules in detail.
 
 ## What's proved
 These hold whatever results, statuses and orders reach the central node, in whatever order. A *good*
-scan is one with the right sheet count.
+scan is one whose sheet count matches the intake record as it now stands.
 
 **Results**
 - Each result is filed under the box on its ticket, and changes no other box. A second result on
   the same ticket is taken for a repeat, whatever it says, and changes nothing. Nor does a move, a
-  division or an order change any scan.
+  division or any order but an amendment change any scan.
 - The central node confirms every result, and only once it has kept it.
 - A result with the wrong sheet count is held, however far off it is, and never counts.
 - Of a box's good scans, the one with the latest ticket stands whole.
 
 **The tally**
-- Every sheet in the intake record is in exactly one box that's counted or outstanding, and the totals
-  are the sum of the counted boxes' accepted scans.
-- A sheet counts exactly when some good scan has read it, and from then on it stays counted.
+- Every sheet in the amended record is in exactly one box that's counted or outstanding, and the totals
+  are the sum of the counted boxes' accepted scans. An empty box is neither.
+- A sheet counts exactly when some good scan has read it, and it stays counted unless its batch is
+  amended.
 - A batch and its own subdivisions never both count. A scan of a divided box gives way to its parts
   exactly when their scans cover it, and their tickets are always later than its own.
 
-**The list for review** has every held result, and every good scan whose votes differ from the latest
-ones for its box. It has nothing else, and nothing twice.
+**The list of discrepancies**, which the report divides between "For review" and "Signed off", has
+every held result, and every good scan whose votes differ from the latest ones for its box. It has
+nothing else, and nothing twice.
+
+**Amendments and sign-offs**
+- An amendment that's carried out gives its batch the size that ends the named box after that many
+  sheets. It moves no division, adds, alters or loses no result, and changes no other batch's record
+  or scans.
+- A sign-off changes nothing that the totals are worked out from. Only a fully counted batch gets one.
+- A batch that's signed off has had no amendment and no new result since.
 
 **Where boxes go**
 - Every ticket is for a scanner that's configured for the box's layout.
+- An empty box is never sent out, and the central node's records never have one out.
 - A box that's moved or divided because its scanner is behind goes only to fresh scanners.
-- When a box or its halves are sent on after a wrong count, an order to rescan, a jam or a silence,
-  each goes to a fresh scanner that's ready, if there's one with its layout.
+- When a box or its halves are sent on after a wrong count, an amendment, an order to rescan, a jam or
+  a silence, each goes to a fresh scanner that's ready, if there's one with its layout.
 - A box that's out on the ticket of an order to move or rescan stays there until its result arrives,
   unless its scanner is jammed or silent, or staff give an order.
 - In the central node's records, a box is out on at most one ticket, and a divided box on none.
 - A night doesn't end until each undivided box has a good scan, has had two wrong counts, or has a
-  layout that no scanner reads. Nor does it end while the records have any box out, even a counted
-  one that's being rescanned.
+  layout that no scanner reads. In an amended batch, it may instead be empty, or count by a scan of a
+  box that it came from. Nor does a night end while the records have any box out, even a counted one
+  that's being rescanned.
 
 The proofs stop at the central node's records, the actions that it returns and the tally. They take a
 result's ticket, sheet count and votes as given, whichever scanner sent it. They don't say that a
@@ -103,16 +120,20 @@ night ever ends, or that the program never panics.
 
 ## What's only tested
 - That the night ends. Generated nights mix jams, outages, bad networks and staff orders with wrong
-  intake records, misfeeds and misreads.
+  intake records, misfeeds, misreads, amendments and sign-offs.
 - That the simulated world does its part: results reach the central node, staff are told to carry and
   fetch the boxes that its records say and do so, and each scan equals a hand count unless a fault
   spoiled it. src/audit.tests checks those nights for this, and checks their tallies a sheet at a time.
 - That the totals equal a hand count, on nights with a true intake record and no spoiled scan.
 - When boxes are moved or divided, which of the permitted scanners gets one, that an order does what it
   asks and touches no other box, and how scanners and the network behave.
-- Reading scenarios, and that the report prints the whole tally and review list, in order, with a true
-  note on each held result.
-- Speed. Scripts run a night of four million sheets, and backlogs of thousands of boxes and scanners.
+- Which amendments and sign-offs are refused, that an amendment moves no box that it needn't, and that
+  the log shows each lapse and each result that's judged differently. src/replay.tests is a slow model
+  of these.
+- Reading scenarios, and that the report prints the whole tally and every discrepancy, in order and in
+  the right section, with a true note on each held result.
+- Speed. Scripts run a night of four million sheets, with and without thousands of amendments and
+  sign-offs, and backlogs of thousands of boxes and scanners.
 
 ## What's checked at run time
 The program stops with a panic if a result names a ticket that was never issued, or if the central
