@@ -60,13 +60,27 @@ fn Central.correct_record(edit self, batch: Size, sheets: Size) {
     @actions.push(:rejudge(@register.ticket(reversal.ticket), reversal.sheets, reversal.verdict))
   }
 
+  // Of this batch's boxes, only the whole can be on the shelf, so the others there keep their
+  // sizes.
+  prove every at, box in @book.boxes {
+    if @places.items[at] is :shelf and at != batch { box.sheets() == old @book.boxes[at].sheets() }
+  }
+
   // A batch that hasn't been sent anywhere waits its turn on the shelf, except while it's empty.
   whole = BoxId(batch)
   if @places[whole] is :shelf {
-    edit shelf = @shelves[@book.boxes[whole].label.layout]
-    shelf.retain(waiting => waiting != whole)
-    if sheets > 0 { shelf.insert(shelf.count(waiting => waiting < whole), whole) }
+    reshelve(edit @shelves[@book.boxes[whole].label.layout], whole, is_waiting: sheets > 0)
   }
+}
+
+fn reshelve(edit shelf: Deque<BoxId>, box: BoxId, is_waiting: Bool) {
+  claim every other: BoxId {
+    shelf.items().count_of(other)
+      == if other != box { (old shelf).items().count_of(other) } else if is_waiting { 1 } else { 0 }
+  }
+
+  shelf.retain(waiting => waiting != box)
+  if is_waiting { shelf.insert(shelf.count(waiting => waiting < box), box) }
 }
 
 // Treats each box that an amendment has left outstanding as if its count had just come in wrong.

@@ -178,6 +178,7 @@ pub spec fn Ledger.is_amended_from(self, before: Ledger, batch: Int, sheets: Int
 }
 
 pub fn Ledger.sign_off(edit self, batch: Size) {
+  proved require batch < @records.size and @has_cover(BoxId(batch))
   claim @is_signed_off_from(old self, batch)
 
   @signed_off.add(batch)

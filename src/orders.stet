@@ -90,10 +90,9 @@ fn Central.obey(edit self, order: Order) {
 }
 
 fn Central.sign_off(edit self, batch: Size) {
+  proved require batch < @book.records.size
   claim if fails { identical(self, old self) }
-  claim if succeeds {
-    @book.is_signed_off_from(old @book, batch) and @book.has_cover(BoxId(batch))
-  }
+  claim if succeeds { @book.is_signed_off_from(old @book, batch) }
 
   whole = BoxId(batch)
   if not @book.is_covered(whole) { fail Refusal.not_counted }
