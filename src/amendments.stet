@@ -71,9 +71,33 @@ fn Central.correct_record(edit self, batch: Size, sheets: Size) {
   if @places[whole] is :shelf {
     reshelve(edit @shelves[@book.boxes[whole].label.layout], whole, is_waiting: sheets > 0)
   }
+
+  prove every at, box in @book.boxes {
+    if @places.items[at] is :shelf and not box.is_empty() {
+      @shelves.get(box.label.layout) is some(shelf) and any waiting in shelf { Int(waiting) == at }
+    }
+  } by {
+    cases at == batch
+  }
 }
 
 fn reshelve(edit shelf: Deque<BoxId>, box: BoxId, is_waiting: Bool) {
+  claim every other in old shelf {
+    other == box or any waiting in shelf { waiting == other }
+  }
+
+  claim every waiting in shelf {
+    if waiting == box {
+      is_waiting
+    } else {
+      any other in old shelf { other == waiting }
+    }
+  }
+
+  claim if is_waiting {
+    any waiting in shelf { waiting == box }
+  }
+
   claim every other: BoxId {
     shelf.items().count_of(other)
       == if other != box { (old shelf).items().count_of(other) } else if is_waiting { 1 } else { 0 }

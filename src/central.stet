@@ -144,6 +144,17 @@ pub fn Central.new(setup: County) -> Central {
   book = Ledger.new(setup.intake)
   var shelves = Map<Text, Deque<BoxId>>()
   for id: BoxId, box in book.boxes {
+    invariant every _, shelf in shelves {
+      every waiting in shelf {
+        Int(waiting) < Int(id) and shelf.items().count_of(waiting) == 1
+      }
+    }
+
+    invariant every at, earlier in book.boxes[..Int(id)] {
+      shelves.get(earlier.label.layout) is some(shelf)
+        and any waiting in shelf { Int(waiting) == at }
+    }
+
     shelves.get_or_insert(box.label.layout, Deque()).push_back(id)
   }
 
