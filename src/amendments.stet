@@ -76,8 +76,6 @@ fn Central.correct_record(edit self, batch: Size, sheets: Size) {
     if @places.items[at] is :shelf and not box.is_empty() {
       @shelves.get(box.label.layout) is some(shelf) and any waiting in shelf { Int(waiting) == at }
     }
-  } by {
-    cases at == batch
   }
 }
 
