@@ -1,13 +1,10 @@
 # Notes
 
 ## Open questions
-- **Can staff amend an empty part?** It's refused with "it's empty", like any other order for it, though
-  the ticket's list of an amendment's refusals doesn't have that one. They can refill it by amending
-  its batch. An empty *batch* can be amended and signed off, and other orders for it get "it's empty".
-- **Should an amendment send out a part that has no good scan, if a box that it came from counts in its
-  place?** It doesn't, since that part isn't outstanding. So the night can end without a scan of it.
-- **Where does a batch go if it's emptied on the shelf, and then refilled?** It has its old place on the
-  shelf. The alternative is to send it straight out, ahead of the batches that were before it.
+- **What should a recheck do if OTHER isn't configured for the layout of one of the boxes?** The ticket
+  sends every box, but rule 5 forbids that. So the whole order is refused, as an order to move is, with
+  "that scanner isn't configured for its layout". The alternative is to send the boxes that OTHER can
+  read, and list the rest, which would make it the only order that can be half carried out.
 
 ## Rules that must always hold
 1. No sheet counts twice, and none goes missing: each sheet in the intake record, as it's been amended,
@@ -20,10 +17,13 @@
 6. Once the jams and outages are over, every box is counted, unless it's empty, it's held for review or
    no scanner can read it.
 7. A box is never moved for speed to a scanner that isn't fresh for it, nor away from where staff's
-   order to move or rescan sent it. A scanner is *fresh* for a box if the central node has heard no
-   result from it, good or held, for that box or for any box that it came from.
+   order to move, rescan or recheck sent it. A scanner is *fresh* for a box if the central node has
+   heard no result from it, good or held, for that box or for any box that it came from.
 8. Only an amendment takes a counted sheet out of the tally.
 9. A sign-off never changes the totals, and never covers a result or an amendment that came after it.
+10. Giving an order to recheck changes no total. Each of the doubted scanner's scans counts until new
+    results replace it.
+11. A recheck moves no box whose sheets don't count by a scan from the doubted scanner.
 
 ## Other rules
 - A late scan of a whole box counts until every part has a good scan, and then the parts replace it
@@ -37,8 +37,8 @@
 - A scanner is silent after 90 s with no newer status. Each time it comes back, it's given 90 s more.
 - Ready scanners are topped up to two boxes from the shelf, in the order of the intake record.
 - After a wrong count, an amendment, an order to rescan, a jam or a silence, only fresh scanners are
-  chosen from, if one is ready and has the box's layout. Otherwise all are. An order to move or divide,
-  and the shelf, take no notice of which are fresh.
+  chosen from, if one is ready and has the box's layout. Otherwise all are. An order to move, divide or
+  recheck, and the shelf, take no notice of which are fresh.
 - The scanner that has a box is fresh until it reports on it, so an order to rescan may restart the box
   there.
 - A jammed or silent scanner's boxes go to the least busy ready scanners that have their layout. If
@@ -65,10 +65,17 @@
 - An order to rescan or move a divided box applies to all of its parts that aren't empty. Moving a box
   that's already counted rescans it. An order that can't be carried out changes nothing, and is listed
   in the report.
-- A box that's out on the ticket of an order to move or rescan is neither moved nor divided because
-  its scanner is behind. A jam, a silence or another order still takes it back, and its next ticket is
-  an ordinary one unless that too comes from such an order. The tickets of an order to divide are
-  ordinary.
+- A box that's out on the ticket of an order to move, rescan or recheck is neither moved nor divided
+  because its scanner is behind. A jam, a silence or another order still takes it back, and its next
+  ticket is an ordinary one unless that too comes from such an order. The tickets of an order to divide
+  are ordinary.
+- A recheck moves each box that counts by a scan from the doubted scanner, as an order to move would: in
+  the order of the intake record, and a divided box's parts in the order of their sheets. A box that's
+  out is taken back first, even from the scanner that it's going to.
+- The doubted scanner's held, replaced and spare scans, and its results that are still to arrive, send
+  nothing. If no box counts by a scan from it, the recheck is refused with "it has no counted scans".
+- A doubted scanner carries on working. A rechecked box can even go back to it after a jam, a silence
+  or a wrong count, if no fresh scanner is ready.
 - An amendment names a batch, or a part that holds its batch's last recorded sheet, and changes the
   batch's size by the difference. It's refused for any other part, or if the size is the same.
 - An amendment moves only the batch's end. Boxes stay divided at the same sheets, so sheets that are
@@ -77,9 +84,14 @@
 - A box that begins past its batch's end is *empty*, until an amendment refills it. It's taken back if
   it's out, is never sent out, counted or outstanding, and needs no scan to cover it. Its latest scan of
   no sheets is spare, and its held results have no closing note.
+- Any order for an empty part is refused with "it's empty", even an amendment. Staff refill it by
+  amending its batch. An empty *batch* can be amended and signed off, and other orders for it are refused.
 - After an amendment, any other box that's out carries on, and one on the shelf keeps its place. The rest
   of the batch's outstanding boxes are sent out as after a wrong count, in the order of their sheets,
   unless two of a box's results are now wrong.
+- An amendment doesn't send out a part that has no good scan while a box that it came from counts in its
+  place, since that part isn't outstanding. So the night can end without a scan of it.
+- A batch that's emptied on the shelf, and then refilled, has its old place there.
 - Whether a box is large enough to halve, where it's halved and how busy it makes a scanner all go by the
   amended record.
 - The log shows each result that an amendment turns from held to good, or from good to held.
