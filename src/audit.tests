@@ -118,7 +118,7 @@ fn check_second_opinions(night: Night, scenario: Scenario) {
   var is_ready = List.filled(scenario.setup.scanners.size, true)
   for entry in night.journal {
     match entry.happening {
-      :scripted(:order(order)) => task = order.task
+      :scripted(:order(:for_box(_, asked))) => task = asked
       :acted(:notice(scanner, health)) => is_ready[Int(scanner)] = health is :ready
       :acted(:confirm(ticket, _, _)) => heard.push_unique(ticket)
       :acted(:deliver(ticket, reason)) => {
@@ -149,15 +149,15 @@ fn check_orders_stand(night: Night, scenario: Scenario) {
   var is_ready = List.filled(scenario.setup.scanners.size, true)
   for entry in night.journal {
     match entry.happening {
-      :scripted(:order(order)) => task = order.task
+      :scripted(:order(:for_box(_, asked))) => task = asked
       :acted(:notice(scanner, health)) => is_ready[Int(scanner)] = health is :ready
       :acted(:deliver(ticket, :ordered(_))) if task != :divide => placed_by_staff.push(ticket)
       :acted(:fetch(ticket)) if placed_by_staff.has(ticket) => {
         is_ordered = scenario.script.any(
           scripted => scripted.at == entry.at
-            and scripted.event is :order(order)
-            and order.task is not :sign
-            and is_within(ticket.label, order.box)
+            and scripted.event is :order(:for_box(box, asked))
+            and asked is not :sign
+            and is_within(ticket.label, box)
         )
         expect is_ordered or not is_ready[Int(ticket.scanner)]
       }

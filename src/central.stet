@@ -110,9 +110,16 @@ pub type Central {
   ] { @has_no_new_strays(old self) }
   // Only an order takes a pinned box from a ready scanner. The last two exceptions are the steps
   // that take any box back, so their callers answer for it.
-  claim every method except [take_order, obey, amend, take_back_past, recall, withdraw, close] {
-    @has_left_pinned_boxes(old self)
-  }
+  claim every method except [
+    take_order,
+    obey,
+    move_all,
+    amend,
+    take_back_past,
+    recall,
+    withdraw,
+    close,
+  ] { @has_left_pinned_boxes(old self) }
   // Only a result or an amendment changes any box's scans.
   claim every method except [receive, record, take_order, obey, amend, correct_record] {
     @book.has_same_scans_as(old @book)

@@ -158,7 +158,7 @@ test "a slow scanner keeps a box that the others can't read, or are too busy for
 }
 
 fn Central.order(edit self, box: Str, task: Task) -> Text {
-  describe(@take_order(Order { box, task }))
+  describe(@take_order(:for_box(box, task)))
 }
 
 test "a counted box is rescanned on another scanner" {
@@ -468,7 +468,7 @@ test "an order sends out each sheet of its box once, counted or not, and no othe
     }
 
     var sent = List<Int>()
-    for action in central.take_order(Order { box: entry.label.name, task }) {
+    for action in central.take_order(:for_box(entry.label.name, task)) {
       :deliver(ticket, _) = action else continue
       if task is :move(scanner) { expect ticket.scanner == scanner }
       sent.append(sheets_of(central.book.boxes[ticket.box]))

@@ -1,5 +1,4 @@
 import ./audit
-import ./central { Order }
 import ./county { Positive }
 import ./network { Conditions }
 import ./samples { ash, birch, cedar }
@@ -61,7 +60,7 @@ test "a batch with a large surplus is held, and isn't passed from scanner to sca
 }
 
 test "a box that's called back on its way never reaches that scanner" {
-  scenario = scenario_with([("town", 10)], [(10s, :order(Order { box: "1", task: :move(cedar) }))])
+  scenario = scenario_with([("town", 10)], [(10s, :order(:for_box("1", :move(cedar))))])
   night = simulate_night(scenario, 1, 1h)
   scans = night.central.book.boxes[BoxId(0)].scans
   expect night.is_exact() and scans.accepted?.ticket == 2 and scans.replaced == []
@@ -100,9 +99,9 @@ fn event_for(scanner: ScannerId, trouble: Trouble, amount: Seconds) -> Event {
     :cut => :link_fault(scanner, :cut(1s * amount))
     :stall => :link_fault(scanner, :stall(1s * amount))
     :slow => :scanner_fault(scanner, :speed(u32(10 + amount / 10)))
-    :rescan => :order(Order { box, task: :rescan })
-    :move => :order(Order { box, task: :move(scanner) })
-    :divide => :order(Order { box, task: :divide })
+    :rescan => :order(:for_box(box, :rescan))
+    :move => :order(:for_box(box, :move(scanner)))
+    :divide => :order(:for_box(box, :divide))
   }
 }
 
@@ -229,13 +228,15 @@ test "the rules hold when amendments and sign-offs meet every other trouble" (
     actual = scenario.actual_sheets[batch]
     event: Event = match chore {
       :mishap(mishap) => mishap_at([ash, birch, cedar][which], mishap, wait)
-      :divide => :order(Order { box: whole + ["", ".1", ".2"][which], task: :divide })
-      :amend(size) => :order(Order { box: whole, task: :amend(size_near(actual, size)) })
-      :amend_part(half, size) => :order(Order {
-        box: whole + [".1", ".2", ".2", ".1.2", ".2.1", ".2.2", ".2.2"][half],
-        task: :amend(size_near(actual / 2, size)),
-      })
-      :sign => :order(Order { box: whole, task: :sign })
+      :divide => :order(:for_box(whole + ["", ".1", ".2"][which], :divide))
+      :amend(size) => :order(:for_box(whole, :amend(size_near(actual, size))))
+      :amend_part(half, size) => :order(
+        :for_box(
+          whole + [".1", ".2", ".2", ".1.2", ".2.1", ".2.2", ".2.2"][half],
+          :amend(size_near(actual / 2, size)),
+        )
+      )
+      :sign => :order(:for_box(whole, :sign))
     }
 
     scenario.script.push(Scripted { at: now, event })
@@ -246,7 +247,7 @@ test "the rules hold when amendments and sign-offs meet every other trouble" (
   expect night.is_over()
 
   // Sign-offs change nothing but the lists for review.
-  scenario.script.retain(scripted => not (scripted.event is :order(order) and order.task is :sign))
+  scenario.script.retain(scripted => scripted.event is not :order(:for_box(_, :sign)))
   unsigned = simulate_night(scenario, seed, 12h)
   expect Tally.of(unsigned.central.book) == Tally.of(night.central.book)
 }

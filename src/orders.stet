@@ -5,7 +5,7 @@ part of central
 // sign off a batch's discrepancies.
 
 pub type Task = rescan | move(ScannerId) | divide | amend(sheets: u32) | sign
-pub data Order { box: Text, task: Task }
+pub type Order = | for_box(name: Text, Task)
 
 pub table Refusal   | message: Str {
   no_such_box       | "there's no such box"
@@ -24,18 +24,25 @@ pub fn Central.take_order(edit self, order: Order) -> List<Action> {
   claim confirms_only_kept(result, @book)
 
   // Only an amendment changes the intake record or any box's scans, and only `sign` signs off.
-  claim order.task is :amend(_) or @book.has_same_scans_as(old @book)
-  claim order.task is :sign or @book.has_nothing_new_signed_off(old @book)
+  claim order is :for_box(_, :amend(_)) or @book.has_same_scans_as(old @book)
+  claim order is :for_box(_, :sign) or @book.has_nothing_new_signed_off(old @book)
 
   // A sign-off changes nothing that the tally is worked out from, and sends no box anywhere.
-  claim if order.task is :sign {
+  claim if order is :for_box(_, :sign) {
     @book.differs_only_in_sign_offs(old @book) and @register.issued == old @register.issued
   }
 
   // The tickets of an order to move or rescan are pinned, and those of any other order aren't.
-  claim @has_pinned_new_tickets(old self, order.task is :move(_) | :rescan)
+  claim @has_pinned_new_tickets(old self, order is :for_box(_, :move(_) | :rescan))
 
-  @obey(order) catch refusal { @actions.push(:refuse(order, refusal)) }
+  {
+    match order {
+      :for_box(name, task) => @obey(name, task)
+    }
+  } catch refusal {
+    @actions.push(:refuse(order, refusal))
+  }
+
   replace(edit @actions, [])
 }
 
@@ -47,16 +54,16 @@ spec fn Central.has_pinned_new_tickets(self, before: Central, is_pinned: Bool) -
 }
 
 // Every refusal comes before the first change.
-fn Central.obey(edit self, order: Order) {
-  claim @has_pinned_new_tickets(old self, order.task is :move(_) | :rescan)
+fn Central.obey(edit self, name: Str, task: Task) {
+  claim @has_pinned_new_tickets(old self, task is :move(_) | :rescan)
 
-  box = @book.find(order.box) else fail Refusal.no_such_box
-  if order.task is :rescan | :move(_) | :divide {
+  box = @book.find(name) else fail Refusal.no_such_box
+  if task is :rescan | :move(_) | :divide {
     if @book.boxes[box].is_empty() { fail Refusal.empty }
     if not @register.has_scanner_for(@book.boxes[box].label.layout) { fail Refusal.no_scanner }
   }
 
-  match order.task {
+  match task {
     :rescan => for part in @book.undivided_parts(box) {
       invariant @has_pinned_new_tickets(old self, true)
 
@@ -64,18 +71,7 @@ fn Central.obey(edit self, order: Order) {
       @recall(part)
       @send_to_best(part, :ordered(:rescan), avoid)
     }
-    :move(scanner) => {
-      if not @register.can_scan(scanner, @book.boxes[box].label.layout) {
-        fail Refusal.wrong_layout
-      }
-
-      for part in @book.undivided_parts(box) {
-        invariant @has_pinned_new_tickets(old self, true)
-
-        @recall(part)
-        @send(part, scanner, :ordered(order.task))
-      }
-    }
+    :move(scanner) => @move_all(@book.undivided_parts(box), scanner)
     :divide => {
       if @places[box] is :divided { fail Refusal.already_divided }
       if @book.boxes[box].sheets() < 2 { fail Refusal.single_sheet }
@@ -86,6 +82,26 @@ fn Central.obey(edit self, order: Order) {
     }
     :amend(sheets) => @amend(box, sheets)
     :sign => @sign_off(@book.boxes[box].label.batch)
+  }
+}
+
+// Sends each of these undivided boxes to a scanner, or else none of them.
+fn Central.move_all(edit self, boxes: [BoxId], scanner: ScannerId) {
+  proved require every box in boxes {
+    @book.boxes.get(Int(box)) is some(entry) and not entry.is_empty()
+  }
+
+  claim @has_pinned_new_tickets(old self, true)
+
+  if not boxes.all(box => @register.can_scan(scanner, @book.boxes[box].label.layout)) {
+    fail Refusal.wrong_layout
+  }
+
+  for box in boxes {
+    invariant @has_pinned_new_tickets(old self, true)
+
+    @recall(box)
+    @send(box, scanner, :ordered(:move(scanner)))
   }
 }
 

@@ -1,5 +1,4 @@
 // Reads a scenario file, which README.md describes. A name has to be declared before it's used.
-import ./central { Order }
 import ./county { Batch, Contest, Positive, ScannerId, ScannerSetup, blank_name }
 import ./network { Conditions, Percent }
 import ./scenario { Event, Scenario, Scripted }
@@ -67,12 +66,11 @@ fn Parser.event(self, words: [Str]) -> Event {
     ["misread", scanner] => :scanner_fault(@scanner(scanner), :misread)
     ["cut", scanner, length] => :link_fault(@scanner(scanner), :cut(duration(length)))
     ["stall", scanner, length] => :link_fault(@scanner(scanner), :stall(duration(length)))
-    ["rescan", box] => :order(Order { box: @box_name(box), task: :rescan })
-    ["divide", box] => :order(Order { box: @box_name(box), task: :divide })
-    ["move", box, scanner] => :order(Order { box: @box_name(box), task: :move(@scanner(scanner)) })
-    ["amend", box, sheets] =>
-      :order(Order { box: @box_name(box), task: :amend(whole_number(sheets, 0)) })
-    ["sign", batch] => :order(Order { box: @batch_name(batch), task: :sign })
+    ["rescan", box] => :order(:for_box(@box_name(box), :rescan))
+    ["divide", box] => :order(:for_box(@box_name(box), :divide))
+    ["move", box, scanner] => :order(:for_box(@box_name(box), :move(@scanner(scanner))))
+    ["amend", box, sheets] => :order(:for_box(@box_name(box), :amend(whole_number(sheets, 0))))
+    ["sign", batch] => :order(:for_box(@batch_name(batch), :sign))
     ["contest" | "layout" | "scanner" | "batch" | "delay" | "loss" | "repeats", ..] =>
       refuse("'{words[0]}' sets up the night, so it can't be given a time")
     else => refuse(usage(words[0]))

@@ -42,11 +42,11 @@ test "every kind of line is read" {
     (1m, :scanner_fault(birch, :misread)),
     (2m, :link_fault(ash, :cut(5s))),
     (2m, :link_fault(ash, :stall(90s))),
-    (3m, :order(Order { box: "1", task: :rescan })),
-    (3m, :order(Order { box: "2.1", task: :divide })),
-    (3m, :order(Order { box: "1.2.1", task: :move(birch) })),
-    (4m, :order(Order { box: "2.2", task: :amend(0) })),
-    (5m, :order(Order { box: "2", task: :sign })),
+    (3m, :order(:for_box("1", :rescan))),
+    (3m, :order(:for_box("2.1", :divide))),
+    (3m, :order(:for_box("1.2.1", :move(birch)))),
+    (4m, :order(:for_box("2.2", :amend(0)))),
+    (5m, :order(:for_box("2", :sign))),
   ]
   expect parse("{declarations}{other_lines}") == Scenario {
     setup: samples.county_with([("town", 200), ("rural", 50)]),

@@ -91,8 +91,9 @@ fn Model.follow(edit self, action: Action) -> List<Text> {
 
 // Returns the actions that an order has to begin with.
 fn Model.obey(edit self, order: Order, is_refused: Bool) -> List<Text> {
-  label = copy (@boxes.get(order.box) else return [refused(:no_such_box)])
-  match order.task {
+  :for_box(box, task) = order
+  label = copy (@boxes.get(box) else return [refused(:no_such_box)])
+  match task {
     :amend(sheets) => @amend(label, sheets)
     :sign => @sign(label, is_refused)
     else => if @sheets_in(label).is_empty() { [refused(:empty)] } else { [] }

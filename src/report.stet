@@ -172,12 +172,12 @@ fn refused_orders(night: Night) -> List<Text> {
 }
 
 pub fn describe_order(center: Central, order: Order) -> Text {
-  match order.task {
-    :rescan => "rescan box {order.box}"
-    :move(scanner) => "move box {order.box} to {center.register.name_of(scanner)}"
-    :divide => "divide box {order.box}"
-    :amend(count) => "amend box {order.box} to {sheets(count)}"
-    :sign => "sign off batch {order.box}"
+  match order {
+    :for_box(box, :rescan) => "rescan box {box}"
+    :for_box(box, :move(scanner)) => "move box {box} to {center.register.name_of(scanner)}"
+    :for_box(box, :divide) => "divide box {box}"
+    :for_box(box, :amend(count)) => "amend box {box} to {sheets(count)}"
+    :for_box(box, :sign) => "sign off batch {box}"
   }
 }
 
