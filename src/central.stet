@@ -6,7 +6,7 @@ import ./county { County, Positive, ScannerId, ScannerSetup }
 import ./ledger { BoxId, Ledger }
 import ./messages { Forecast, Report, time_to_scan }
 import ./scans { Scan, Verdict }
-import ./tally { has_discrepancies }
+import ./tally { Tally, has_discrepancies }
 import ./tickets { Register, Ticket }
 import ./watch { Health, Watch }
 
@@ -113,6 +113,7 @@ pub type Central {
   claim every method except [
     take_order,
     obey,
+    recheck,
     move_all,
     amend,
     take_back_past,

@@ -1,11 +1,11 @@
 part of central
 
 // Staff can have the central node rescan, move or divide a box, wherever it is. Such a box doesn't
-// wait on the shelf, but goes straight to a scanner. They can also amend the intake record, and
-// sign off a batch's discrepancies.
+// wait on the shelf, but goes straight to a scanner. They can also amend the intake record, sign
+// off a batch's discrepancies, and have one scanner's work rechecked on another.
 
 pub type Task = rescan | move(ScannerId) | divide | amend(sheets: u32) | sign
-pub type Order = | for_box(name: Text, Task)
+pub type Order = for_box(name: Text, Task) | recheck(doubted: ScannerId, other: ScannerId)
 
 pub table Refusal   | message: Str {
   no_such_box       | "there's no such box"
@@ -18,6 +18,7 @@ pub table Refusal   | message: Str {
   same_size         | "that's already its size"
   not_counted       | "it isn't fully counted"
   nothing_to_review | "it has nothing to review"
+  no_counted_scans  | "it has no counted scans"
 }
 
 pub fn Central.take_order(edit self, order: Order) -> List<Action> {
@@ -32,12 +33,13 @@ pub fn Central.take_order(edit self, order: Order) -> List<Action> {
     @book.differs_only_in_sign_offs(old @book) and @register.issued == old @register.issued
   }
 
-  // The tickets of an order to move or rescan are pinned, and those of any other order aren't.
-  claim @has_pinned_new_tickets(old self, order is :for_box(_, :move(_) | :rescan))
+  // The tickets of an order to move, rescan or recheck are pinned, and those of any other aren't.
+  claim @has_pinned_new_tickets(old self, order is :for_box(_, :move(_) | :rescan) | :recheck(_, _))
 
   {
     match order {
       :for_box(name, task) => @obey(name, task)
+      :recheck(doubted, other) => @recheck(doubted, other)
     }
   } catch refusal {
     @actions.push(:refuse(order, refusal))
@@ -83,6 +85,15 @@ fn Central.obey(edit self, name: Str, task: Task) {
     :amend(sheets) => @amend(box, sheets)
     :sign => @sign_off(@book.boxes[box].label.batch)
   }
+}
+
+// The ledger isn't told of the doubt, so each scan counts until new results replace it.
+fn Central.recheck(edit self, doubted: ScannerId, other: ScannerId) {
+  claim @has_pinned_new_tickets(old self, true)
+
+  counted = Tally.of(@book).counted.filter(box => @accepted_scanner(box) == doubted)
+  if counted.is_empty() { fail Refusal.no_counted_scans }
+  @move_all(counted.flat_map(box => @book.undivided_parts(box)), other)
 }
 
 // Sends each of these undivided boxes to a scanner, or else none of them.
@@ -136,11 +147,10 @@ fn Central.recall(edit self, box: BoxId) {
 
 // Returns the scanner that has the box, or else the one that made its accepted scan.
 fn Central.last_scanner(self, box: BoxId) -> ScannerId? {
-  number = if @places[box] is :out(open) {
-    open
-  } else {
-    try @book.boxes[box].scans.accepted?.ticket
-  }
-
+  :out(number) = @places[box] else return @accepted_scanner(box)
   @register.ticket(number).scanner
+}
+
+fn Central.accepted_scanner(self, box: BoxId) -> ScannerId? {
+  @register.ticket(try @book.boxes[box].scans.accepted?.ticket).scanner
 }

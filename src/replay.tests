@@ -91,7 +91,7 @@ fn Model.follow(edit self, action: Action) -> List<Text> {
 
 // Returns the actions that an order has to begin with.
 fn Model.obey(edit self, order: Order, is_refused: Bool) -> List<Text> {
-  :for_box(box, task) = order
+  :for_box(box, task) = order else return []
   label = copy (@boxes.get(box) else return [refused(:no_such_box)])
   match task {
     :amend(sheets) => @amend(label, sheets)

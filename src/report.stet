@@ -178,6 +178,8 @@ pub fn describe_order(center: Central, order: Order) -> Text {
     :for_box(box, :divide) => "divide box {box}"
     :for_box(box, :amend(count)) => "amend box {box} to {sheets(count)}"
     :for_box(box, :sign) => "sign off batch {box}"
+    :recheck(doubted, other) =>
+      "recheck {center.register.name_of(doubted)} on {center.register.name_of(other)}"
   }
 }
 
