@@ -210,10 +210,10 @@ test "a candidate can't be named (blank)" with scenarios {
 }
 
 // Runs a night with one contest and two scanners, and expects all that it prints.
-fn expect_report(lines: Str, stdout: Str) {
+fn expect_report(lines: Str, stdout: Str, options: Str = "") {
   input = "contest mayor ada bo\nlayout town mayor\ndelay 1s 1s\n{two_alike}{lines}"
   with_tool(() => {
-    expect run_command("run - --ancestry", input: input) == CommandResult { stdout }
+    expect run_command("run - --ancestry {options}", input: input) == CommandResult { stdout }
   })
 }
 
@@ -438,4 +438,226 @@ test "a sign-off moves a batch's lines, until a new result comes" with scenarios
       2  1-30  #2 s2 held, #3 s1 replaced, #5 s2 counted
 
     """)
+}
+
+const misread_and_rechecked =
+  "batch 7 town 50\nbatch 2 town 60\nbatch 3 town 30\nat 0s misread s1\nat 10m recheck s1 s2"
+
+test "a recheck sends a scanner's counted boxes to another, which corrects a misread"
+    with scenarios {
+  stdout = """
+    0:00:00 * s1 will misread its next scan
+    0:00:00   box 7 goes to s1 on ticket 1
+    0:00:00   box 2 goes to s2 on ticket 2
+    0:00:00   box 3 goes to s1 on ticket 3
+    0:01:20   s1 reports 50 sheets in box 7 on ticket 1: accepted
+    0:01:30   s2 reports 60 sheets in box 2 on ticket 2: accepted
+    0:01:50   s1 reports 30 sheets in box 3 on ticket 3: accepted
+    0:10:00 * staff ask to recheck s1 on s2
+    0:10:00   box 7 goes to s2 on ticket 4, as staff asked
+    0:10:00   box 3 goes to s2 on ticket 5, as staff asked
+    0:11:20   s2 reports 50 sheets in box 7 on ticket 4: accepted in place of the earlier scan
+    0:11:50   s2 reports 30 sheets in box 3 on ticket 5: accepted in place of the earlier scan
+
+    The night ended at 0:11:51, with 140 of 140 sheets counted.
+
+    Totals
+      mayor  ada      68
+             bo       68
+             (blank)   4
+
+    Outstanding boxes
+      None.
+
+    For review
+      Box 7, ticket 1 on s1: replaced by a rescan that differs: mayor ada +4, mayor (blank) -4.
+
+    The simulator's check
+      A hand count of the counted boxes gives the same totals.
+
+    Ancestry
+      7  1-50  #1 s1 replaced, #4 s2 counted
+      2  1-60  #2 s2 counted
+      3  1-30  #3 s1 replaced, #5 s2 counted
+
+    """
+  expect_report(misread_and_rechecked, stdout, "--log")
+}
+
+test "a doubted scanner's scans count until new results replace them" with scenarios {
+  stdout = """
+    The night was stopped at 0:11:00, with 140 of 140 sheets counted.
+
+    Totals
+      mayor  ada      64
+             bo       68
+             (blank)   8
+
+    Outstanding boxes
+      None.
+
+    For review
+      None.
+
+    The simulator's check
+      A hand count of the counted boxes differs: mayor ada +4, mayor (blank) -4.
+
+    Ancestry
+      7  1-50  #1 s1 counted, #4 s2 awaited
+      2  1-60  #2 s2 counted
+      3  1-30  #3 s1 counted, #5 s2 awaited
+
+    """
+  expect_report(misread_and_rechecked, stdout, "--until 11m")
+}
+
+test "awaited, held and replaced scans aren't rechecked" with scenarios {
+  lines = """
+    batch 1 town 60
+    at 0s misfeed s1
+    at 5m move 1 s1
+    at 8m move 1 s2
+    at 1m recheck s1 s2
+    at 12m recheck s1 s2
+    """
+  expect_report(lines, """
+    The night ended at 0:12:00, with 60 of 60 sheets counted.
+
+    Totals
+      mayor  ada      26
+             bo       34
+             (blank)   0
+
+    Outstanding boxes
+      None.
+
+    For review
+      Box 1, ticket 1 on s1: held, with 59 sheets in place of 60. Its sheets count by another scan.
+
+    Refused orders
+      0:01:00 recheck s1 on s2: it has no counted scans
+      0:12:00 recheck s1 on s2: it has no counted scans
+
+    The simulator's check
+      A hand count of the counted boxes gives the same totals.
+
+    Ancestry
+      1  1-60  #1 s1 held, #2 s2 replaced, #3 s1 replaced, #4 s2 counted
+
+    """)
+}
+
+test "a recheck sends only the half that the scanner counted" with scenarios {
+  lines = "scanner s3 60 town\nbatch 1 town 120\nat 0s divide 1\nat 5m recheck s2 s3"
+  expect_report(lines, """
+    The night ended at 0:06:31, with 120 of 120 sheets counted.
+
+    Totals
+      mayor  ada      49
+             bo       69
+             (blank)   2
+
+    Outstanding boxes
+      None.
+
+    For review
+      None.
+
+    The simulator's check
+      A hand count of the counted boxes gives the same totals.
+
+    Ancestry
+      1      1-120
+        1.1  1-60    #1 s1 counted
+        1.2  61-120  #2 s2 replaced, #3 s3 counted
+
+    """)
+}
+
+test "a recheck sends the parts of a box that has been divided since its scan" with scenarios {
+  lines = """
+    scanner s3 60 town
+    batch 1 town 60
+    at 0s misread s1
+    at 1m20s stall s1 30s
+    at 1m40s divide 1
+    at 2m recheck s1 s3
+    """
+  expect_report(lines, """
+    The night ended at 0:03:31, with 60 of 60 sheets counted.
+
+    Totals
+      mayor  ada      26
+             bo       34
+             (blank)   0
+
+    Outstanding boxes
+      None.
+
+    For review
+      Box 1, ticket 1 on s1: replaced by a rescan that differs: mayor ada +2, mayor bo +4, mayor (blank) -6.
+
+    The simulator's check
+      A hand count of the counted boxes gives the same totals.
+
+    Ancestry
+      1      1-60   #1 s1 spare
+        1.1  1-30   #4 s3 counted
+        1.2  31-60  #5 s3 counted
+
+    """)
+}
+
+test "a rechecked box stays at a slow scanner, and its result ends a sign-off" with scenarios {
+  lines = """
+    scanner s3 10 town
+    scanner s4 60 town
+    batch 1 town 120
+    at 0s misfeed s1
+    at 10m sign 1
+    at 11m recheck s2 s3
+    """
+  expect_report(lines, """
+    The night ended at 0:23:31, with 120 of 120 sheets counted.
+
+    Totals
+      mayor  ada      49
+             bo       69
+             (blank)   2
+
+    Outstanding boxes
+      None.
+
+    For review
+      Box 1, ticket 1 on s1: held, with 119 sheets in place of 120. Its sheets count by another scan.
+
+    The simulator's check
+      A hand count of the counted boxes gives the same totals.
+
+    Ancestry
+      1  1-120  #1 s1 held, #2 s2 replaced, #3 s3 counted
+
+    """)
+}
+
+test "a recheck has to name two different scanners" with scenarios {
+  (orders, complaint) = each(
+    ("at 5m recheck s1 s1", "line 7: s1 can't be rechecked on itself"),
+    ("at 5m recheck s1 s2\nat 6m recheck s1 s9", "line 8: there's no scanner s9"),
+  )
+  input =
+    "contest mayor ada bo\nlayout town mayor\ndelay 1s 1s\n{two_alike}batch 1 town 60\n{orders}\n"
+  with_tool(() => {
+    expect run_command("run -", input: input)
+      == CommandResult { exit_code: 2, stderr: "ballots: {complaint}\n" }
+  })
+}
+
+test "a recheck on a scanner that lacks a layout is reported as refused" with scenarios {
+  input = "{one_batch}layout rural Levy\nscanner Birch 60 rural\nat 5m recheck Ash Birch"
+  with_tool(() => {
+    expect run_command("run -", input: input).stdout.contains(
+      "Refused orders\n  0:05:00 recheck Ash on Birch: that scanner isn't configured for its layout\n"
+    )
+  })
 }

@@ -1,4 +1,5 @@
 // Reads a scenario file, which README.md describes. A name has to be declared before it's used.
+import ./central { Order }
 import ./county { Batch, Contest, Positive, ScannerId, ScannerSetup, blank_name }
 import ./network { Conditions, Percent }
 import ./scenario { Event, Scenario, Scripted }
@@ -71,6 +72,11 @@ fn Parser.event(self, words: [Str]) -> Event {
     ["move", box, scanner] => :order(:for_box(@box_name(box), :move(@scanner(scanner))))
     ["amend", box, sheets] => :order(:for_box(@box_name(box), :amend(whole_number(sheets, 0))))
     ["sign", batch] => :order(:for_box(@batch_name(batch), :sign))
+    ["recheck", doubted, other] => {
+      order = Order.recheck(@scanner(doubted), @scanner(other))
+      if doubted == other { refuse("{doubted} can't be rechecked on itself") }
+      :order(order)
+    }
     ["contest" | "layout" | "scanner" | "batch" | "delay" | "loss" | "repeats", ..] =>
       refuse("'{words[0]}' sets up the night, so it can't be given a time")
     else => refuse(usage(words[0]))
@@ -93,6 +99,7 @@ fn usage(keyword: Str) -> Text {
     "move" => "expected: at TIME move BOX SCANNER"
     "amend" => "expected: at TIME amend BOX SHEETS"
     "sign" => "expected: at TIME sign BATCH"
+    "recheck" => "expected: at TIME recheck SCANNER OTHER"
     else => "unknown word '{keyword}'"
   }
 }

@@ -31,6 +31,7 @@ const other_lines = """
   at 3m move 1.2.1 Birch
   at 4m amend 2.2 0
   at 5m sign 02
+  at 6m recheck Birch Ash
   """
 
 test "every kind of line is read" {
@@ -47,6 +48,7 @@ test "every kind of line is read" {
     (3m, :order(:for_box("1.2.1", :move(birch)))),
     (4m, :order(:for_box("2.2", :amend(0)))),
     (5m, :order(:for_box("2", :sign))),
+    (6m, :order(:recheck(birch, ash))),
   ]
   expect parse("{declarations}{other_lines}") == Scenario {
     setup: samples.county_with([("town", 200), ("rural", 50)]),
@@ -121,6 +123,12 @@ test complaint {
   "at 5m sign 1 2"             => "11: expected: at TIME sign BATCH"
   "at 5m sign 2"               => "11: there's no batch 2"
   "at 5m sign 1.2"             => "11: '1.2' is a part, and only a whole batch can be signed off"
+  "at 5m recheck Ash"          => "11: expected: at TIME recheck SCANNER OTHER"
+  "at 5m recheck Ash on Birch" => "11: expected: at TIME recheck SCANNER OTHER"
+  "recheck Ash Birch"          => "11: expected: at TIME recheck SCANNER OTHER"
+  "at 5m recheck Elm Ash"      => "11: there's no scanner Elm"
+  "at 5m recheck Elm Elm"      => "11: there's no scanner Elm"
+  "at 5m recheck Ash Ash"      => "11: Ash can't be rechecked on itself"
   "at 5m batch 2 town 20"      => "11: 'batch' sets up the night, so it can't be given a time"
   "at 5m flood Ash"            => "11: unknown word 'flood'"
 }
