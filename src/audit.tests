@@ -119,6 +119,7 @@ fn check_second_opinions(night: Night, scenario: Scenario) {
   for entry in night.journal {
     match entry.happening {
       :scripted(:order(:for_box(_, asked))) => task = asked
+      :scripted(:order(:recheck(_, other))) => task = :move(other)
       :acted(:notice(scanner, health)) => is_ready[Int(scanner)] = health is :ready
       :acted(:confirm(ticket, _, _)) => heard.push_unique(ticket)
       :acted(:deliver(ticket, reason)) => {
@@ -142,14 +143,15 @@ fn check_second_opinions(night: Night, scenario: Scenario) {
   }
 }
 
-// A box that staff moved or had rescanned is taken back only from a scanner in trouble, or by
-// another order for it.
+// A box that staff moved, or had rescanned or rechecked, is taken back only from a scanner in
+// trouble, or by another order for it.
 fn check_orders_stand(night: Night, scenario: Scenario) {
   var placed_by_staff = List<Ticket>(), task: Task? = none
   var is_ready = List.filled(scenario.setup.scanners.size, true)
-  for entry in night.journal {
+  for at, entry in night.journal {
     match entry.happening {
       :scripted(:order(:for_box(_, asked))) => task = asked
+      :scripted(:order(:recheck(_, other))) => task = :move(other)
       :acted(:notice(scanner, health)) => is_ready[Int(scanner)] = health is :ready
       :acted(:deliver(ticket, :ordered(_))) if task != :divide => placed_by_staff.push(ticket)
       :acted(:fetch(ticket)) if placed_by_staff.has(ticket) => {
@@ -159,7 +161,14 @@ fn check_orders_stand(night: Night, scenario: Scenario) {
             and asked is not :sign
             and is_within(ticket.label, box)
         )
-        expect is_ordered or not is_ready[Int(ticket.scanner)]
+
+        // The model in replay.tests checks which boxes a recheck sends on.
+        is_rechecked = scenario.script.any(
+          scripted => scripted.at == entry.at and scripted.event is :order(:recheck(_, _))
+        )
+          and night.journal[at + 1].happening is :acted(:deliver(next, :ordered(:move(_))))
+          and next.box == ticket.box
+        expect is_ordered or is_rechecked or not is_ready[Int(ticket.scanner)]
       }
       else => {}
     }

@@ -87,7 +87,7 @@ test "the count ends even if delays are far longer than the central node's patie
 
 type Which = Int where 0 <= it <= 2
 type Seconds = Int where 0 <= it <= 600
-type Trouble = jam | outage | cut | stall | slow | rescan | move | divide
+type Trouble = jam | outage | cut | stall | slow | rescan | move | divide | recheck
 type Troubles = List<(Seconds, Which, Trouble, Seconds)> where it.size <= 12
 type Rate = u32 where it <= 60
 
@@ -102,6 +102,7 @@ fn event_for(scanner: ScannerId, trouble: Trouble, amount: Seconds) -> Event {
     :rescan => :order(:for_box(box, :rescan))
     :move => :order(:for_box(box, :move(scanner)))
     :divide => :order(:for_box(box, :divide))
+    :recheck => :order(:recheck(scanner, ScannerId((Int(scanner) + 1 + amount % 2) % 3)))
   }
 }
 
@@ -195,7 +196,7 @@ test "the rules hold when staff orders meet wrong counts and misreads" (
 type Target = Int where 0 <= it <= 1
 type Half = Int where 0 <= it <= 6
 type Amount = as_found | nudged(Which) | halved | emptied | grown
-type Chore = mishap(Mishap) | divide | amend(Amount) | amend_part(Half, Amount) | sign
+type Chore = mishap(Mishap) | divide | amend(Amount) | amend_part(Half, Amount) | sign | recheck
 type Chores = List<(Seconds, Target, Which, Chore)> where 12 <= it.size <= 30
 
 // Chooses sizes that are likely to match a scan, or to end a batch at one of its divisions.
@@ -209,7 +210,7 @@ fn size_near(found: u32, size: Amount) -> u32 {
   }
 }
 
-test "the rules hold when amendments and sign-offs meet every other trouble" (
+test "the rules hold when amendments, sign-offs and rechecks meet every other trouble" (
   seed: Int,
   truths: [Truth; 5],
   chores: Chores,
@@ -237,6 +238,7 @@ test "the rules hold when amendments and sign-offs meet every other trouble" (
         )
       )
       :sign => :order(:for_box(whole, :sign))
+      :recheck => event_for([ash, birch, cedar][which], :recheck, wait)
     }
 
     scenario.script.push(Scripted { at: now, event })

@@ -1,6 +1,7 @@
-// A slow model of amendments and sign-offs. It follows a night's journal, and never asks the
-// ledger.
-import ./central { Action, Order, Refusal }
+// A slow model of amendments, sign-offs and rechecks. It follows a night's journal, and never asks
+// the ledger.
+import ./central { Action, Order, Refusal, Task }
+import ./county { ScannerId, ScannerSetup }
 import ./labels { Label }
 import ./night { Night }
 import ./tickets { Ticket }
@@ -8,6 +9,7 @@ import ./tickets { Ticket }
 data Result { ticket: Ticket, sheets: Int }
 
 type Model {
+  scanners: List<ScannerSetup>,
   sizes: List<Int>,
   boxes: Map<Text, Label>,
   sent: Set<Text> = Set(),  // the boxes that have left the shelf
@@ -16,24 +18,35 @@ type Model {
   signed_off: Set<Int> = Set(),
 }
 
-// Checks what each amendment, sign-off and result did, and returns the batches' final sizes.
+// Checks what each amendment, sign-off, recheck and result did, and returns the batches' final
+// sizes.
 pub fn checked_sizes(night: Night) -> List<Int> {
-  var model = Model { sizes: night.setup.intake.map(batch => Int(batch.sheets)), boxes: Map() }
+  var model = Model {
+    scanners: night.setup.scanners,
+    sizes: night.setup.intake.map(batch => Int(batch.sheets)),
+    boxes: Map(),
+  }
+
   for at, batch in night.setup.intake {
     name = "{batch.number}"
     model.boxes[name] = Label { name, batch: at, layout: batch.layout, first: 1 }
   }
 
-  var expected = Deque<Text>()
+  var expected = Deque<Text>(), rechecker: ScannerId? = none
   for at, entry in night.journal {
     match entry.happening {
       :scripted(:order(order)) => {
         expect expected.is_empty()
         is_refused = night.journal.get(at + 1)?.happening is some(:acted(:refuse(_, _)))
         expected = Deque.of(model.obey(order, is_refused))
+        rechecker = if order is :recheck(_, other) { other } else { none }
       }
       :scripted(_) => {}
       :acted(action) => {
+        if rechecker is some(other) and action is :deliver(ticket, :ordered(_)) {
+          expect ticket.scanner == other and not expected.is_empty()
+        }
+
         // These have to be just the ones that the model expects. Other actions may have other
         // causes.
         is_modeled = action is :amend(_, _, _)
@@ -91,7 +104,13 @@ fn Model.follow(edit self, action: Action) -> List<Text> {
 
 // Returns the actions that an order has to begin with.
 fn Model.obey(edit self, order: Order, is_refused: Bool) -> List<Text> {
-  :for_box(box, task) = order else return []
+  match order {
+    :for_box(box, task) => @obey_for(box, task, is_refused)
+    :recheck(doubted, other) => @recheck(doubted, other)
+  }
+}
+
+fn Model.obey_for(edit self, box: Str, task: Task, is_refused: Bool) -> List<Text> {
   label = copy (@boxes.get(box) else return [refused(:no_such_box)])
   match task {
     :amend(sheets) => @amend(label, sheets)
@@ -143,6 +162,39 @@ fn Model.sign(edit self, whole: Label, is_refused: Bool) -> List<Text> {
   has_lines = results.any(result => not @is_good(result)) or (results.size >= 2 and not is_refused)
   if not has_lines or not @signed_off.add(whole.batch) { return [refused(:nothing_to_review)] }
   ["sign {whole.batch}"]
+}
+
+fn Model.recheck(self, doubted: ScannerId, other: ScannerId) -> List<Text> {
+  parts = @boxes.values()
+    .filter(label => not @boxes.has("{label.name}.1"))
+    .filter(label => @counter_of(label.batch, label.first) == doubted)
+    .sorted_by(label => (label.batch, label.first))
+  if parts.is_empty() { return [refused(:no_counted_scans)] }
+
+  var actions = List<Text>()
+  for label in parts {
+    if not @scanners[Int(other)].layouts.has(label.layout) { return [refused(:wrong_layout)] }
+    if @is_away(label) { actions.push("fetch {label.name}") }
+    actions.push("send {label.name}")
+  }
+
+  actions
+}
+
+// A sheet counts by the earliest of its good scans that later ones haven't wholly read again.
+fn Model.counter_of(self, batch: Int, sheet: Int) -> ScannerId? {
+  good = @results
+    .filter(result => result.ticket.label.batch == batch and @is_good(result))
+    .map(result => copy result.ticket)
+    .sorted_by(ticket => ticket.number)
+  for at, ticket in good {
+    sheets = Set.of(@sheets_in(ticket.label))
+    if not sheets.has(sheet) { continue }
+    read_again = Set.of(good[at + 1..].flat_map(later => @sheets_in(later.label)))
+    if not read_again.has_all(sheets) { return ticket.scanner }
+  }
+
+  none
 }
 
 fn Model.lapse(edit self, batch: Int) -> List<Text> {
