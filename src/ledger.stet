@@ -252,6 +252,7 @@ pub fn Ledger.undivided_parts(self, id: BoxId) -> List<BoxId> {
       and @boxes[part].label.batch == @boxes[id].label.batch
   }
 
+  claim every part: BoxId { result.has(part) == @is_undivided_part(part, id) }
   claim every at, box in @boxes {
     if at >= Int(id)
         and is_within(box.label, @boxes[id].label)
@@ -264,6 +265,16 @@ pub fn Ledger.undivided_parts(self, id: BoxId) -> List<BoxId> {
   if @boxes[id].is_empty() { return [] }
   (front, back) = @boxes[id].parts else return [id]
   @undivided_parts(front) + @undivided_parts(back)
+}
+
+// `part` is `whole` or came from it, and is neither divided nor empty.
+pub spec fn Ledger.is_undivided_part(self, part: BoxId, whole: BoxId) -> Bool {
+  Int(whole) <= Int(part)
+    and @boxes.get(Int(whole)) is some(outer)
+    and @boxes.get(Int(part)) is some(inner)
+    and is_within(inner.label, outer.label)
+    and inner.parts is none
+    and not inner.is_empty()
 }
 
 // Returns the boxes that this one came from, starting with its batch, and then the box itself.

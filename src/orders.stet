@@ -33,6 +33,12 @@ pub fn Central.take_order(edit self, order: Order) -> List<Action> {
     @book.differs_only_in_sign_offs(old @book) and @register.issued == old @register.issued
   }
 
+  // A recheck changes nothing that the tally is worked out from, and moves just the doubted boxes.
+  claim if order is :recheck(doubted, other) {
+    identical(@book, old @book)
+      and @has_rechecked(old self, Tally.of(old @book).counted, doubted, other)
+  }
+
   // The tickets of an order to move, rescan or recheck are pinned, and those of any other aren't.
   claim @has_pinned_new_tickets(old self, order is :for_box(_, :move(_) | :rescan) | :recheck(_, _))
 
@@ -89,11 +95,69 @@ fn Central.obey(edit self, name: Str, task: Task) {
 
 // The ledger isn't told of the doubt, so each scan counts until new results replace it.
 fn Central.recheck(edit self, doubted: ScannerId, other: ScannerId) {
-  claim @has_pinned_new_tickets(old self, true)
+  claim identical(@book, old @book) and @has_pinned_new_tickets(old self, true)
+  claim @has_rechecked(old self, Tally.of(old @book).counted, doubted, other)
 
-  counted = Tally.of(@book).counted.filter(box => @accepted_scanner(box) == doubted)
-  if counted.is_empty() { fail Refusal.no_counted_scans }
-  @move_all(counted.flat_map(box => @book.undivided_parts(box)), other)
+  boxes = @boxes_counted_by(doubted)
+  if boxes.is_empty() { fail Refusal.no_counted_scans }
+  @move_all(boxes, other)
+}
+
+// Returns the undivided boxes whose sheets count by this scanner's scans, in the record's order.
+fn Central.boxes_counted_by(self, scanner: ScannerId) -> List<BoxId> {
+  claim every box: BoxId {
+    result.has(box) == @counts_by(scanner, box, Tally.of(@book).counted)
+  }
+
+  counted = Tally.of(@book).counted
+  var boxes = List<BoxId>()
+  for done, whole in counted {
+    invariant every box: BoxId { boxes.has(box) == @counts_by(scanner, box, counted[..done]) }
+
+    if @accepted_scanner(whole) == scanner { boxes.append(@book.undivided_parts(whole)) }
+  }
+
+  boxes
+}
+
+// Each box whose sheets count by a scan from `doubted` has gone to `other`, if that can read them
+// all. Every other box is where it was.
+spec fn Central.has_rechecked(
+  self,
+  before: Central,
+  counted: [BoxId],
+  doubted: ScannerId,
+  other: ScannerId,
+) -> Bool {
+  can_read_all = every box: BoxId, _ in before.book.boxes {
+    if before.counts_by(doubted, box, counted) { before.may_send(box, other) }
+  }
+
+  every box: BoxId, _ in before.book.boxes {
+    if can_read_all and before.counts_by(doubted, box, counted) {
+      @has_sent(box, other, before)
+    } else {
+      @places.get(box) == before.places.get(box)
+    }
+  }
+}
+
+// This box holds the paper of a counted box, whose accepted scan was made on this scanner's ticket.
+spec fn Central.counts_by(self, scanner: ScannerId, box: BoxId, counted: [BoxId]) -> Bool {
+  any whole in counted {
+    @book.is_undivided_part(box, whole)
+      and @book.boxes[whole].scans.accepted is some(scan)
+      and @register.issued.get(scan.ticket - 1) is some(ticket)
+      and ticket.scanner == scanner
+  }
+}
+
+// The box is out at this scanner, on a ticket that's been issued since `before`.
+spec fn Central.has_sent(self, box: BoxId, scanner: ScannerId, before: Central) -> Bool {
+  @places.get(box) is some(:out(number))
+    and number > before.register.issued.size
+    and @register.issued.get(number - 1) is some(ticket)
+    and ticket.scanner == scanner
 }
 
 // Sends each of these undivided boxes to a scanner, or else none of them.
@@ -102,14 +166,29 @@ fn Central.move_all(edit self, boxes: [BoxId], scanner: ScannerId) {
     @book.boxes.get(Int(box)) is some(entry) and not entry.is_empty()
   }
 
-  claim @has_pinned_new_tickets(old self, true)
+  claim identical(@book, old @book) and @has_pinned_new_tickets(old self, true)
+  claim succeeds == every box in boxes { (old self).may_send(box, scanner) }
+  claim every box: BoxId, _ in @book.boxes {
+    if succeeds and boxes.has(box) {
+      @has_sent(box, scanner, old self)
+    } else {
+      @places.get(box) == (old self).places.get(box)
+    }
+  }
 
   if not boxes.all(box => @register.can_scan(scanner, @book.boxes[box].label.layout)) {
     fail Refusal.wrong_layout
   }
 
-  for box in boxes {
-    invariant @has_pinned_new_tickets(old self, true)
+  for done, box in boxes {
+    invariant identical(@book, old @book) and @has_pinned_new_tickets(old self, true)
+    invariant every id: BoxId, _ in @book.boxes {
+      if boxes[..done].has(id) {
+        @has_sent(id, scanner, old self)
+      } else {
+        @places.get(id) == (old self).places.get(id)
+      }
+    }
 
     @recall(box)
     @send(box, scanner, :ordered(:move(scanner)))
