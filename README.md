@@ -4,7 +4,8 @@ Simulates election night in an invented county. Scanners count numbered batches 
 and report over a network that delays, loses and repeats messages. When one jams, goes silent or
 falls behind, a central node moves or divides its boxes, even though a result for them may still be
 on its way. It then prints the totals, the outstanding boxes and what needs a person's review.
-Staff can end a review by amending the intake record, or by signing a batch off.
+Staff can end a review by amending the intake record, or by signing a batch off. If they doubt a
+scanner, they can have all that it counted rechecked on another.
 
 ## Running it
 Build it with `stet release`, which writes out/main.
@@ -49,6 +50,7 @@ night. The lines that set up the night can't be given a time.
 | `at TIME rescan BOX`, `at TIME divide BOX`, `at TIME move BOX SCANNER` | An order from staff. |
 | `at TIME amend BOX SHEETS` | Staff correct the intake record, perhaps to 0. BOX is a batch, or a part that holds its last sheet. The batch's results are judged again, and the report lists it under "Amendments". |
 | `at TIME sign BATCH` | Staff have looked into a fully counted batch. Its lines move from "For review" to "Signed off", until it's amended or has a new result. |
+| `at TIME recheck SCANNER OTHER` | Staff doubt SCANNER. Each box that then counts by a scan from it goes to OTHER, a different scanner, and stays there however far behind that falls. A box that has since been divided goes as its parts, except empty ones. The old scans count until new results replace them, and SCANNER carries on working. The order is refused, and moves nothing, if SCANNER has no counted scans or OTHER lacks the layout of any of the boxes. |
 
 ## How it works
 Every trip of a box to a scanner has a numbered ticket, so the central node can tell a rescan from a
@@ -100,14 +102,20 @@ nothing else, and nothing twice.
 - A sign-off changes nothing that the totals are worked out from. Only a fully counted batch gets one.
 - A batch that's signed off has had no amendment and no new result since.
 
+**Rechecks**
+- Giving the order changes nothing that the totals are worked out from.
+- It moves no box whose sheets don't count by a scan from the doubted scanner.
+- Each undivided box whose sheets do count by one goes to the other scanner on a new ticket. If that
+  scanner lacks the layout of any of them, none moves.
+
 **Where boxes go**
 - Every ticket is for a scanner that's configured for the box's layout.
 - An empty box is never sent out, and the central node's records never have one out.
 - A box that's moved or divided because its scanner is behind goes only to fresh scanners.
 - When a box or its halves are sent on after a wrong count, an amendment, an order to rescan, a jam or
   a silence, each goes to a fresh scanner that's ready, if there's one with its layout.
-- A box that's out on the ticket of an order to move or rescan stays there until its result arrives,
-  unless its scanner is jammed or silent, or staff give an order.
+- A box that's out on the ticket of an order to move, rescan or recheck stays there until its result
+  arrives, unless its scanner is jammed or silent, or staff give an order.
 - In the central node's records, a box is out on at most one ticket, and a divided box on none.
 - A night doesn't end until each undivided box has a good scan, has had two wrong counts, or has a
   layout that no scanner reads. In an amended batch, it may instead be empty, or count by a scan of a
@@ -120,7 +128,7 @@ night ever ends, or that the program never panics.
 
 ## What's only tested
 - That the night ends. Generated nights mix jams, outages, bad networks and staff orders with wrong
-  intake records, misfeeds, misreads, amendments and sign-offs.
+  intake records, misfeeds, misreads, amendments, sign-offs and rechecks.
 - That the simulated world does its part: results reach the central node, staff are told to carry and
   fetch the boxes that its records say and do so, and each scan equals a hand count unless a fault
   spoiled it. src/audit.tests checks those nights for this, and checks their tallies a sheet at a time.
@@ -130,10 +138,12 @@ night ever ends, or that the program never panics.
 - Which amendments and sign-offs are refused, that an amendment moves no box that it needn't, and that
   the log shows each lapse and each result that's judged differently. src/replay.tests is a slow model
   of these.
+- The order in which a recheck sends its boxes, that it sends each only once, and the reason that it
+  gives for a refusal. The same model covers these.
 - Reading scenarios, and that the report prints the whole tally and every discrepancy, in order and in
   the right section, with a true note on each held result.
 - Speed. Scripts run a night of four million sheets, with and without thousands of amendments and
-  sign-offs, and backlogs of thousands of boxes and scanners.
+  sign-offs, rechecks of thousands of boxes, and backlogs of thousands of boxes and scanners.
 
 ## What's checked at run time
 The program stops with a panic if a result names a ticket that was never issued, or if the central
