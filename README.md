@@ -76,12 +76,13 @@ These hold whatever results, statuses and orders reach the central node, in what
 scan is one whose sheet count matches the intake record as it now stands.
 
 **Results**
-- Each result is filed under the box on its ticket, and changes no other box. A second result on
-  the same ticket is taken for a repeat, whatever it says, and changes nothing. Nor does a move, a
-  division or any order but an amendment change any scan.
+- Each result is filed under the box on its ticket, and changes no other box's scans. A second result
+  on the same ticket is taken for a repeat, whatever it says, and changes no scan.
+- Only a result or an amendment changes a box's scans. Moving or dividing the box doesn't.
 - The central node confirms every result, and only once it has kept it.
-- A result with the wrong sheet count is held, however far off it is, and never counts.
-- Of a box's good scans, the one with the latest ticket stands whole.
+- A result with the wrong sheet count is held, however far off it is. It doesn't count unless an
+  amendment makes it good.
+- Of a box's good scans, the one with the latest ticket replaces the others whole.
 
 **The tally**
 - Every sheet in the amended record is in exactly one box that's counted or outstanding, and the totals
@@ -92,21 +93,24 @@ scan is one whose sheet count matches the intake record as it now stands.
   exactly when their scans cover it, and their tickets are always later than its own.
 
 **The list of discrepancies**, which the report divides between "For review" and "Signed off", has
-every held result, and every good scan whose votes differ from the latest ones for its box. It has
-nothing else, and nothing twice.
+every held result, and every good scan that was replaced by different votes, from a rescan of its box
+or of all the box's parts. It has nothing else, and nothing twice.
 
 **Amendments and sign-offs**
-- An amendment that's carried out gives its batch the size that ends the named box after that many
-  sheets. It moves no division, adds, alters or loses no result, and changes no other batch's record
-  or scans.
+- An amendment that's carried out sets its batch's size to the number given, plus any sheets that come
+  before the named part. It moves no division, so sheets that are added beyond one go to the next part.
+- An amendment adds, alters or loses no result, and changes no other batch's record or scans.
 - A sign-off changes nothing that the totals are worked out from. Only a fully counted batch gets one.
 - A batch that's signed off has had no amendment and no new result since.
 
 **Rechecks**
 - Giving the order changes nothing that the totals are worked out from.
 - It moves no box whose sheets don't count by a scan from the doubted scanner.
-- Each undivided box whose sheets do count by one goes to the other scanner on a new ticket. If that
-  scanner lacks the layout of any of them, none moves.
+- Each box that counts by such a scan is sent to the other scanner on a new ticket, as its parts if it
+  has been divided. If that scanner lacks the layout of any of them, none moves.
+
+That doesn't mean that the other scanner reads them. A jam, a silence or a wrong count can send a box
+on, even back to the doubted scanner.
 
 **Where boxes go**
 - Every ticket is for a scanner that's configured for the box's layout.
@@ -115,16 +119,19 @@ nothing else, and nothing twice.
 - When a box or its halves are sent on after a wrong count, an amendment, an order to rescan, a jam or
   a silence, each goes to a fresh scanner that's ready, if there's one with its layout.
 - A box that's out on the ticket of an order to move, rescan or recheck stays there until its result
-  arrives, unless its scanner is jammed or silent, or staff give an order.
+  arrives, unless its scanner is jammed or silent, or staff give another order.
 - In the central node's records, a box is out on at most one ticket, and a divided box on none.
 - A night doesn't end until each undivided box has a good scan, has had two wrong counts, or has a
   layout that no scanner reads. In an amended batch, it may instead be empty, or count by a scan of a
-  box that it came from. Nor does a night end while the records have any box out, even a counted one
-  that's being rescanned.
+  box that it came from.
+- A night doesn't end while the records have any box out, even a counted one that's being rescanned.
+  `--until` can still stop it sooner.
 
-The proofs stop at the central node's records, the actions that it returns and the tally. They take a
-result's ticket, sheet count and votes as given, whichever scanner sent it. They don't say that a
-night ever ends, or that the program never panics.
+The proofs cover the central node's records, its confirmations of results and the tally. They take a
+result's ticket, sheet count and votes as given, whichever scanner sent it. They also take as given
+which box an order names, whether a scanner is ready, jammed or silent, and the reason that the log
+gives for a trip. Working those three out is only tested. The proofs don't say that a night ever ends,
+or that the program never panics.
 
 ## What's only tested
 - That the night ends. Generated nights mix jams, outages, bad networks and staff orders with wrong
@@ -133,8 +140,8 @@ night ever ends, or that the program never panics.
   fetch the boxes that its records say and do so, and each scan equals a hand count unless a fault
   spoiled it. src/audit.tests checks those nights for this, and checks their tallies a sheet at a time.
 - That the totals equal a hand count, on nights with a true intake record and no spoiled scan.
-- When boxes are moved or divided, which of the permitted scanners gets one, that an order does what it
-  asks and touches no other box, and how scanners and the network behave.
+- When boxes are moved or divided, which of the permitted scanners gets one, that an order other than
+  a recheck does what it asks and touches no other box, and how scanners and the network behave.
 - Which amendments and sign-offs are refused, that an amendment moves no box that it needn't, and that
   the log shows each lapse and each result that's judged differently. src/replay.tests is a slow model
   of these.
