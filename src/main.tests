@@ -499,6 +499,10 @@ test "a doubted scanner's scans count until new results replace them" with scena
     For review
       None.
 
+    Not rechecked
+      Box 7 counts by ticket 1 on s1.
+      Box 3 counts by ticket 3 on s1.
+
     The simulator's check
       A hand count of the counted boxes differs: mayor ada +4, mayor (blank) -4.
 
@@ -660,4 +664,178 @@ test "a recheck on a scanner that lacks a layout is reported as refused" with sc
       "Refused orders\n  0:05:00 recheck Ash on Birch: that scanner isn't configured for its layout\n"
     )
   })
+}
+
+test "a box that a jam sends back to the doubted scanner is listed as not rechecked"
+    with scenarios {
+  lines = """
+    batch 1 town 60
+    at 0s misread s1
+    at 4m jam s2 2m
+    at 5m misread s1
+    at 5m recheck s1 s2
+    """
+  expect_report(lines, """
+    The night ended at 0:06:31, with 60 of 60 sheets counted.
+
+    Totals
+      mayor  ada      24
+             bo       30
+             (blank)   6
+
+    Outstanding boxes
+      None.
+
+    For review
+      None.
+
+    Not rechecked
+      Box 1 counts by ticket 3 on s1.
+
+    The simulator's check
+      A hand count of the counted boxes differs: mayor ada +2, mayor bo +4, mayor (blank) -6.
+
+    Ancestry
+      1  1-60  #1 s1 replaced, #3 s1 counted
+
+    """)
+}
+
+test "so is a doubted scanner's result that arrives after the order" with scenarios {
+  lines = """
+    batch 1 town 60
+    batch 2 town 60
+    batch 3 town 60
+    at 2m misread s1
+    at 2m stall s1 60s
+    at 2m40s recheck s1 s2
+    """
+  expect_report(lines, """
+    The night ended at 0:04:11, with 180 of 180 sheets counted.
+
+    Totals
+      mayor  ada      79
+             bo       93
+             (blank)   8
+
+    Outstanding boxes
+      None.
+
+    For review
+      None.
+
+    Not rechecked
+      Box 3 counts by ticket 3 on s1.
+
+    The simulator's check
+      A hand count of the counted boxes differs: mayor ada +2, mayor bo +4, mayor (blank) -6.
+
+    Ancestry
+      1  1-60  #1 s1 replaced, #4 s2 counted
+      2  1-60  #2 s2 counted
+      3  1-60  #3 s1 counted
+
+    """)
+}
+
+test "so is a box whose recheck an amendment ends" with scenarios {
+  lines = """
+    batch 1 town 60
+    at 0s misread s1
+    at 5m recheck s1 s2
+    at 5m10s amend 1 0
+    at 5m20s amend 1 60
+    """
+  expect_report(lines, """
+    The night ended at 0:05:20, with 60 of 60 sheets counted.
+
+    Totals
+      mayor  ada      24
+             bo       30
+             (blank)   6
+
+    Outstanding boxes
+      None.
+
+    For review
+      None.
+
+    Not rechecked
+      Box 1 counts by ticket 1 on s1.
+
+    Amendments
+      0:05:10 batch 1: 0 sheets in place of 60
+      0:05:20 batch 1: 60 sheets in place of 0
+
+    The simulator's check
+      A hand count of the counted boxes differs: mayor ada +2, mayor bo +4, mayor (blank) -6.
+
+    Ancestry
+      1  1-60  #1 s1 counted
+
+    """)
+}
+
+test "a held result isn't a recheck, and a sign-off doesn't stand in for one" with scenarios {
+  lines = """
+    batch 1 town 60
+    at 0s misread s1
+    at 4m misfeed s2
+    at 5m misread s1
+    at 5m recheck s1 s2
+    at 10m sign 1
+    """
+  expect_report(lines, """
+    The night ended at 0:10:00, with 60 of 60 sheets counted.
+
+    Totals
+      mayor  ada      24
+             bo       30
+             (blank)   6
+
+    Outstanding boxes
+      None.
+
+    For review
+      None.
+
+    Not rechecked
+      Box 1 counts by ticket 3 on s1.
+
+    Signed off
+      Box 1, ticket 2 on s2: held, with 59 sheets in place of 60. Its sheets count by another scan.
+
+    The simulator's check
+      A hand count of the counted boxes differs: mayor ada +2, mayor bo +4, mayor (blank) -6.
+
+    Ancestry
+      1  1-60  #1 s1 replaced, #2 s2 held, #3 s1 counted
+
+    """)
+}
+
+test "two doubted scanners can recheck each other" with scenarios {
+  lines = "batch 1 town 60\nbatch 2 town 60\nat 5m recheck s1 s2\nat 5m recheck s2 s1"
+  expect_report(lines, """
+    The night ended at 0:06:31, with 120 of 120 sheets counted.
+
+    Totals
+      mayor  ada      52
+             bo       66
+             (blank)   2
+
+    Outstanding boxes
+      None.
+
+    For review
+      None.
+
+    The simulator's check
+      A hand count of the counted boxes gives the same totals.
+
+    Ancestry
+      1  1-60  #1 s1 replaced, #3 s2 counted
+      2  1-60  #2 s2 replaced, #4 s1 counted
+
+    """)
 }
