@@ -5,6 +5,7 @@ import ./labels { Label }
 import ./night { Night, simulate_night }
 import ./paper { Paper }
 import ./replay
+import ./report { summary }
 import ./scenario { Scenario }
 import ./tally { Tally, discrepancies }
 import ./tickets { Ticket }
@@ -13,6 +14,7 @@ pub fn checked_night(scenario: Scenario, seed: Int, until: Duration) -> Night {
   night = simulate_night(scenario, seed, until)
   sizes = replay.checked_sizes(night)
   check_tally(night, sizes)
+  check_doubts(night, sizes)
   check_trips(night, scenario)
   check_second_opinions(night, scenario)
   check_orders_stand(night, scenario)
@@ -22,7 +24,7 @@ pub fn checked_night(scenario: Scenario, seed: Int, until: Duration) -> Night {
 }
 
 // A result that has reached the central node, judged by the batches' final sizes.
-data Heard { ticket: Int, label: Label, last: Int, is_good: Bool }
+data Heard { ticket: Int, scanner: ScannerId, label: Label, last: Int, is_good: Bool }
 
 fn results_heard(night: Night, sizes: [Int]) -> List<Heard> {
   var heard = List<Heard>()
@@ -31,7 +33,7 @@ fn results_heard(night: Night, sizes: [Int]) -> List<Heard> {
     size = sizes[ticket.label.batch]
     last = min(ticket.label.cut else size, size)
     is_good = sheets == max(last - ticket.label.first + 1, 0)
-    heard.push_unique(Heard { ticket: ticket.number, label: ticket.label, last, is_good })
+    heard.push_unique(Heard { ticket: ticket.number, scanner: ticket.scanner, label: ticket.label, last, is_good })
   }
 
   heard
@@ -72,6 +74,47 @@ fn check_tally(night: Night, sizes: [Int]) {
     .map(found => found.scan.ticket)
   expect held.sorted()
     == heard.filter(result => not result.is_good).map(result => result.ticket).sorted()
+}
+
+// Returns the lines of one of a report's sections, with single spaces between their words.
+pub fn lines_under(report: Str, title: Str) -> List<Text> {
+  rest = report.cut_text("\n{title}\n").1 else panic("the report has no section {title}")
+  lines = rest.cut_text("\n\n").0.lines().map(line => line.words().list().join(" "))
+  lines.filter(line => line != "None.")
+}
+
+fn doubted_scanners(night: Night) -> Set<ScannerId> {
+  var doubted = Set<ScannerId>()
+  for at, entry in night.journal {
+    :scripted(:order(:recheck(scanner, _))) = entry.happening else continue
+    if night.journal[at + 1].happening is not :acted(:refuse(_, _)) { doubted.add(scanner) }
+  }
+
+  doubted
+}
+
+// No sheet counts on a doubted scanner's word alone, unless the printed report says so.
+fn check_doubts(night: Night, sizes: [Int]) {
+  book = night.central.book
+  doubted = doubted_scanners(night)
+  good = results_heard(night, sizes).filter(result => result.is_good)
+  tickets = Tally.of(book).counted.filter_map(id => book.boxes[id].scans.accepted?.ticket)
+  report = summary(night)
+  var expected = List<Text>()
+  for result in good.sorted_by(result => (result.label.batch, result.label.first)) {
+    if not tickets.has(result.ticket) or not doubted.has(result.scanner) { continue }
+    name = night.setup.scanners[Int(result.scanner)].name
+    line = "Box {result.label.name} counts by ticket {result.ticket} on {name}."
+    others = good.filter(other => other.scanner != result.scanner)
+    expect report.contains(line) or every sheet in result.label.first..=result.last {
+      others.any(other => is_read_by(other, result.label.batch, sheet))
+    }
+
+    if not others.any(other => is_within(result.label, other.label.name)) { expected.push(line) }
+  }
+
+  expect report.contains("Not rechecked") == not expected.is_empty()
+  if not expected.is_empty() { expect lines_under(report, "Not rechecked") == expected }
 }
 
 fn has_layout(scenario: Scenario, scanner: ScannerId, label: Label) -> Bool {

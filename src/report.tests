@@ -1,13 +1,8 @@
 // The proofs stop at the tally. These tests check that the report prints all of it, and truly.
+import ./audit { lines_under }
 import ./invent { invent }
 import ./night { simulate_night }
 import ./parser
-
-fn lines_under(report: Str, title: Str) -> List<Text> {
-  rest = report.cut_text("\n{title}\n").1 else panic("the report has no section {title}")
-  lines = rest.cut_text("\n\n").0.lines().map(line => line.words().list().join(" "))
-  lines.filter(line => line != "None.")
-}
 
 type Minutes = Int where 0 <= it <= 30
 
