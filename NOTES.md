@@ -24,6 +24,9 @@
 10. Giving an order to recheck changes no total. Each of the doubted scanner's scans counts until new
     results replace it.
 11. A recheck moves no box whose sheets don't count by a scan from the doubted scanner.
+12. A doubted scanner's scan never counts without either another scanner's good scan of those sheets
+    or a line under "Not rechecked". A scanner is *doubted*, for the rest of the night, once a recheck
+    of it has been carried out.
 
 ## Other rules
 - A late scan of a whole box counts until every part has a good scan, and then the parts replace it
@@ -76,6 +79,9 @@
   nothing. If no box counts by a scan from it, the recheck is refused with "it has no counted scans".
 - A doubted scanner carries on working. A rechecked box can even go back to it after a jam, a silence
   or a wrong count, if no fresh scanner is ready.
+- "Not rechecked" comes straight after "For review", if it has lines. They go in the order of the intake
+  record, and a batch's parts in the order of their sheets. They move no box, and a sign-off neither
+  needs nor moves them.
 - An amendment names a batch, or a part that holds its batch's last recorded sheet, and changes the
   batch's size by the difference. It's refused for any other part, or if the size is the same.
 - An amendment moves only the batch's end. Boxes stay divided at the same sheets, so sheets that are

@@ -52,6 +52,12 @@ night. The lines that set up the night can't be given a time.
 | `at TIME sign BATCH` | Staff have looked into a fully counted batch. Its lines move from "For review" to "Signed off", until it's amended or has a new result. |
 | `at TIME recheck SCANNER OTHER` | Staff doubt SCANNER. Each box that then counts by a scan from it goes to OTHER, a different scanner, and stays there however far behind that falls. A box that has since been divided goes as its parts, except empty ones. The old scans count until new results replace them, and SCANNER carries on working. The order is refused, and moves nothing, if SCANNER has no counted scans or OTHER lacks the layout of any of the boxes. |
 
+## What nobody has checked
+A scanner is *doubted* once a recheck of it has been carried out. The report's section "Not rechecked"
+lists each box that counts by a doubted scanner's scan, made before or after the order, as
+`Box 1 counts by ticket 3 on s1.` A box is left out if a different scanner, doubted or not, has a good
+scan of it or of a box that it came from, even a replaced or spare one.
+
 ## How it works
 Every trip of a box to a scanner has a numbered ticket, so the central node can tell a rescan from a
 delayed first scan. It records every result against its box, and works out the tally from that record.
@@ -64,7 +70,7 @@ which no result has been heard, good or held, for that box or for any box that i
 | Part | In src/ |
 |-|-|
 | What counts | labels, scans, ledger, tally |
-| The central node | central, amendments, freshness, orders, whereabouts, watch, tickets |
+| The central node | central, amendments, doubts, freshness, orders, whereabouts, watch, tickets |
 | A scanner | scanner |
 | The simulated world | night, network, messages, paper, scenario, county |
 | The command | main, parser, invent, report, history |

@@ -33,7 +33,13 @@ fn results_heard(night: Night, sizes: [Int]) -> List<Heard> {
     size = sizes[ticket.label.batch]
     last = min(ticket.label.cut else size, size)
     is_good = sheets == max(last - ticket.label.first + 1, 0)
-    heard.push_unique(Heard { ticket: ticket.number, scanner: ticket.scanner, label: ticket.label, last, is_good })
+    heard.push_unique(Heard {
+      ticket: ticket.number,
+      scanner: ticket.scanner,
+      label: ticket.label,
+      last,
+      is_good,
+    })
   }
 
   heard

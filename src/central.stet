@@ -1,6 +1,6 @@
 // The rules that the central node follows. It knows only the county's setup and what scanners
 // report, and it acts only by the actions that it returns.
-part amendments, freshness, orders, whereabouts
+part amendments, doubts, freshness, orders, whereabouts
 
 import ./county { County, Positive, ScannerId, ScannerSetup }
 import ./ledger { BoxId, Ledger }
@@ -60,6 +60,7 @@ pub type Central {
   pub readonly places: SideTable<BoxId, Place>,
   shelves: Map<Text, Deque<BoxId>>,  // by layout, in intake order, without empty batches
   stations: SideTable<ScannerId, Station>,
+  doubted: Set<ScannerId> = Set(),  // A recheck of each has been carried out.
   actions: List<Action> = [],
 }
   claim every layout, shelf in @shelves {

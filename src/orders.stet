@@ -101,6 +101,7 @@ fn Central.recheck(edit self, doubted: ScannerId, other: ScannerId) {
   boxes = @boxes_counted_by(doubted)
   if boxes.is_empty() { fail Refusal.no_counted_scans }
   @move_all(boxes, other)
+  @doubted.add(doubted)
 }
 
 // Returns the undivided boxes whose sheets count by this scanner's scans, in the record's order.

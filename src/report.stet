@@ -4,7 +4,7 @@ import ./central { Central, Order }
 import ./county { County, blank_name }
 import ./ledger { BoxId, Ledger }
 import ./night { Night }
-import ./scans { Choice, Votes, votes_for }
+import ./scans { Choice, Scan, Votes, votes_for }
 import ./tally { Discrepancy, Tally, discrepancies }
 
 pub fn summary(night: Night) -> Text {
@@ -21,6 +21,7 @@ pub fn summary(night: Night) -> Text {
     + section("Totals", totals(night.setup, count.votes))
     + section("Outstanding boxes", outstanding(night.central, count))
     + section("For review", reviews(night, count, for_review))
+    + section_if_any("Not rechecked", not_rechecked(night.central))
     + section_if_any("Signed off", reviews(night, count, signed_off))
     + section_if_any("Amendments", amendments(night))
     + section_if_any("Refused orders", refused_orders(night))
@@ -130,9 +131,7 @@ fn reviews(night: Night, count: Tally, items: [Discrepancy]) -> List<Text> {
 
 fn finding(night: Night, found: Discrepancy, has_uncounted: Bool) -> Text {
   expected = night.central.book.boxes[found.box].sheets()
-  register = night.central.register
-  source =
-    "ticket {found.scan.ticket} on {register.name_of(register.ticket(found.scan.ticket).scanner)}"
+  source = source_of(night.central, found.scan)
   match found.problem {
     :wrong_count => {
       surplus = found.scan.sheets - expected
@@ -148,6 +147,18 @@ fn finding(night: Night, found: Discrepancy, has_uncounted: Bool) -> Text {
     }
     :different_votes(latest) => "{source}: replaced by a rescan that differs: {differences(night.setup, found.scan.votes, latest)}."
   }
+}
+
+fn source_of(center: Central, scan: Scan) -> Text {
+  "ticket {scan.ticket} on {center.register.name_of(center.register.ticket(scan.ticket).scanner)}"
+}
+
+fn not_rechecked(center: Central) -> List<Text> {
+  center.not_rechecked().map(id => {
+    box = center.book.boxes[id]
+    scan = box.scans.accepted else panic("a box counts only by an accepted scan")
+    "Box {box.label.name} counts by {source_of(center, scan)}."
+  })
 }
 
 fn amendments(night: Night) -> List<Text> {
