@@ -839,3 +839,84 @@ test "two doubted scanners can recheck each other" with scenarios {
 
     """)
 }
+
+test "a part that an amendment drops unread is listed for review" with scenarios {
+  lines = "batch 1 town 120\nat 0s divide 1\nat 1m amend 1 60"
+  expect_report(lines, """
+    The night ended at 0:01:31, with 60 of 60 sheets counted.
+
+    Totals
+      mayor  ada      26
+             bo       34
+             (blank)   0
+
+    Outstanding boxes
+      None.
+
+    For review
+      Box 1.2: emptied by an amendment, and never scanned.
+
+    Amendments
+      0:01:00 batch 1: 60 sheets in place of 120
+
+    The simulator's check
+      A hand count of the counted boxes gives the same totals.
+
+    Ancestry
+      1      1-60
+        1.1  1-60   #1 s1 counted
+        1.2  empty
+
+    """)
+}
+
+test "boxes that were dropped unread follow their batch's other lines, and are signed off"
+    with scenarios {
+  lines = """
+    batch 1 town 120
+    batch 2 town 40
+    batch 3 town 40
+    at 0s divide 1
+    at 0s misfeed s1
+    at 10s amend 1 60
+    at 10s amend 2 0
+    at 20s amend 3 0
+    at 10m sign 1
+    at 11m sign 3
+    """
+  expect_report(lines, """
+    The night ended at 0:11:00, with 60 of 60 sheets counted.
+
+    Totals
+      mayor  ada      26
+             bo       34
+             (blank)   0
+
+    Outstanding boxes
+      None.
+
+    For review
+      Box 2: emptied by an amendment, and never scanned.
+
+    Signed off
+      Box 1.1, ticket 1 on s1: held, with 59 sheets in place of 60. Its sheets count by another scan.
+      Box 1.2: emptied by an amendment, and never scanned.
+      Box 3: emptied by an amendment, and never scanned.
+
+    Amendments
+      0:00:10 batch 1: 60 sheets in place of 120
+      0:00:10 batch 2: 0 sheets in place of 40
+      0:00:20 batch 3: 0 sheets in place of 40
+
+    The simulator's check
+      A hand count of the counted boxes gives the same totals.
+
+    Ancestry
+      1      1-60
+        1.1  1-60   #1 s1 held, #5 s2 counted
+        1.2  empty
+      2      empty
+      3      empty
+
+    """)
+}
