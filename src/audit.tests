@@ -15,6 +15,7 @@ pub fn checked_night(scenario: Scenario, seed: Int, until: Duration) -> Night {
   sizes = replay.checked_sizes(night)
   check_tally(night, sizes)
   check_doubts(night, sizes)
+  check_empty_boxes(night, sizes)
   check_trips(night, scenario)
   check_second_opinions(night, scenario)
   check_orders_stand(night, scenario)
@@ -121,6 +122,39 @@ fn check_doubts(night: Night, sizes: [Int]) {
 
   expect report.contains("Not rechecked") == not expected.is_empty()
   if not expected.is_empty() { expect lines_under(report, "Not rechecked") == expected }
+}
+
+// No paper leaves the count unseen, unless the printed report lists it for review or as signed off.
+fn check_empty_boxes(night: Night, sizes: [Int]) {
+  labels = night.central.book.boxes.map(box => copy box.label)
+  heard = results_heard(night, sizes)
+  dropped = labels
+    .filter(label => label.first > sizes[label.batch])
+    .filter(label => not labels.any(part => part.name == "{label.name}.1"))
+    .filter(label => not heard.any(result => is_within(label, result.label.name)))
+    .sorted_by(label => (label.batch, label.first))
+
+  report = summary(night)
+  for (title, is_signed_off) in [("For review", false), ("Signed off", true)] {
+    lines = if report.contains(title) { lines_under(report, title) } else { [] }
+
+    // Each batch's lines about results come first.
+    var expected = List<Text>()
+    for at, batch in night.setup.intake {
+      if night.central.book.signed_off.has(at) != is_signed_off { continue }
+      expected.append(
+        lines.filter(
+          line => line.starts_with("Box {batch.number}, ")
+            or (line.starts_with("Box {batch.number}.") and line.contains(", ticket "))
+        )
+      )
+      for label in dropped.filter(label => label.batch == at) {
+        expected.push("Box {label.name}: emptied by an amendment, and never scanned.")
+      }
+    }
+
+    expect lines == expected
+  }
 }
 
 fn has_layout(scenario: Scenario, scanner: ScannerId, label: Label) -> Bool {

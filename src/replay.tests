@@ -159,7 +159,9 @@ fn Model.sign(edit self, whole: Label, is_refused: Bool) -> List<Text> {
 
   // The journal has no votes, so the model can't tell whether two good scans differ.
   results = @results.filter(result => result.ticket.label.batch == whole.batch)
-  has_lines = results.any(result => not @is_good(result)) or (results.size >= 2 and not is_refused)
+  has_lines = results.any(result => not @is_good(result))
+    or (results.size >= 2 and not is_refused)
+    or @boxes.any((_, label) => label.batch == whole.batch and @is_dropped_unread(label))
   if not has_lines or not @signed_off.add(whole.batch) { return [refused(:nothing_to_review)] }
   ["sign {whole.batch}"]
 }
@@ -211,6 +213,12 @@ fn Model.sheets_in(self, label: Label) -> List<Int> {
 
 fn Model.is_good(self, result: Result) -> Bool {
   result.sheets == @sheets_in(result.ticket.label).size
+}
+
+fn Model.is_dropped_unread(self, label: Label) -> Bool {
+  @sheets_in(label).is_empty()
+    and not @boxes.has("{label.name}.1")
+    and not @results.any(result => "{label.name}.".starts_with("{result.ticket.label.name}."))
 }
 
 fn Model.is_away(self, label: Label) -> Bool { @away.any(ticket => ticket.label == label) }
