@@ -27,6 +27,7 @@
 12. A doubted scanner's scan never counts without either another scanner's good scan of those sheets
     or a line under "Not rechecked". A scanner is *doubted*, for the rest of the night, once a recheck
     of it has been carried out.
+13. An empty, undivided box whose paper no scanner has reported on is always for review or signed off.
 
 ## Other rules
 - A late scan of a whole box counts until every part has a good scan, and then the parts replace it
@@ -90,6 +91,8 @@
 - A box that begins past its batch's end is *empty*, until an amendment refills it. It's taken back if
   it's out, is never sent out, counted or outstanding, and needs no scan to cover it. Its latest scan of
   no sheets is spare, and its held results have no closing note.
+- The line for an empty box that was never scanned follows its batch's other lines, in the order of the
+  sheets. A held result counts as a report on its paper.
 - Any order for an empty part is refused with "it's empty", even an amendment. Staff refill it by
   amending its batch. An empty *batch* can be amended and signed off, and other orders for it are refused.
 - After an amendment, any other box that's out carries on, and one on the shelf keeps its place. The rest

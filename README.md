@@ -58,6 +58,11 @@ lists each box that counts by a doubted scanner's scan, made before or after the
 `Box 1 counts by ticket 3 on s1.` A box is left out if a different scanner, doubted or not, has a good
 scan of it or of a box that it came from, even a replaced or spare one.
 
+An amendment can empty a box before anyone has read it. "For review" lists each empty, undivided box
+for which no result has been heard, for it or for any box that it came from, as
+`Box 1.2: emptied by an amendment, and never scanned.` Staff sign it off like any other line. It goes if
+such a result arrives, or the box is refilled.
+
 ## How it works
 Every trip of a box to a scanner has a numbered ticket, so the central node can tell a rescan from a
 delayed first scan. It records every result against its box, and works out the tally from that record.

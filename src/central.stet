@@ -6,7 +6,7 @@ import ./county { County, Positive, ScannerId, ScannerSetup }
 import ./ledger { BoxId, Ledger }
 import ./messages { Forecast, Report, time_to_scan }
 import ./scans { Scan, Verdict }
-import ./tally { Tally, has_discrepancies }
+import ./tally { Tally, needs_review }
 import ./tickets { Register, Ticket }
 import ./watch { Health, Watch }
 

@@ -203,7 +203,7 @@ fn Central.sign_off(edit self, batch: Size) {
 
   whole = BoxId(batch)
   if not @book.is_covered(whole) { fail Refusal.not_counted }
-  if @book.signed_off.has(batch) or not has_discrepancies(@book, whole) {
+  if @book.signed_off.has(batch) or not needs_review(@book, whole) {
     fail Refusal.nothing_to_review
   }
 

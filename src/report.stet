@@ -2,27 +2,27 @@
 import unicode
 import ./central { Central, Order }
 import ./county { County, blank_name }
-import ./ledger { BoxId, Ledger }
+import ./ledger { BoxId }
 import ./night { Night }
 import ./scans { Choice, Scan, Votes, votes_for }
-import ./tally { Discrepancy, Tally, discrepancies }
+import ./tally { Discrepancy, Tally, discrepancies, dropped_unread }
 
 pub fn summary(night: Night) -> Text {
   book = night.central.book
   count = Tally.of(book)
   counted = count.counted.sum(id => book.boxes[id].sheets())
   recorded = book.records.sum(record => record.sheets)
-  found = discrepancies(book)
-  signed_off = found.filter(item => is_signed_off(book, item))
-  for_review = found.filter(item => not is_signed_off(book, item))
+  found = reviews(night, count)
+  signed_off = found.filter(line => book.signed_off.has(line.batch)).map(line => copy line.text)
+  for_review = found.filter(line => not book.signed_off.has(line.batch)).map(line => copy line.text)
   state = if night.is_over() { "ended" } else { "was stopped" }
 
   "The night {state} at {clock(night.now)}, with {counted.with_commas()} of {sheets(recorded)} counted.\n"
     + section("Totals", totals(night.setup, count.votes))
     + section("Outstanding boxes", outstanding(night.central, count))
-    + section("For review", reviews(night, count, for_review))
+    + section("For review", for_review)
     + section_if_any("Not rechecked", not_rechecked(night.central))
-    + section_if_any("Signed off", reviews(night, count, signed_off))
+    + section_if_any("Signed off", signed_off)
     + section_if_any("Amendments", amendments(night))
     + section_if_any("Refused orders", refused_orders(night))
     + section("The simulator's check", hand_check(night, count))
@@ -114,19 +114,28 @@ fn whereabouts(center: Central, id: BoxId) -> Text {
   }
 }
 
-fn is_signed_off(book: Ledger, item: Discrepancy) -> Bool {
-  book.signed_off.has(book.boxes[item.box].label.batch)
-}
+data Review { batch: Size, text: Text }
 
-fn reviews(night: Night, count: Tally, items: [Discrepancy]) -> List<Text> {
+// Returns the lines for review, signed off or not, by batch.
+fn reviews(night: Night, count: Tally) -> List<Review> {
   book = night.central.book
   uncounted = count.outstanding.map(id => copy book.boxes[id].label).group_by(label => label.batch)
-  items.map(found => {
+  var lines = discrepancies(book).map(found => {
     label = book.boxes[found.box].label
     has_uncounted =
       uncounted.get(label.batch) is some(parts) and parts.any(part => label.spans(part.first))
-    "Box {label.name}, {finding(night, found, has_uncounted)}"
+    Review { batch: label.batch, text: "Box {label.name}, {finding(night, found, has_uncounted)}" }
   })
+
+  for id in dropped_unread(book) {
+    label = book.boxes[id].label
+    text = "Box {label.name}: emptied by an amendment, and never scanned."
+    lines.push(Review { batch: label.batch, text })
+  }
+
+  // The sort is stable, so a batch's results stay ahead of its empty boxes.
+  lines.sort_by(line => line.batch)
+  lines
 }
 
 fn finding(night: Night, found: Discrepancy, has_uncounted: Bool) -> Text {

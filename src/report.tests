@@ -42,8 +42,10 @@ test "the report has every total, outstanding box and discrepancy" (seed: Int, m
 fn check_reviews(night: Night) {
   book = night.central.book
   counted = Tally.of(book).counted.map(id => copy book.boxes[id].label)
-  for_review = lines_under(summary(night), "For review")
+  lines = lines_under(summary(night), "For review")
+  for_review = lines.filter(line => not line.ends_with("never scanned."))
   expect for_review.size == discrepancies(book).size
+  expect lines.size == for_review.size + dropped_unread(book).size
   for at, found in discrepancies(book) {
     label = book.boxes[found.box].label
     recorded = book.boxes[found.box].sheets()
@@ -180,7 +182,24 @@ test "an amendment doesn't change the paper in a box" {
   expect lines_under(report, "For review") == [
     "Box 1.1, ticket 1 on Ash: held, with 10 sheets in place of 8.",
     "Box 1.1, ticket 3 on Birch: held, with 10 sheets in place of 8.",
+    "Box 1.2: emptied by an amendment, and never scanned.",
   ]
+}
+
+test "the line for a box that was never scanned goes if a result arrives, or it's refilled" {
+  // Ash finishes the whole batch at 0:50, but isn't heard until 1:20.
+  events = "batch 1 town 20\nat 45s stall Ash 35s\nat 1m divide 1\nat 1m1s amend 1 10\n"
+  line = "Box 1.2: emptied by an amendment, and never scanned."
+  expect lines_under(report_of(events, 79s), "For review") == [line]
+  expect not report_of(events, 80s).contains(line)
+  expect not report_of("{events}at 1m2s amend 1 11", 79s).contains(line)
+}
+
+test "an emptied batch is listed by its undivided parts, in the order of their sheets" {
+  report = report_of("batch 1 town 20\nat 0s divide 1\nat 0s divide 1.1\nat 1s amend 1 0")
+  expect lines_under(report, "For review") == ["1.1.1", "1.1.2", "1.2"].map(
+    box => "Box {box}: emptied by an amendment, and never scanned."
+  )
 }
 
 test "an outstanding box's scanner is only said to be in trouble if it is" {

@@ -43,7 +43,7 @@ pub spec fn times_in(scans: [Scan], ticket: Int) -> Int {
 
 pub fn Scans.new(expected_sheets: Size) -> Scans { Scans { expected_sheets } }
 
-pub spec fn Scans.is_empty(self) -> Bool {
+pub fn Scans.is_empty(self) -> Bool {
   @accepted is none and @replaced.is_empty() and @held.is_empty()
 }
 

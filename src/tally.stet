@@ -119,14 +119,29 @@ pub fn discrepancies(book: Ledger) -> List<Discrepancy> {
   found
 }
 
-// Says whether this box, or any that came from it, has a result that a person should look at.
-pub fn has_discrepancies(book: Ledger, id: BoxId) -> Bool {
+// Lists the boxes whose paper an amendment took out of the count before any scanner had reported on
+// it, by batch and then in the order of their sheets.
+pub fn dropped_unread(book: Ledger) -> List<BoxId> {
+  List
+    .filled_by(book.boxes.size, at => BoxId(at))
+    .filter(id => is_dropped_unread(book, id))
+    .sorted_by(id => (book.boxes[id].label.batch, book.boxes[id].label.first))
+}
+
+fn is_dropped_unread(book: Ledger, id: BoxId) -> Bool {
+  book.boxes[id].is_empty()
+    and book.boxes[id].parts is none
+    and book.lineage(id).all(box => book.boxes[box].scans.is_empty())
+}
+
+// Says whether this box, or any that came from it, has something that a person should look at.
+pub fn needs_review(book: Ledger, id: BoxId) -> Bool {
   claim terminates
   decreases book.boxes.size - Int(id)
 
-  if not discrepancies_in(book, id).is_empty() { return true }
+  if not discrepancies_in(book, id).is_empty() or is_dropped_unread(book, id) { return true }
   (front, back) = book.boxes[id].parts else return false
-  has_discrepancies(book, front) or has_discrepancies(book, back)
+  needs_review(book, front) or needs_review(book, back)
 }
 
 fn discrepancies_in(book: Ledger, box: BoxId) -> List<Discrepancy> {
