@@ -75,8 +75,8 @@ which no result has been heard, good or held, for that box or for any box that i
 | Part | In src/ |
 |-|-|
 | What counts | labels, scans, ledger, tally |
-| The central node | central, amendments, doubts, freshness, orders, whereabouts, watch, tickets |
-| A scanner | scanner |
+| The central node | central, amendments, doubts, freshness, orders, relief, whereabouts, watch, tickets |
+| A scanner | scanner, queues |
 | The simulated world | night, network, messages, paper, scenario, county |
 | The command | main, parser, invent, report, history |
 

@@ -60,6 +60,11 @@ fn Central.correct_record(edit self, batch: Size, sheets: Size) {
     @actions.push(:rejudge(@register.ticket(reversal.ticket), reversal.sheets, reversal.verdict))
   }
 
+  // A box that's out carries on, at its new size.
+  for edit station in @stations.items {
+    station.sheets = sheets_on(station.open_tickets, @register, @book)
+  }
+
   // Of this batch's boxes, only the whole can be on the shelf, so the others there keep their
   // sizes.
   prove every at, box in @book.boxes {
@@ -77,6 +82,10 @@ fn Central.correct_record(edit self, batch: Size, sheets: Size) {
       @shelves.get(box.label.layout) is some(shelf) and any waiting in shelf { Int(waiting) == at }
     }
   }
+}
+
+fn sheets_on(numbers: Deque<Int>, register: Register, book: Ledger) -> Int {
+  numbers.map(number => book.boxes[register.ticket(number).box].sheets()).sum()
 }
 
 fn reshelve(edit shelf: Deque<BoxId>, box: BoxId, is_waiting: Bool) {

@@ -1,10 +1,11 @@
 // The rules that the central node follows. It knows only the county's setup and what scanners
 // report, and it acts only by the actions that it returns.
-part amendments, doubts, freshness, orders, whereabouts
+part amendments, doubts, freshness, orders, relief, whereabouts
 
 import ./county { County, Positive, ScannerId, ScannerSetup }
 import ./ledger { BoxId, Ledger }
 import ./messages { Forecast, Report, time_to_scan }
+import ./queues { find_from_ends }
 import ./scans { Scan, Verdict }
 import ./tally { Tally, needs_review }
 import ./tickets { Register, Ticket }
@@ -52,7 +53,11 @@ pub type Place =
   | divided
 
 // What the central node knows of one scanner.
-data Station { watch: Watch, open_tickets: List<Int> = [] }
+data Station {
+  watch: Watch,
+  open_tickets: Deque<Int> = Deque(),
+  sheets: Int = 0,  // in the boxes on those tickets, by the record
+}
 
 pub type Central {
   pub readonly book: Ledger,
@@ -61,6 +66,8 @@ pub type Central {
   shelves: Map<Text, Deque<BoxId>>,  // by layout, in intake order, without empty batches
   stations: SideTable<ScannerId, Station>,
   doubted: Set<ScannerId> = Set(),  // A recheck of each has been carried out.
+  outlooks: List<Outlook> = [],  // by scanner, as of the last search for boxes to relieve them of
+  may_need_rescue: Bool = false,  // or else each box at a scanner in trouble is stranded there
   actions: List<Action> = [],
 }
   claim every layout, shelf in @shelves {
@@ -225,7 +232,9 @@ pub fn Central.health(self, scanner: ScannerId) -> Health { @stations[scanner].w
 fn Central.update_watch(edit self, scanner: ScannerId, update: fn(edit Watch)) {
   before = @health(scanner)
   update(edit @stations[scanner].watch)
-  if @health(scanner) != before { @actions.push(:notice(scanner, @health(scanner))) }
+  if @health(scanner) == before { return }
+  @actions.push(:notice(scanner, @health(scanner)))
+  @may_need_rescue = true
 }
 
 // A result is recorded whether or not its ticket is still open. The ledger decides what counts.
@@ -266,88 +275,29 @@ spec fn Central.confirms(self, actions: [Action], scan: Scan, before: Ledger) ->
 
 // A box stays at a jammed or silent scanner only while no ready one can read it.
 fn Central.rescue_boxes(edit self) {
-  // Stranded boxes come up again every second, so each such layout is only searched for once.
+  if not replace(edit @may_need_rescue, false) { return }
+
+  // Thousands of boxes may be stranded, so each such layout is only searched for once.
   var stranded_layouts = Set<Text>()
   for from in @scanners() {
     if @health(from) is :ready { continue }
-    numbers = copy @stations[from].open_tickets
+    numbers = @stations[from].open_tickets.into_list()
     for at, number in numbers {
       invariant @are_open(numbers[at..])
 
       if stranded_layouts.has(@register.ticket(number).label.layout) { continue }
       ticket = copy @register.ticket(number)
       ready =
-        @best_scanners(@book.boxes[ticket.box].label.layout).filter(id => @health(id) is :ready)
+        @scanners_for(@book.boxes[ticket.box].label.layout).filter(id => @health(id) is :ready)
       prove every id: ScannerId {
         ready.has(id) == (@is_ready(id) and @may_send(ticket.box, id))
       }
 
       if ready.is_empty() { stranded_layouts.add(ticket.label.layout) }
-      @hand_over(ticket, @prefer_fresh(ticket.box, ready), :taken_from_trouble(from, @health(from)))
+      takers = @best_two(@prefer_fresh(ticket.box, ready))
+      @hand_over(ticket, takers, :taken_from_trouble(from, @health(from)))
     }
   }
-}
-
-// Only a fresh scanner with nothing else to do takes a box from a working one.
-fn Central.relieve_slow_scanners(edit self, now: Duration) {
-  var idle = @idle_scanners()
-  if idle.is_empty() { return }
-  for from in @scanners() {
-    if @health(from) is not :ready { continue }
-
-    // The last box goes first, since taking an earlier one would spoil the forecasts after it.
-    numbers = @stations[from].open_tickets.reversed()
-    for at, number in numbers {
-      invariant @are_open(numbers[at..])
-      invariant are_configured(idle, @register.scanners)
-
-      if @register.ticket(number).is_pinned { continue }
-      fastest_first = idle.get(@register.ticket(number).label.layout) else continue
-      forecast = @stations[from].watch.forecast(now, number) else continue
-
-      // Most boxes stop here, which saves looking up their ancestry every second.
-      fastest = fastest_first.first() else continue
-      if not is_worth_moving(forecast, @speed(fastest)) { continue }
-
-      // A box goes to two scanners at most. If these aren't worth it, no slower one is.
-      takers = @first_two_fresh(@register.ticket(number).box, fastest_first)
-        .filter(id => is_worth_moving(forecast, @speed(id)))
-      if takers.is_empty() { continue }
-      prove every id in fastest_first { @may_send(@register.issued[number - 1].box, id) }
-      prove every id in takers { fastest_first.has(id) }
-      @hand_over(copy @register.ticket(number), takers, :taken_from_behind(from))
-      for _, edit scanners in idle { scanners.retain(id => @is_idle(id)) }
-    }
-  }
-}
-
-// Returns the idle scanners for each layout that has any, with the fastest first.
-fn Central.idle_scanners(self) -> Map<Text, List<ScannerId>> {
-  claim are_configured(result, @register.scanners)
-
-  var idle = Map<Text, List<ScannerId>>()
-  for id in @scanners().filter(id => @is_idle(id)).sorted_by(id => -Int(@speed(id))) {
-    for layout in @register.scanners[Int(id)].layouts { idle.get_or_insert(layout, []).push(id) }
-  }
-
-  idle
-}
-
-spec fn are_configured(by_layout: Map<Text, List<ScannerId>>, setups: [ScannerSetup]) -> Bool {
-  every layout, scanners in by_layout {
-    every scanner in scanners { tickets.is_configured(setups, scanner, layout) }
-  }
-}
-
-// Both times have to be for the same number of sheets. Going by the record, a box with a large
-// surplus would look quicker on any other scanner, and so would never stay long enough to be
-// scanned.
-fn is_worth_moving(forecast: Forecast, new_speed: Positive) -> Bool {
-  carry_time + time_to_scan(forecast.sheets, new_speed) + min_time_saved <= forecast.time_left
-}
-
-fn Central.is_idle(self, scanner: ScannerId) -> Bool {
-  @health(scanner) is :ready and @stations[scanner].open_tickets.is_empty()
 }
 
 // Moves a box to the first of the takers, or divides a large one between the first two.
@@ -404,22 +354,29 @@ fn Central.next_on_shelf(self, scanner: ScannerId) -> BoxId? {
     .min()
 }
 
-// Returns the scanners that are configured for a layout, with the ready and least busy first.
-fn Central.best_scanners(self, layout: Str, avoid: ScannerId? = none) -> List<ScannerId> {
+fn Central.scanners_for(self, layout: Str) -> List<ScannerId> {
   claim every id: ScannerId {
     result.has(id) == tickets.is_configured(@register.scanners, id, layout)
   }
 
-  @scanners()
-    .filter(id => @register.can_scan(id, layout))
-    .sorted_by(id => (@health(id) is not :ready, id == avoid, @workload(id)))
+  @scanners().filter(id => @register.can_scan(id, layout))
+}
+
+// Returns the best two of these scanners: the ready and least busy, and of equals, the earlier.
+fn Central.best_two(self, scanners: [ScannerId], avoid: ScannerId? = none) -> List<ScannerId> {
+  ranks = scanners.map(id => (@health(id) is not :ready, id == avoid, @workload(id)))
+  var best = List<Size>()
+  for at, rank in ranks {
+    if best.size == 2 and rank >= ranks[best[1]] { continue }
+    best.insert(best.count(other => ranks[other] <= rank), at)
+    best.truncate(2)
+  }
+
+  best.map(at => scanners[at])
 }
 
 fn Central.workload(self, scanner: ScannerId) -> Duration {
-  sheets = @stations[scanner].open_tickets.sum(
-    number => @book.boxes[@register.ticket(number).box].sheets()
-  )
-  time_to_scan(sheets, @speed(scanner))
+  time_to_scan(@stations[scanner].sheets, @speed(scanner))
 }
 
 fn Central.speed(self, scanner: ScannerId) -> Positive { @stations[scanner].watch.latest.speed }
@@ -436,10 +393,10 @@ fn Central.send_to_best(edit self, box: BoxId, reason: Reason, avoid: ScannerId?
   proved require reason is :wrong_count | :amended | :ordered(:rescan | :divide)
   claim @places[box] is :out(_) and @has_moved_only(box, old self)
 
-  var scanners = @best_scanners(@book.boxes[box].label.layout, avoid)
+  var scanners = @scanners_for(@book.boxes[box].label.layout)
   if reason is not :ordered(:divide) { scanners = @prefer_fresh(box, scanners) }
-  scanner =
-    scanners.first() else panic("a box leaves the shelf only if some scanner is configured for it")
+  scanner = @best_two(scanners, avoid).first()
+    else panic("a box leaves the shelf only if some scanner is configured for it")
   @send(box, scanner, reason)
 }
 
@@ -459,7 +416,9 @@ fn Central.send(edit self, box: BoxId, scanner: ScannerId, reason: Reason) {
   is_pinned = reason is :ordered(:move(_) | :rescan)
   ticket = @register.issue(@book, box, scanner, is_pinned)
   @places[box] = :out(ticket.number)
-  @stations[scanner].open_tickets.push(ticket.number)
+  @stations[scanner].open_tickets.push_back(ticket.number)
+  @stations[scanner].sheets += @book.boxes[box].sheets()
+  if @health(scanner) is not :ready { @may_need_rescue = true }
   @actions.push(:deliver(ticket, reason))
 }
 
@@ -491,5 +450,9 @@ fn Central.close(edit self, ticket: Ticket) {
   proved require @is_open(ticket)
 
   @places[ticket.box] = :returned
-  @stations[ticket.scanner].open_tickets.retain(number => number != ticket.number)
+  edit station = @stations[ticket.scanner]
+  at = find_from_ends(station.open_tickets, number => number == ticket.number)
+    else panic("an open ticket is listed at its scanner")
+  station.open_tickets.remove(at)
+  station.sheets -= @book.boxes[ticket.box].sheets()
 }

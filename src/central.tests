@@ -621,3 +621,92 @@ test "an order sends out each sheet of its box once, counted or not, and no othe
     expect sent == sheets_of(entry)
   }
 }
+
+type Box = Int where 0 <= it <= 11
+type Scanner = Int where 0 <= it <= 2
+type Pace = Int where 0 <= it <= 3
+
+type News =
+  | status(Scanner, speed: Pace, delay: Pace)
+  | jam(Scanner)
+  | result(Box, short_by: Scanner)
+  | rescan(Box)
+  | move(Box, Scanner)
+  | divide(Box)
+  | amend(Box, Pace)
+  | wait(Pace)
+
+type Story = List<News> where 30 <= it.size <= 60
+
+fn Central.hear_news(edit self, now: Duration, news: News) {
+  names = @book.boxes.map(box => copy box.label.name)
+  match news {
+    :status(at, speed, delay) => {
+      station = @stations.items[at]
+      var forecasts = Map<Int, Forecast>()
+      for number in station.open_tickets {
+        forecasts[number] = Forecast { sheets: 60, time_left: [1m, 3m, 10m, 2h][delay] }
+      }
+
+      sequence = station.watch.latest.sequence + 1
+      status = Status { sequence, is_jammed: false, speed: u32([1, 10, 60, 60][speed]), forecasts }
+      _ = @receive(now, ScannerId(at), :status(status))
+    }
+    :jam(at) => {
+      latest = @stations.items[at].watch.latest
+      status = Status { ..latest, sequence: latest.sequence + 1, is_jammed: true }
+      _ = @receive(now, ScannerId(at), :status(status))
+    }
+    :result(which, short_by) => if @places.items[which % names.size] is :out(number) {
+      _ = @hear_result(number, @book.boxes[which % names.size].sheets() - short_by / 2)
+    }
+    :rescan(which) => _ = @order(names[which % names.size], :rescan)
+    :move(which, at) => _ = @order(names[which % names.size], :move(ScannerId(at)))
+    :divide(which) => _ = @order(names[which % names.size], :divide)
+    :amend(which, size) => _ = @order(names[which % 4], :amend(u32([0, 10, 60, 200][size])))
+    :wait(_) => {}
+  }
+}
+
+test "what the central node remembers to save time never changes what it does" (story: Story) {
+  var central = central_with([("town", 200), ("rural", 60), ("town", 60), ("town", 10)]), now = 0s
+  for news in story {
+    central.hear_news(now, news)
+    if news is :wait(pace) { now += [0s, 1s, 15s, 90s][pace] }
+    if news is :rescan(_) | :move(_, _) { continue }
+
+    for id in central.scanners() {
+      out = central.register.issued.filter(
+        ticket => ticket.scanner == id and central.places[ticket.box] == :out(ticket.number)
+      )
+      expect central.stations[id].sheets
+        == out.sum(ticket => central.book.boxes[ticket.box].sheets())
+    }
+
+    var forgetful = Central { ..central, outlooks: [], may_need_rescue: true }
+    expect central.plan(now) == forgetful.plan(now)
+  }
+}
+
+type Loads = List<Pace> where it.size == 3
+
+test "the best two scanners are those that a sort would put first" (
+  loads: Loads,
+  jammed: Pace,
+  avoided: Pace,
+) {
+  var central = central_with([("town", 10); 9])
+  for at, load in loads {
+    for box in 0..load {
+      _ = central.order("{3 * at + box + 1}", :move(ScannerId(at)))
+    }
+  }
+
+  if jammed < 3 {
+    _ = central.hear_status(1s, ScannerId(jammed), is_jammed: true)
+  }
+
+  avoid = central.scanners().get(avoided)
+  sorted = central.scanners().sorted_by(id => (Int(id) == jammed, id == avoid, loads[Int(id)]))
+  expect central.best_two(central.scanners(), avoid) == sorted[..2]
+}

@@ -26,6 +26,7 @@ pub type Night {
   paper: Paper,
   script: Deque<Scripted>,
   carried: Deque<Carried> = Deque(),
+  on_the_way: Set<Int> = Set(),  // the tickets in `carried` that haven't been called back
 }
   claim @central.book.intake == @setup.intake and @central.register.scanners == @setup.scanners
   claim @central.has_no_strays()
@@ -81,6 +82,7 @@ fn Night.run_one_second(edit self) {
   while @script.first() is some(next) and next.at <= @now { @play(@script.remove(0).event) }
   while @carried.first() is some(next) and next.arrives_at <= @now {
     ticket = @carried.remove(0).ticket
+    if not @on_the_way.swap_remove(ticket.number) { continue }
     @scanners[ticket.scanner].load(ticket.number, @paper.stack_in(@setup, ticket.label))
   }
 
@@ -113,9 +115,11 @@ fn Night.carry_out(edit self, take actions: List<Action>) {
   for action in actions {
     @journal.push(JournalEntry { at: @now, happening: :acted(action) })
     match action {
-      :deliver(ticket, _) => @carried.push_back(Carried { arrives_at: @now + carry_time, ticket })
-      :fetch(ticket) => {
-        @carried.retain(box => box.ticket.number != ticket.number)
+      :deliver(ticket, _) => {
+        @carried.push_back(Carried { arrives_at: @now + carry_time, ticket })
+        @on_the_way.add(ticket.number)
+      }
+      :fetch(ticket) => if not @on_the_way.swap_remove(ticket.number) {
         @scanners[ticket.scanner].unload(ticket.number)
       }
       :confirm(ticket, _, _) =>

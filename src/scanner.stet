@@ -3,6 +3,7 @@
 import ./county { Positive }
 import ./messages { Forecast, Report, Status, time_to_scan }
 import ./paper { Stack }
+import ./queues { find_from_ends }
 import ./scans { Choice, Scan, Votes }
 
 const status_interval = 15s
@@ -21,8 +22,8 @@ data Unconfirmed { scan: Scan, send_at: Duration }
 
 pub type Scanner {
   speed: Positive,
-  tray: List<Loaded> = [],  // The first box is the one in the feeder.
-  progress: Int = 0,        // through the first box, in sixtieths of a sheet
+  tray: Deque<Loaded> = Deque(),  // The first box is the one in the feeder.
+  progress: Int = 0,              // through the first box, in sixtieths of a sheet
   memory_card: List<Unconfirmed> = [],
   statuses_sent: Int = 0,
   next_status_at: Duration = 0s,
@@ -37,13 +38,13 @@ pub fn Scanner.new(speed: Positive) -> Scanner { Scanner { speed } }
 pub fn Scanner.has_unconfirmed_results(self) -> Bool { not @memory_card.is_empty() }
 
 pub fn Scanner.load(edit self, ticket: Int, take stack: Stack) {
-  @tray.push(Loaded { ticket, stack })
+  @tray.push_back(Loaded { ticket, stack })
 }
 
 // Staff take a box away, if it's still in the tray. A result that's already on the memory card is
 // sent all the same.
 pub fn Scanner.unload(edit self, ticket: Int) {
-  at = @tray.find_where(box => box.ticket == ticket) else return
+  at = find_from_ends(@tray, box => box.ticket == ticket) else return
   @tray.remove(at)
   if at == 0 { @progress = 0 }
 }
@@ -116,6 +117,7 @@ fn read_box(box: Loaded, misfeeds: Bool, misreads: Bool) -> Scan {
 
 fn Scanner.forecasts(self) -> Map<Int, Forecast> {
   var forecasts = Map<Int, Forecast>(), sheets_left = -(@progress / 60)
+  forecasts.reserve(@tray.size)
   for box in @tray {
     sheets_left += box.stack.size
     forecasts[box.ticket] = Forecast {

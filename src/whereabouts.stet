@@ -22,7 +22,7 @@ spec fn trips_are_open(
       issued.get(number - 1) is some(ticket)
         and Int(ticket.box) == at
         and stations.get(Int(ticket.scanner)) is some(station)
-        and station.open_tickets.has(number)
+        and station.open_tickets.items().has(number)
         and book.boxes.get(at) is some(box)
         and not box.is_empty()
         and not box.scans.has(number)
@@ -37,7 +37,7 @@ spec fn open_tickets_are_out(places: [Place], stations: [Station], issued: [Tick
       issued.get(number - 1) is some(ticket)
         and Int(ticket.scanner) == at
         and places.get(Int(ticket.box)) == :out(number)
-        and station.open_tickets.count_of(number) == 1
+        and station.open_tickets.items().count_of(number) == 1
     }
   }
 }
