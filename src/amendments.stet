@@ -74,7 +74,9 @@ fn Central.correct_record(edit self, batch: Size, sheets: Size) {
   // A batch that hasn't been sent anywhere waits its turn on the shelf, except while it's empty.
   whole = BoxId(batch)
   if @places[whole] is :shelf {
-    reshelve(edit @shelves[@book.boxes[whole].label.layout], whole, is_waiting: sheets > 0)
+    layout = @book.boxes[whole].label.layout
+    reshelve(edit @shelves[layout], whole, is_waiting: sheets > 0)
+    restock(edit @stocked, @register, layout, is_stocked: not @shelves[layout].is_empty())
   }
 
   prove every at, box in @book.boxes {

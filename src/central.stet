@@ -63,7 +63,8 @@ pub type Central {
   pub readonly book: Ledger,
   pub readonly register: Register,
   pub readonly places: SideTable<BoxId, Place>,
-  shelves: Map<Text, Deque<BoxId>>,  // by layout, in intake order, without empty batches
+  shelves: Map<Text, Deque<BoxId>>,          // by layout, in intake order, without empty batches
+  stocked: SideTable<ScannerId, Set<Text>>,  // each scanner's layouts that have a box on the shelf
   stations: SideTable<ScannerId, Station>,
   doubted: Set<ScannerId> = Set(),  // A recheck of each has been carried out.
   outlooks: List<Outlook> = [],  // by scanner, as of the last search for boxes to relieve them of
@@ -178,6 +179,10 @@ pub fn Central.new(setup: County) -> Central {
     book,
     register: Register.new(setup.scanners),
     places: SideTable.filled(book.boxes, Place.shelf),
+    stocked: SideTable.filled_by(
+      setup.scanners,
+      scanner => Set.of(scanner.layouts).filter(layout => shelves.has(layout)),
+    ),
     shelves,
     stations: SideTable.filled_by(setup.scanners, scanner => Station {
       watch: Watch.new(scanner.speed),
@@ -287,8 +292,8 @@ fn Central.rescue_boxes(edit self) {
 
       if stranded_layouts.has(@register.ticket(number).label.layout) { continue }
       ticket = copy @register.ticket(number)
-      ready =
-        @scanners_for(@book.boxes[ticket.box].label.layout).filter(id => @health(id) is :ready)
+      ready = @register.scanners_for(@book.boxes[ticket.box].label.layout)
+        .filter(id => @health(id) is :ready)
       prove every id: ScannerId {
         ready.has(id) == (@is_ready(id) and @may_send(ticket.box, id))
       }
@@ -337,8 +342,21 @@ fn Central.take_from_shelf(edit self, box: BoxId) {
   proved require @is_first_on_shelf(box)
   claim @has_taken_back(box, old self)
 
-  @shelves[@book.boxes[box].label.layout].pop_front()
+  layout = @book.boxes[box].label.layout
+  @shelves[layout].pop_front()
+  if @shelves[layout].is_empty() { restock(edit @stocked, @register, layout, is_stocked: false) }
   @places[box] = :returned
+}
+
+fn restock(
+  edit stocked: SideTable<ScannerId, Set<Text>>,
+  register: Register,
+  layout: Str,
+  is_stocked: Bool,
+) {
+  for id in register.scanners_for(layout) {
+    if is_stocked { stocked[id].add(layout) } else { stocked[id].swap_remove(layout) }
+  }
 }
 
 fn Central.next_on_shelf(self, scanner: ScannerId) -> BoxId? {
@@ -349,17 +367,7 @@ fn Central.next_on_shelf(self, scanner: ScannerId) -> BoxId? {
     }
   }
 
-  @register.scanners[Int(scanner)].layouts
-    .filter_map(layout => (try @shelves.get(layout)).first())
-    .min()
-}
-
-fn Central.scanners_for(self, layout: Str) -> List<ScannerId> {
-  claim every id: ScannerId {
-    result.has(id) == tickets.is_configured(@register.scanners, id, layout)
-  }
-
-  @scanners().filter(id => @register.can_scan(id, layout))
+  @stocked[scanner].filter_map(layout => (try @shelves.get(layout)).first()).min()
 }
 
 // Returns the best two of these scanners: the ready and least busy, and of equals, the earlier.
@@ -393,7 +401,7 @@ fn Central.send_to_best(edit self, box: BoxId, reason: Reason, avoid: ScannerId?
   proved require reason is :wrong_count | :amended | :ordered(:rescan | :divide)
   claim @places[box] is :out(_) and @has_moved_only(box, old self)
 
-  var scanners = @scanners_for(@book.boxes[box].label.layout)
+  var scanners = copy @register.scanners_for(@book.boxes[box].label.layout)
   if reason is not :ordered(:divide) { scanners = @prefer_fresh(box, scanners) }
   scanner = @best_two(scanners, avoid).first()
     else panic("a box leaves the shelf only if some scanner is configured for it")

@@ -216,7 +216,12 @@ fn Central.recall(edit self, box: BoxId) {
 
   match @places[box] {
     :shelf => {
-      @shelves[@book.boxes[box].label.layout].retain(waiting => waiting != box)
+      layout = @book.boxes[box].label.layout
+      @shelves[layout].retain(waiting => waiting != box)
+      if @shelves[layout].is_empty() {
+        restock(edit @stocked, @register, layout, is_stocked: false)
+      }
+
       @places[box] = :returned
     }
     :out(number) => @withdraw(copy @register.ticket(number))

@@ -20,21 +20,24 @@ fn Central.is_idle(self, scanner: ScannerId) -> Bool {
 fn Central.relieve_slow_scanners(edit self, now: Duration) {
   before = replace(edit @outlooks, @scanners().map(id => @outlook(id)))
   has_news = @scanners().map(id => before.get(Int(id)) != @outlooks[Int(id)])
-  var idle = @idle_scanners()
-  var available = @scanners().filter(id => @is_idle(id))
-  var newly_idle = available.filter(id => has_news[Int(id)])
+  var idle = @scanners().filter(id => @is_idle(id))
+  var newly_idle = idle.filter(id => has_news[Int(id)])
   if idle.is_empty() { return }
+
+  // A layout's idle scanners are looked up only when a box needs them.
+  var by_layout = Map<Text, List<ScannerId>>()
   for from in @scanners() {
     if @health(from) is not :ready { continue }
 
     // The last box goes first, since taking an earlier one would spoil the forecasts after it.
     for at in reverse 0..@stations[from].open_tickets.size {
-      invariant are_configured(idle, @register.scanners)
+      invariant are_configured(by_layout, @register.scanners)
 
       if newly_idle.is_empty() and not has_news[Int(from)] { break }
       number = @stations[from].open_tickets[at]
       if @register.ticket(number).is_pinned { continue }
-      fastest_first = idle.get(@register.ticket(number).label.layout) else continue
+      layout = @register.ticket(number).label.layout
+      fastest_first = by_layout.get_or_insert_by(layout, () => @idle_scanners(layout))
 
       // Most boxes stop here, which saves looking up their ancestry.
       fastest = fastest_first.first() else continue
@@ -49,24 +52,21 @@ fn Central.relieve_slow_scanners(edit self, now: Duration) {
       prove every id in takers { fastest_first.has(id) }
       @hand_over(copy @register.ticket(number), takers, :taken_from_behind(from))
       for id in takers { @outlooks[Int(id)] = @outlook(id) }
-      available.retain(id => @is_idle(id))
-      if available.is_empty() { return }
+      idle.retain(id => @is_idle(id))
+      if idle.is_empty() { return }
       newly_idle.retain(id => @is_idle(id))
-      for _, edit scanners in idle { scanners.retain(id => @is_idle(id)) }
+      for _, edit scanners in by_layout { scanners.retain(id => @is_idle(id)) }
     }
   }
 }
 
-// Returns the idle scanners for each layout that has any, with the fastest first.
-fn Central.idle_scanners(self) -> Map<Text, List<ScannerId>> {
-  claim are_configured(result, @register.scanners)
+// Returns the scanners with this layout that have been idle since the search began, fastest first.
+fn Central.idle_scanners(self, layout: Str) -> List<ScannerId> {
+  claim every id in result { tickets.is_configured(@register.scanners, id, layout) }
 
-  var idle = Map<Text, List<ScannerId>>()
-  for id in @scanners().filter(id => @is_idle(id)).sorted_by(id => -Int(@speed(id))) {
-    for layout in @register.scanners[Int(id)].layouts { idle.get_or_insert(layout, []).push(id) }
-  }
-
-  idle
+  @register.scanners_for(layout)
+    .filter(id => @outlooks[Int(id)] is :idle(_))
+    .sorted_by(id => -Int(@speed(id)))
 }
 
 spec fn are_configured(by_layout: Map<Text, List<ScannerId>>, setups: [ScannerSetup]) -> Bool {

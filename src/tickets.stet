@@ -14,6 +14,7 @@ pub type Ticket {
 pub type Register {
   pub readonly scanners: List<ScannerSetup>,
   pub readonly issued: List<Ticket> = [],
+  by_layout: Map<Text, List<ScannerId>>,  // since each scanner may have thousands of layouts
 }
   // Every ticket is for a scanner that's configured for the box's layout.
   claim every ticket in @issued {
@@ -36,7 +37,21 @@ pub spec fn may_carry(
   book.boxes.get(Int(box)) is some(entry) and is_configured(scanners, scanner, entry.label.layout)
 }
 
-pub fn Register.new(scanners: [ScannerSetup]) -> Register { Register { scanners: copy scanners } }
+pub fn Register.new(scanners: [ScannerSetup]) -> Register {
+  var by_layout = Map<Text, List<ScannerId>>()
+  for at, scanner in scanners {
+    for layout in scanner.layouts { by_layout.get_or_insert(layout, []).push(ScannerId(at)) }
+  }
+
+  Register { scanners: copy scanners, by_layout }
+}
+
+// Returns the scanners that are configured for a layout, in the order that they were declared.
+pub fn Register.scanners_for(self, layout: Str) -> [ScannerId] {
+  claim every id: ScannerId { result.has(id) == is_configured(@scanners, id, layout) }
+
+  @by_layout.get(layout) else return []
+}
 
 pub fn Register.can_scan(self, scanner: ScannerId, layout: Str) -> Bool {
   claim result == is_configured(@scanners, scanner, layout)
@@ -75,8 +90,6 @@ pub fn Register.ticket(self, number: Int) -> read Ticket {
   @issued[number - 1]
 }
 
-pub fn Register.has_scanner_for(self, layout: Str) -> Bool {
-  @scanners.any(scanner => scanner.layouts.any(configured => configured == layout))
-}
+pub fn Register.has_scanner_for(self, layout: Str) -> Bool { not @scanners_for(layout).is_empty() }
 
 pub fn Register.name_of(self, scanner: ScannerId) -> Str { @scanners[Int(scanner)].name }
