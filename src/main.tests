@@ -920,3 +920,61 @@ test "boxes that were dropped unread follow their batch's other lines, and are s
 
     """)
 }
+
+test "a recheck sends the boxes that the other scanner reads, and lists the rest" with scenarios {
+  input = """
+    contest mayor ada bo
+    layout town mayor
+    layout farm mayor
+    delay 1s 1s
+    scanner s1 60 town farm
+    scanner s2 60 town
+    batch 1 town 60
+    batch 2 farm 40
+    at 0s misread s1
+    at 10m recheck s1 s2
+    at 15m recheck s1 s2
+    """
+  stdout = """
+    0:00:00 * s1 will misread its next scan
+    0:00:00   box 1 goes to s1 on ticket 1
+    0:00:00   box 2 goes to s1 on ticket 2
+    0:01:30   s1 reports 60 sheets in box 1 on ticket 1: accepted
+    0:02:10   s1 reports 40 sheets in box 2 on ticket 2: accepted
+    0:10:00 * staff ask to recheck s1 on s2
+    0:10:00   box 1 goes to s2 on ticket 3, as staff asked
+    0:11:30   s2 reports 60 sheets in box 1 on ticket 3: accepted in place of the earlier scan
+    0:15:00 * staff ask to recheck s1 on s2
+    0:15:00   the order is refused: that scanner isn't configured for its layout
+
+    The night ended at 0:15:00, with 100 of 100 sheets counted.
+
+    Totals
+      mayor  ada      44
+             bo       54
+             (blank)   2
+
+    Outstanding boxes
+      None.
+
+    For review
+      Box 1, ticket 1 on s1: replaced by a rescan that differs: mayor ada +2, mayor bo +4, mayor (blank) -6.
+
+    Not rechecked
+      Box 2 counts by ticket 2 on s1.
+
+    Refused orders
+      0:15:00 recheck s1 on s2: that scanner isn't configured for its layout
+
+    The simulator's check
+      A hand count of the counted boxes gives the same totals.
+
+    Ancestry
+      1  1-60  #1 s1 replaced, #3 s2 counted
+      2  1-40  #2 s1 counted
+
+    """
+  with_tool(() => {
+    expect run_command("run - --log --ancestry", input: input) == CommandResult { stdout }
+  })
+}
