@@ -121,8 +121,8 @@ fn Central.boxes_counted_by(self, scanner: ScannerId) -> List<BoxId> {
   boxes
 }
 
-// Each box whose sheets count by a scan from `doubted` has gone to `other`, if that can read them
-// all. Every other box is where it was.
+// Each box whose sheets count by a scan from `doubted` has gone to `other`, if that can read it.
+// Every other box is where it was.
 spec fn Central.has_rechecked(
   self,
   before: Central,
@@ -130,12 +130,8 @@ spec fn Central.has_rechecked(
   doubted: ScannerId,
   other: ScannerId,
 ) -> Bool {
-  can_read_all = every box: BoxId, _ in before.book.boxes {
-    if before.counts_by(doubted, box, counted) { before.may_send(box, other) }
-  }
-
   every box: BoxId, _ in before.book.boxes {
-    if can_read_all and before.counts_by(doubted, box, counted) {
+    if before.counts_by(doubted, box, counted) and before.may_send(box, other) {
       @has_sent(box, other, before)
     } else {
       @places.get(box) == before.places.get(box)

@@ -175,12 +175,12 @@ fn Model.recheck(self, doubted: ScannerId, other: ScannerId) -> List<Text> {
 
   var actions = List<Text>()
   for label in parts {
-    if not @scanners[Int(other)].layouts.has(label.layout) { return [refused(:wrong_layout)] }
+    if not @scanners[Int(other)].layouts.has(label.layout) { continue }
     if @is_away(label) { actions.push("fetch {label.name}") }
     actions.push("send {label.name}")
   }
 
-  actions
+  if actions.is_empty() { [refused(:wrong_layout)] } else { actions }
 }
 
 // A sheet counts by the earliest of its good scans that later ones haven't wholly read again.
