@@ -1,10 +1,7 @@
 # Notes
 
 ## Open questions
-- **What should a recheck do if OTHER isn't configured for the layout of one of the boxes?** The ticket
-  sends every box, but rule 5 forbids that. So the whole order is refused, as an order to move is, with
-  "that scanner isn't configured for its layout". The alternative is to send the boxes that OTHER can
-  read, and list the rest, which would make it the only order that can be half carried out.
+None.
 
 ## Rules that must always hold
 1. No sheet counts twice, and none goes missing: each sheet in the intake record, as it's been amended,
@@ -76,6 +73,8 @@
 - A recheck moves each box that counts by a scan from the doubted scanner, as an order to move would: in
   the order of the intake record, and a divided box's parts in the order of their sheets. A box that's
   out is taken back first, even from the scanner that it's going to.
+- A box whose layout the other scanner lacks stays as it is, even if it's out, with no line in the log.
+  If that's true of them all, the recheck is refused with "that scanner isn't configured for its layout".
 - The doubted scanner's held, replaced and spare scans, and its results that are still to arrive, send
   nothing. If no box counts by a scan from it, the recheck is refused with "it has no counted scans".
 - A doubted scanner carries on working. A rechecked box can even go back to it after a jam, a silence

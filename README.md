@@ -50,7 +50,7 @@ night. The lines that set up the night can't be given a time.
 | `at TIME rescan BOX`, `at TIME divide BOX`, `at TIME move BOX SCANNER` | An order from staff. |
 | `at TIME amend BOX SHEETS` | Staff correct the intake record, perhaps to 0. BOX is a batch, or a part that holds its last sheet. The batch's results are judged again, and the report lists it under "Amendments". |
 | `at TIME sign BATCH` | Staff have looked into a fully counted batch. Its lines move from "For review" to "Signed off", until it's amended or has a new result. |
-| `at TIME recheck SCANNER OTHER` | Staff doubt SCANNER. Each box that then counts by a scan from it goes to OTHER, a different scanner, and stays there however far behind that falls. A box that has since been divided goes as its parts, except empty ones. The old scans count until new results replace them, and SCANNER carries on working. The order is refused, and moves nothing, if SCANNER has no counted scans or OTHER lacks the layout of any of the boxes. |
+| `at TIME recheck SCANNER OTHER` | Staff doubt SCANNER. Each box that then counts by a scan from it goes to OTHER, a different scanner, and stays there however far behind that falls. A box whose layout OTHER lacks stays as it is. A box that has since been divided goes as its parts, except empty ones. The old scans count until new results replace them, and SCANNER carries on working. The order is refused, and moves nothing, if SCANNER has no counted scans or OTHER can read none of the boxes. |
 
 ## What nobody has checked
 A scanner is *doubted* once a recheck of it has been carried out. The report's section "Not rechecked"
@@ -118,7 +118,7 @@ or of all the box's parts. It has nothing else, and nothing twice.
 - Giving the order changes nothing that the totals are worked out from.
 - It moves no box whose sheets don't count by a scan from the doubted scanner.
 - Each box that counts by such a scan is sent to the other scanner on a new ticket, as its parts if it
-  has been divided. If that scanner lacks the layout of any of them, none moves.
+  has been divided, unless that scanner lacks its layout. Then it stays as it is.
 
 That doesn't mean that the other scanner reads them. A jam, a silence or a wrong count can send a box
 on, even back to the doubted scanner.

@@ -515,12 +515,15 @@ test "a recheck is refused if none of the scanner's scans counts" {
   expect central.places.items == places
 }
 
-test "a recheck moves nothing if the other scanner lacks the layout of a box that it would send" {
+test "a recheck leaves a box where it is if the other scanner lacks its layout" {
   var central = central_with([("town", 10), ("rural", 10)])
-  _ = central.order("2", :move(ash))
-  central.count_on("1", ash)
-  expect central.order_recheck(ash, birch) == "#3 1 to Birch"
-  _ = central.hear_result(1, 10)
+  for box in ["1", "2"] { central.count_on(box, ash) }
+  expect central.order("2", :rescan) == "#3 2 to Ash"
+  expect central.order_recheck(ash, birch) == "#4 1 to Birch"
+  expect central.places[BoxId(1)] == :out(3)
+
+  // It's refused once that's the only box left.
+  _ = central.hear_result(4, 10)
   places = copy central.places.items
   expect central.order_recheck(ash, cedar) == "wrong_layout"
   expect central.places.items == places

@@ -100,7 +100,9 @@ fn Central.recheck(edit self, doubted: ScannerId, other: ScannerId) {
 
   boxes = @boxes_counted_by(doubted)
   if boxes.is_empty() { fail Refusal.no_counted_scans }
-  @move_all(boxes, other)
+  readable = boxes.filter(box => @register.can_scan(other, @book.boxes[box].label.layout))
+  if readable.is_empty() { fail Refusal.wrong_layout }
+  @move_all(readable, other)
   @doubted.add(doubted)
 }
 
