@@ -106,6 +106,7 @@ pub type Central {
   claim trips_are_open(@places.items, @stations.items, @register.issued, @book)
   claim open_tickets_are_out(@places.items, @stations.items, @register.issued)
   claim shelves_match_places(@places.items, @shelves, @book)
+  claim stock_matches_shelves(@stocked.items, @shelves, @register.scanners)
   // No box is taken back and then forgotten. The exceptions are the steps that take one back
   // or judge its results again, so their callers have to send it on.
   claim every method except [
@@ -161,6 +162,7 @@ pub fn Central.new(setup: County) -> Central {
   book = Ledger.new(setup.intake)
   var shelves = Map<Text, Deque<BoxId>>()
   for id: BoxId, box in book.boxes {
+    invariant every _, shelf in shelves { not shelf.is_empty() }
     invariant every _, shelf in shelves {
       every waiting in shelf {
         Int(waiting) < Int(id) and shelf.items().count_of(waiting) == 1
@@ -354,8 +356,32 @@ fn restock(
   layout: Str,
   is_stocked: Bool,
 ) {
-  for id in register.scanners_for(layout) {
-    if is_stocked { stocked[id].add(layout) } else { stocked[id].swap_remove(layout) }
+  claim stocked.items.size == old stocked.items.size
+  claim every id: ScannerId {
+    every other: Text {
+      has_stock(stocked.items, id, other)
+        == if other == layout and tickets.is_configured(register.scanners, id, layout) {
+          is_stocked
+        } else {
+          has_stock(old stocked.items, id, other)
+        }
+    }
+  }
+
+  readers = register.scanners_for(layout)
+  for done, reader in readers {
+    invariant every id: ScannerId {
+      every other: Text {
+        has_stock(stocked.items, id, other)
+          == if other == layout and readers[..done].has(id) {
+            is_stocked
+          } else {
+            has_stock(old stocked.items, id, other)
+          }
+      }
+    }
+
+    if is_stocked { stocked[reader].add(layout) } else { stocked[reader].swap_remove(layout) }
   }
 }
 
@@ -367,14 +393,20 @@ fn Central.next_on_shelf(self, scanner: ScannerId) -> BoxId? {
     }
   }
 
-  @stocked[scanner].filter_map(layout => (try @shelves.get(layout)).first()).min()
+  layouts = @stocked[scanner]
+  prove every layout: Text { layouts.has(layout) == has_stock(@stocked.items, scanner, layout) }
+  layouts.filter_map(layout => (try @shelves.get(layout)).first()).min()
 }
 
 // Returns the best two of these scanners: the ready and least busy, and of equals, the earlier.
 fn Central.best_two(self, scanners: [ScannerId], avoid: ScannerId? = none) -> List<ScannerId> {
+  claim result.size == min(scanners.size, 2) and every id in result { scanners.has(id) }
+
   ranks = scanners.map(id => (@health(id) is not :ready, id == avoid, @workload(id)))
   var best = List<Size>()
   for at, rank in ranks {
+    invariant best.size == min(at, 2)
+
     if best.size == 2 and rank >= ranks[best[1]] { continue }
     best.insert(best.count(other => ranks[other] <= rank), at)
     best.truncate(2)

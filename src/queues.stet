@@ -3,6 +3,8 @@
 
 // Finds an item in a time that depends on how near it is to either end, as `Deque.remove` does.
 pub fn find_from_ends<T>(queue: Deque<T>, is_wanted: fn(T) -> Bool) -> Size? {
+  claim if result is some(at) { at < queue.size and is_wanted(queue[at]) }
+
   for front in 0..(queue.size + 1) / 2 {
     back = queue.size - 1 - front
     if is_wanted(queue[front]) { return front }

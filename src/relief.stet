@@ -49,7 +49,10 @@ fn Central.relieve_slow_scanners(edit self, now: Duration) {
         .filter(id => is_worth_moving(forecast, @speed(id)))
       if takers.is_empty() { continue }
       prove every id in fastest_first { @may_send(@register.issued[number - 1].box, id) }
-      prove every id in takers { fastest_first.has(id) }
+      prove every id in takers {
+        fastest_first.has(id) and @is_fresh(id, @register.issued[number - 1].box)
+      }
+
       @hand_over(copy @register.ticket(number), takers, :taken_from_behind(from))
       for id in takers { @outlooks[Int(id)] = @outlook(id) }
       idle.retain(id => @is_idle(id))

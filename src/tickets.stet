@@ -22,6 +22,15 @@ pub type Register {
   }
   // Tickets are numbered from 1, in the order they were issued.
   claim every at, ticket in @issued { ticket.number == at + 1 }
+  claim is_index_of(@by_layout, @scanners)
+
+spec fn is_index_of(by_layout: Map<Text, List<ScannerId>>, scanners: [ScannerSetup]) -> Bool {
+  every layout: Text {
+    every id: ScannerId {
+      (by_layout.get(layout) is some(ids) and ids.has(id)) == is_configured(scanners, id, layout)
+    }
+  }
+}
 
 pub spec fn is_configured(scanners: [ScannerSetup], scanner: ScannerId, layout: Str) -> Bool {
   scanners.get(Int(scanner)) is some(setup)
@@ -38,9 +47,23 @@ pub spec fn may_carry(
 }
 
 pub fn Register.new(scanners: [ScannerSetup]) -> Register {
+  claim result.scanners == scanners and result.issued.is_empty()
+
   var by_layout = Map<Text, List<ScannerId>>()
   for at, scanner in scanners {
-    for layout in scanner.layouts { by_layout.get_or_insert(layout, []).push(ScannerId(at)) }
+    invariant is_index_of(by_layout, scanners[..at])
+
+    for done, name in scanner.layouts {
+      invariant every layout: Text {
+        every id: ScannerId {
+          (by_layout.get(layout) is some(ids) and ids.has(id))
+            == (is_configured(scanners[..at], id, layout)
+              or (Int(id) == at and scanner.layouts[..done].has(layout)))
+        }
+      }
+
+      by_layout.get_or_insert(name, []).push(ScannerId(at))
+    }
   }
 
   Register { scanners: copy scanners, by_layout }

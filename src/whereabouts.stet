@@ -65,6 +65,25 @@ spec fn shelves_match_places(
     }
 }
 
+spec fn stock_matches_shelves(
+  stocked: [Set<Text>],
+  shelves: Map<Text, Deque<BoxId>>,
+  scanners: [ScannerSetup],
+) -> Bool {
+  stocked.size == scanners.size and every id: ScannerId {
+    every layout: Text {
+      has_stock(stocked, id, layout)
+        == (tickets.is_configured(scanners, id, layout)
+          and shelves.get(layout) is some(shelf)
+          and not shelf.is_empty())
+    }
+  }
+}
+
+spec fn has_stock(stocked: [Set<Text>], scanner: ScannerId, layout: Text) -> Bool {
+  stocked.get(Int(scanner)) is some(layouts) and layouts.has(layout)
+}
+
 // A stray box is off the shelf and at no scanner, though it's neither scanned, excused nor left
 // for a person.
 pub spec fn Central.is_stray(self, at: Int) -> Bool {
