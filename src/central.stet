@@ -131,6 +131,8 @@ pub type Central {
     withdraw,
     close,
   ] { @has_left_pinned_boxes(old self) }
+  // Only a recheck casts a doubt, and nothing lifts one.
+  claim every method except [take_order, recheck] { identical(@doubted, old @doubted) }
   // Only a result or an amendment changes any box's scans.
   claim every method except [receive, record, take_order, obey, amend, correct_record] {
     @book.has_same_scans_as(old @book)
@@ -394,7 +396,10 @@ fn Central.next_on_shelf(self, scanner: ScannerId) -> BoxId? {
   }
 
   layouts = @stocked[scanner]
-  prove every layout: Text { layouts.has(layout) == has_stock(@stocked.items, scanner, layout) }
+  prove every layout: Text {
+    layouts.has(layout) == has_stock(@stocked.items, scanner, layout)
+  }
+
   layouts.filter_map(layout => (try @shelves.get(layout)).first()).min()
 }
 

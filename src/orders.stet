@@ -39,6 +39,15 @@ pub fn Central.take_order(edit self, order: Order) -> List<Action> {
       and @has_rechecked(old self, Tally.of(old @book).counted, doubted, other)
   }
 
+  // A scanner becomes doubted just when a recheck of it sends a box.
+  claim every scanner: ScannerId {
+    @doubted.has(scanner)
+      == ((old @doubted).has(scanner)
+        or (order is :recheck(doubted, _)
+          and doubted == scanner
+          and @register.issued.size > old @register.issued.size))
+  }
+
   // The tickets of an order to move, rescan or recheck are pinned, and those of any other aren't.
   claim @has_pinned_new_tickets(old self, order is :for_box(_, :move(_) | :rescan) | :recheck(_, _))
 
@@ -97,6 +106,10 @@ fn Central.obey(edit self, name: Str, task: Task) {
 fn Central.recheck(edit self, doubted: ScannerId, other: ScannerId) {
   claim identical(@book, old @book) and @has_pinned_new_tickets(old self, true)
   claim @has_rechecked(old self, Tally.of(old @book).counted, doubted, other)
+  claim succeeds == (@register.issued.size > old @register.issued.size)
+  claim every scanner: ScannerId {
+    @doubted.has(scanner) == ((old @doubted).has(scanner) or (succeeds and scanner == doubted))
+  }
 
   boxes = @boxes_counted_by(doubted)
   if boxes.is_empty() { fail Refusal.no_counted_scans }

@@ -122,13 +122,27 @@ pub fn discrepancies(book: Ledger) -> List<Discrepancy> {
 // Lists the boxes whose paper an amendment took out of the count before any scanner had reported on
 // it, by batch and then in the order of their sheets.
 pub fn dropped_unread(book: Ledger) -> List<BoxId> {
+  claim every id: BoxId, box in book.boxes {
+    result.has(id) == (box.is_empty() and box.parts is none and is_unheard_of(book, id))
+  }
+
   List
     .filled_by(book.boxes.size, at => BoxId(at))
     .filter(id => is_dropped_unread(book, id))
     .sorted_by(id => (book.boxes[id].label.batch, book.boxes[id].label.first))
 }
 
+// No result has been heard for this box, or for any box that it came from.
+spec fn is_unheard_of(book: Ledger, id: BoxId) -> Bool {
+  every at, box in book.boxes {
+    if book.is_in_lineage(at, id) { box.scans.good().is_empty() and box.scans.held.is_empty() }
+  }
+}
+
 fn is_dropped_unread(book: Ledger, id: BoxId) -> Bool {
+  claim result
+    == (book.boxes[id].is_empty() and book.boxes[id].parts is none and is_unheard_of(book, id))
+
   book.boxes[id].is_empty()
     and book.boxes[id].parts is none
     and book.lineage(id).all(box => book.boxes[box].scans.is_empty())
