@@ -46,7 +46,7 @@ None.
   there's none, they stay.
 - A scanner is behind if a fresh, idle one would finish one of its boxes at least a minute sooner, and
   the fastest of those then takes that box. That's judged by what's really in the box, as its scanner
-  reports it.
+  last reported it, even if a box ahead of it has been taken away since.
 - A box that's moved for either reason is halved if it has at least 100 sheets and two scanners can
   take it. Where fresh scanners are chosen, both have to be fresh. The front half gets the odd sheet,
   and boxes are never put back together.
@@ -99,6 +99,7 @@ None.
   unless two of a box's results are now wrong.
 - An amendment doesn't send out a part that has no good scan while a box that it came from counts in its
   place, since that part isn't outstanding. So the night can end without a scan of it.
+- A box that's emptied during a recheck, and then refilled, doesn't resume that trip.
 - A batch that's emptied on the shelf, and then refilled, has its old place there.
 - Whether a box is large enough to halve, where it's halved and how busy it makes a scanner all go by the
   amended record.
@@ -109,5 +110,6 @@ None.
 - A cut or a stall affects the messages that would arrive during it, whenever they were sent.
 - The night ends when the scenario's last event has begun, no box is out or can be sent, and every
   result is confirmed.
+- A night that's stopped says nothing of the orders that it never reached.
 - A scenario's numbers have to fit in 32 bits, though amending a part can make its batch larger than
   that. Of two `delay`, `loss` or `repeats` lines, the later applies to the whole night.

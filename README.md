@@ -5,7 +5,8 @@ and report over a network that delays, loses and repeats messages. When one jams
 falls behind, a central node moves or divides its boxes, even though a result for them may still be
 on its way. It then prints the totals, the outstanding boxes and what needs a person's review.
 Staff can end a review by amending the intake record, or by signing a batch off. If they doubt a
-scanner, they can have all that it counted rechecked on another.
+scanner, they can have what it counted rechecked on another, and the report lists whatever still
+counts on its word alone.
 
 ## Running it
 Build it with `stet release`, which writes out/main.
@@ -26,6 +27,9 @@ It exits with 0 when it has printed a report, whatever that says, with 2 for a b
 scenario, and with 3 if its output couldn't be written.
 [test/stormy-night.report](test/stormy-night.report) is what the first example prints. A report ends
 with the simulator's own hand count, which shows mistakes that no node could see.
+
+**A stall of hours can use gigabytes of memory,** since every message on that link is kept until it
+ends. A cut of the same length doesn't.
 
 ## Scenarios
 Each line is one of these, and ends with LF or CR LF. `#` starts a comment. A name is one word, and is
@@ -107,6 +111,9 @@ scan is one whose sheet count matches the intake record as it now stands.
 every held result, and every good scan that was replaced by different votes, from a rescan of its box
 or of all the box's parts. It has nothing else, and nothing twice.
 
+**The list of boxes that were never scanned**, which the report divides in the same way, has every
+empty, undivided box with no result, good or held, for it or for a box that it came from, and no other.
+
 **Amendments and sign-offs**
 - An amendment that's carried out sets its batch's size to the number given, plus any sheets that come
   before the named part. It moves no division, so sheets that are added beyond one go to the next part.
@@ -119,9 +126,13 @@ or of all the box's parts. It has nothing else, and nothing twice.
 - It moves no box whose sheets don't count by a scan from the doubted scanner.
 - Each box that counts by such a scan is sent to the other scanner on a new ticket, as its parts if it
   has been divided, unless that scanner lacks its layout. Then it stays as it is.
+- A scanner becomes doubted exactly when a recheck of it sends a box, and then stays so.
+- The list for "Not rechecked" has every box that counts by a doubted scanner's scan, unless another
+  scanner has a good scan of it or of a box that it came from, and has no other box.
+- So a sheet that counts by a doubted scanner's scan is in a listed box, or in a good scan from another.
 
 That doesn't mean that the other scanner reads them. A jam, a silence or a wrong count can send a box
-on, even back to the doubted scanner.
+on, even back to the doubted scanner. A scan is taken to come from the scanner on its ticket.
 
 **Where boxes go**
 - Every ticket is for a scanner that's configured for the box's layout.
@@ -159,9 +170,13 @@ or that the program never panics.
 - The order in which a recheck sends its boxes, that it sends each only once, and the reason that it
   gives for a refusal. The same model covers these.
 - Reading scenarios, and that the report prints the whole tally and every discrepancy, in order and in
-  the right section, with a true note on each held result.
+  the right section, with a true note on each held result. The same goes for printing "Not rechecked"
+  and the boxes that were never scanned, and for signing those off.
+- That the central node's shortcuts change nothing: its running total of each scanner's sheets, and
+  looking for boxes to move only when something has changed.
 - Speed. Scripts run a night of four million sheets, with and without thousands of amendments and
-  sign-offs, rechecks of thousands of boxes, and backlogs of thousands of boxes and scanners.
+  sign-offs, rechecks of thousands of boxes, with and without faults at every scanner, backlogs of
+  thousands of boxes and scanners, and counties of a thousand layouts.
 
 ## What's checked at run time
 The program stops with a panic if a result names a ticket that was never issued, or if the central
