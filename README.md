@@ -180,5 +180,5 @@ or that the program never panics.
 
 ## What's checked at run time
 The program stops with a panic if a result names a ticket that was never issued, or if the central
-node tries to divide a single sheet, to take back a divided box or to rescan a box that no scanner can
-read. No tested night does.
+node tries to divide a single sheet, to take back a divided box, to close a ticket that isn't listed at
+its scanner or to rescan a box that no scanner can read. No tested night does.

@@ -499,5 +499,12 @@ fn Central.close(edit self, ticket: Ticket) {
   at = find_from_ends(station.open_tickets, number => number == ticket.number)
     else panic("an open ticket is listed at its scanner")
   station.open_tickets.remove(at)
+
+  // It was listed only once, so what's left is other boxes' tickets.
+  prove station.open_tickets.items().count_of(ticket.number) == 0
+  prove every number in station.open_tickets {
+    number != ticket.number and (old @stations[ticket.scanner].open_tickets).items().has(number)
+  }
+
   station.sheets -= @book.boxes[ticket.box].sheets()
 }

@@ -54,6 +54,8 @@ fn Central.relieve_slow_scanners(edit self, now: Duration) {
       }
 
       @hand_over(copy @register.ticket(number), takers, :taken_from_behind(from))
+
+      // A taker isn't offered the remaining boxes, so it has to count as news when it's next idle.
       for id in takers { @outlooks[Int(id)] = @outlook(id) }
       idle.retain(id => @is_idle(id))
       if idle.is_empty() { return }
