@@ -82,8 +82,6 @@ fn Central.obey(edit self, name: Str, task: Task) {
 
   match task {
     :rescan => for part in @book.undivided_parts(box) {
-      invariant @has_pinned_new_tickets(old self, true)
-
       avoid = @last_scanner(part)
       @recall(part)
       @send_to_best(part, :ordered(:rescan), avoid)

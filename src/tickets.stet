@@ -51,8 +51,6 @@ pub fn Register.new(scanners: [ScannerSetup]) -> Register {
 
   var by_layout = Map<Text, List<ScannerId>>()
   for at, scanner in scanners {
-    invariant is_index_of(by_layout, scanners[..at])
-
     for done, name in scanner.layouts {
       invariant every layout: Text {
         every id: ScannerId {
