@@ -14,7 +14,7 @@ const one_batch = """
 
   """
 
-fn with_tool(scene: fn()) {
+pub fn with_tool(scene: fn()) {
   scenarios.run(main, autostart: false, files: [("stormy", stormy_night.utf8_lossy())], scene)
 }
 
@@ -83,123 +83,7 @@ test "bad input exits with 2, and prints no report" with scenarios {
   })
 }
 
-// Runs a night with one contest, and expects the whole report of one that counted every sheet.
-fn expect_counted(lines: Str, end: Str, totals: [Str; 3], reviews: [Str], ancestry: Str) {
-  input = "contest mayor ada bo\nlayout town mayor\ndelay 1s 1s\n{lines}"
-  stdout = """
-    The night ended at {end} sheets counted.
-
-    Totals
-      mayor  ada      {totals[0]}
-             bo       {totals[1]}
-             (blank)  {totals[2]}
-
-    Outstanding boxes
-      None.
-
-    For review
-      {reviews.join("\n  ")}
-
-    The simulator's check
-      A hand count of the counted boxes gives the same totals.
-
-    Ancestry
-      {ancestry}
-
-    """
-  expect run_command("run - --ancestry", input: input) == CommandResult { stdout }
-}
-
-fn held_one_short(source: Str, sheets: Int) -> Text {
-  "Box 1, {source}: held, with {sheets - 1} sheets in place of {sheets}. Its sheets count by another scan."
-}
-
-const fast_and_slow = "scanner fast 200 town\nscanner slow 50 town\nbatch 1 town 200\n"
-const totals_of_200: [Str; 3] = [" 94", "101", "  5"]
-
-test "a rescan isn't taken back by the scanner that misread the box" with scenarios {
-  with_tool(
-    () => expect_counted(
-      "{fast_and_slow}at 0s misread fast\nat 3m misread fast\nat 3m rescan 1",
-      "0:07:31, with 200 of 200",
-      totals_of_200,
-      [
-        "Box 1, ticket 1 on fast: replaced by a rescan that differs: mayor ada +7, mayor bo +13, mayor (blank) -20.",
-      ],
-      "1  1-200  #1 fast replaced, #2 slow counted",
-    )
-  )
-}
-
-test "a box isn't taken back by the scanner that miscounted it" with scenarios {
-  with_tool(
-    () => expect_counted(
-      "{fast_and_slow}at 0s misfeed fast\nat 2m misfeed fast",
-      "0:06:01, with 200 of 200",
-      totals_of_200,
-      [held_one_short("ticket 1 on fast", 200)],
-      "1  1-200  #1 fast held, #2 slow counted",
-    )
-  )
-}
-
-test "a slow rescan goes whole to the one fresh scanner that's faster" with scenarios {
-  lines = """
-    scanner fast 200 town
-    scanner slow 10 town
-    scanner mid 100 town
-    batch 1 town 200
-    at 0s misfeed fast
-    """
-  with_tool(
-    () => expect_counted(
-      lines,
-      "0:04:32, with 200 of 200",
-      totals_of_200,
-      [held_one_short("ticket 1 on fast", 200)],
-      "1  1-200  #1 fast held, #3 mid counted",
-    )
-  )
-}
-
 const two_alike = "scanner s1 60 town\nscanner s2 60 town\n"
-
-test "a jammed rescan goes to a fresh scanner, or else back to the first" with scenarios {
-  (third, taker) = each(("scanner s3 60 town\n", "s3"), ("", "s1"))
-  with_tool(
-    () => expect_counted(
-      "{two_alike}{third}batch 1 town 120\nat 0s misfeed s1\nat 4m jam s2 1h",
-      "0:06:32, with 120 of 120",
-      ["49", "69", " 2"],
-      [held_one_short("ticket 1 on s1", 120)],
-      "1  1-120  #1 s1 held, #3 {taker} counted",
-    )
-  )
-}
-
-test "after two wrong counts, an order to rescan finds a third scanner" with scenarios {
-  with_tool(
-    () => expect_counted(
-      "{two_alike}scanner s3 60 town\nbatch 1 town 60\nat 0s misfeed s1\nat 0s misfeed s2\nat 5m rescan 1",
-      "0:06:31, with 60 of 60",
-      ["26", "34", " 0"],
-      [held_one_short("ticket 1 on s1", 60), held_one_short("ticket 2 on s2", 60)],
-      "1  1-60  #1 s1 held, #2 s2 held, #3 s3 counted",
-    )
-  )
-}
-
-test "a box stays at the slow scanner that staff moved it to" with scenarios {
-  with_tool(
-    () => expect_counted(
-      "{fast_and_slow}at 10s move 1 slow",
-      "0:04:41, with 200 of 200",
-      totals_of_200,
-      ["None."],
-      "1  1-200  #2 slow counted",
-    )
-  )
-}
 
 test "a candidate can't be named (blank)" with scenarios {
   with_tool(() => {
