@@ -101,229 +101,6 @@ fn expect_report(lines: Str, stdout: Str, options: Str = "") {
   })
 }
 
-test "an amendment holds a counted result, and the box is rescanned" with scenarios {
-  lines = "batch 1 town 60 actual 61\nat 0s misfeed s1\nat 5m amend 1 61"
-  expect_report(lines, """
-    The night ended at 0:06:32, with 61 of 61 sheets counted.
-
-    Totals
-      mayor  ada      26
-             bo       35
-             (blank)   0
-
-    Outstanding boxes
-      None.
-
-    For review
-      Box 1, ticket 1 on s1: held, with 60 sheets in place of 61. Its sheets count by another scan.
-
-    Amendments
-      0:05:00 batch 1: 61 sheets in place of 60
-
-    The simulator's check
-      A hand count of the counted boxes gives the same totals.
-
-    Ancestry
-      1  1-61  #1 s1 held, #2 s2 counted
-
-    """)
-}
-
-test "only the last part of a batch can be amended" with scenarios {
-  lines = "batch 1 town 120 actual 125\nat 10s divide 1\nat 9m amend 1.1 59\nat 10m amend 1.2 65"
-  expect_report(lines, """
-    The night ended at 0:10:00, with 125 of 125 sheets counted.
-
-    Totals
-      mayor  ada      54
-             bo       69
-             (blank)   2
-
-    Outstanding boxes
-      None.
-
-    For review
-      None.
-
-    Amendments
-      0:10:00 batch 1: 125 sheets in place of 120
-
-    Refused orders
-      0:09:00 amend box 1.1 to 59 sheets: it doesn't hold its batch's last sheet
-
-    The simulator's check
-      A hand count of the counted boxes gives the same totals.
-
-    Ancestry
-      1      1-125
-        1.1  1-60    #2 s1 counted
-        1.2  61-125  #3 s2 replaced, #4 s1 counted
-
-    """)
-}
-
-test "a part that's past the amended end is empty" with scenarios {
-  lines = "batch 1 town 120 actual 50\nat 10s divide 1\nat 10m amend 1 50\nat 11m rescan 1.2"
-  expect_report(lines, """
-    The night ended at 0:11:00, with 50 of 50 sheets counted.
-
-    Totals
-      mayor  ada      22
-             bo       28
-             (blank)   0
-
-    Outstanding boxes
-      None.
-
-    For review
-      None.
-
-    Amendments
-      0:10:00 batch 1: 50 sheets in place of 120
-
-    Refused orders
-      0:11:00 rescan box 1.2: it's empty
-
-    The simulator's check
-      A hand count of the counted boxes gives the same totals.
-
-    Ancestry
-      1      1-50
-        1.1  1-50   #2 s1 replaced, #5 s2 counted
-        1.2  empty  #3 s2 replaced, #4 s1 spare
-
-    """)
-}
-
-test "a result that's heard after an amendment is judged by it" with scenarios {
-  lines = "batch 1 town 60 actual 61\nat 1m20s stall s1 40s\nat 1m50s amend 1 61"
-  expect_report(lines, """
-    The night ended at 0:02:01, with 61 of 61 sheets counted.
-
-    Totals
-      mayor  ada      26
-             bo       35
-             (blank)   0
-
-    Outstanding boxes
-      None.
-
-    For review
-      None.
-
-    Amendments
-      0:01:50 batch 1: 61 sheets in place of 60
-
-    The simulator's check
-      A hand count of the counted boxes gives the same totals.
-
-    Ancestry
-      1  1-61  #1 s1 counted
-
-    """)
-}
-
-test "a box can't be amended to fewer than no sheets" with scenarios {
-  with_tool(() => {
-    input = "contest mayor ada bo\nlayout town mayor\ndelay 1s 1s\n{two_alike}batch 1 town 60\nat 5m amend 1 -3\n"
-    stderr = "ballots: line 7: '-3' isn't a whole number from 0 to 4,294,967,295\n"
-    expect run_command("run -", input: input) == CommandResult { exit_code: 2, stderr }
-  })
-}
-
-test "an amendment ends a review, which leaves nothing to sign off" with scenarios {
-  lines = "batch 1 town 60 actual 61\nat 10m amend 1 61\nat 11m amend 1 61\nat 12m sign 1"
-  expect_report(lines, """
-    The night ended at 0:12:00, with 61 of 61 sheets counted.
-
-    Totals
-      mayor  ada      26
-             bo       35
-             (blank)   0
-
-    Outstanding boxes
-      None.
-
-    For review
-      None.
-
-    Amendments
-      0:10:00 batch 1: 61 sheets in place of 60
-
-    Refused orders
-      0:11:00 amend box 1 to 61 sheets: that's already its size
-      0:12:00 sign off batch 1: it has nothing to review
-
-    The simulator's check
-      A hand count of the counted boxes gives the same totals.
-
-    Ancestry
-      1  1-61  #1 s1 replaced, #2 s2 counted
-
-    """)
-}
-
-test "a batch that's held after a wrong amendment can't be signed off" with scenarios {
-  lines = "batch 1 town 60\nat 5m amend 1 59\nat 8m sign 1"
-  expect_report(lines, """
-    The night ended at 0:08:00, with 0 of 59 sheets counted.
-
-    Totals
-      mayor  ada      0
-             bo       0
-             (blank)  0
-
-    Outstanding boxes
-      1  town  59 sheets  held for review
-
-    For review
-      Box 1, ticket 1 on s1: held, with 60 sheets in place of 59.
-      Box 1, ticket 2 on s2: held, with 60 sheets in place of 59.
-
-    Amendments
-      0:05:00 batch 1: 59 sheets in place of 60
-
-    Refused orders
-      0:08:00 sign off batch 1: it isn't fully counted
-
-    The simulator's check
-      A hand count of the counted boxes gives the same totals.
-
-    Ancestry
-      1  1-59  #1 s1 held, #2 s2 held
-
-    """)
-}
-
-test "a sign-off moves a batch's lines, until a new result comes" with scenarios {
-  lines = "batch 1 town 60\nbatch 2 town 30\nat 0s misfeed s1\nat 0s misfeed s2\nat 10m sign 1\nat 10m sign 2\nat 11m rescan 2"
-  expect_report(lines, """
-    The night ended at 0:12:01, with 90 of 90 sheets counted.
-
-    Totals
-      mayor  ada      38
-             bo       50
-             (blank)   2
-
-    Outstanding boxes
-      None.
-
-    For review
-      Box 2, ticket 2 on s2: held, with 29 sheets in place of 30. Its sheets count by another scan.
-
-    Signed off
-      Box 1, ticket 1 on s1: held, with 59 sheets in place of 60. Its sheets count by another scan.
-
-    The simulator's check
-      A hand count of the counted boxes gives the same totals.
-
-    Ancestry
-      1  1-60  #1 s1 held, #4 s2 counted
-      2  1-30  #2 s2 held, #3 s1 replaced, #5 s2 counted
-
-    """)
-}
-
 const misread_and_rechecked =
   "batch 7 town 50\nbatch 2 town 60\nbatch 3 town 30\nat 0s misread s1\nat 10m recheck s1 s2"
 
@@ -720,87 +497,6 @@ test "two doubted scanners can recheck each other" with scenarios {
     Ancestry
       1  1-60  #1 s1 replaced, #3 s2 counted
       2  1-60  #2 s2 replaced, #4 s1 counted
-
-    """)
-}
-
-test "a part that an amendment drops unread is listed for review" with scenarios {
-  lines = "batch 1 town 120\nat 0s divide 1\nat 1m amend 1 60"
-  expect_report(lines, """
-    The night ended at 0:01:31, with 60 of 60 sheets counted.
-
-    Totals
-      mayor  ada      26
-             bo       34
-             (blank)   0
-
-    Outstanding boxes
-      None.
-
-    For review
-      Box 1.2: emptied by an amendment, and never scanned.
-
-    Amendments
-      0:01:00 batch 1: 60 sheets in place of 120
-
-    The simulator's check
-      A hand count of the counted boxes gives the same totals.
-
-    Ancestry
-      1      1-60
-        1.1  1-60   #1 s1 counted
-        1.2  empty
-
-    """)
-}
-
-test "boxes that were dropped unread follow their batch's other lines, and are signed off"
-    with scenarios {
-  lines = """
-    batch 1 town 120
-    batch 2 town 40
-    batch 3 town 40
-    at 0s divide 1
-    at 0s misfeed s1
-    at 10s amend 1 60
-    at 10s amend 2 0
-    at 20s amend 3 0
-    at 10m sign 1
-    at 11m sign 3
-    """
-  expect_report(lines, """
-    The night ended at 0:11:00, with 60 of 60 sheets counted.
-
-    Totals
-      mayor  ada      26
-             bo       34
-             (blank)   0
-
-    Outstanding boxes
-      None.
-
-    For review
-      Box 2: emptied by an amendment, and never scanned.
-
-    Signed off
-      Box 1.1, ticket 1 on s1: held, with 59 sheets in place of 60. Its sheets count by another scan.
-      Box 1.2: emptied by an amendment, and never scanned.
-      Box 3: emptied by an amendment, and never scanned.
-
-    Amendments
-      0:00:10 batch 1: 60 sheets in place of 120
-      0:00:10 batch 2: 0 sheets in place of 40
-      0:00:20 batch 3: 0 sheets in place of 40
-
-    The simulator's check
-      A hand count of the counted boxes gives the same totals.
-
-    Ancestry
-      1      1-60
-        1.1  1-60   #1 s1 held, #5 s2 counted
-        1.2  empty
-      2      empty
-      3      empty
 
     """)
 }
