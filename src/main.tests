@@ -48,6 +48,56 @@ test "a night that's stopped early says where each outstanding box is" with scen
   })
 }
 
+test "the report tells apart each reason that a box is still out or on the shelf" with scenarios {
+  input = """
+    contest mayor ada bo
+    layout town mayor
+    delay 1s 1s
+    contest levy yes no
+    layout farm levy
+    scanner s1 60 town
+    scanner s2 60 town
+    batch 1 town 60
+    batch 2 town 200
+    batch 3 town 200
+    batch 4 town 200
+    batch 5 town 200
+    batch 6 town 1
+    batch 7 farm 40
+    at 100s cut s2 1h
+    at 170s jam s1 1h
+    """
+  stdout = """
+    The night was stopped at 0:04:00, with 60 of 901 sheets counted.
+
+    Totals
+      mayor  ada      26
+             bo       34
+             (blank)   0
+      levy   yes       0
+             no        0
+             (blank)   0
+
+    Outstanding boxes
+      2  town  200 sheets  sent to s2, which is silent
+      3  town  200 sheets  sent to s1, which is jammed
+      4  town  200 sheets  sent to s2, which is silent
+      5  town  200 sheets  sent to s1, which is jammed
+      6  town     1 sheet  waiting for a scanner
+      7  farm   40 sheets  no scanner is configured for its layout
+
+    For review
+      None.
+
+    The simulator's check
+      A hand count of the counted boxes gives the same totals.
+
+    """
+  with_tool(() => {
+    expect run_command("run - --until 4m", input: input) == CommandResult { stdout }
+  })
+}
+
 test "a misread that's never rescanned shows only in the simulator's check" with scenarios {
   with_tool(() => {
     output = run_command("run -", input: "{one_batch}at 0s misread Ash").stdout
@@ -98,5 +148,13 @@ test "a candidate can't be named (blank)" with scenarios {
     input = "contest mayor ada (blank)\nlayout town mayor\nscanner s1 60 town\nbatch 1 town 30\n"
     stderr = "ballots: line 1: a candidate can't be named (blank)\n"
     expect run_command("run -", input: input) == CommandResult { exit_code: 2, stderr }
+  })
+}
+
+test "a line that sets up the night can't be given a time" with scenarios {
+  with_tool(() => {
+    stderr = "ballots: line 5: 'batch' sets up the night, so it can't be given a time\n"
+    expect run_command("run -", input: "{one_batch}at 5m batch 2 town 5")
+      == CommandResult { exit_code: 2, stderr }
   })
 }

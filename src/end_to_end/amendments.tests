@@ -85,6 +85,81 @@ test "a part that's emptied and never scanned is listed for review" with scenari
   })
 }
 
+test "a batch that's emptied on the shelf and then refilled has its old place there"
+    with scenarios {
+  lines = """
+    layout farm mayor
+    scanner s1 60 town farm
+    batch 1 farm 10
+    batch 2 town 10
+    batch 3 town 10
+    batch 4 farm 10
+    batch 5 town 10
+    batch 6 farm 10
+    at 0s amend 1 0
+    at 10s amend 1 10
+    at 20s move 6 s1
+    """
+  expect_report(lines, Report {
+    log: """
+      0:00:00 * staff ask to amend box 1 to 0 sheets
+      0:00:00   batch 1 now has 0 sheets in place of 10
+      0:00:00   box 2 goes to s1 on ticket 1
+      0:00:00   box 3 goes to s1 on ticket 2
+      0:00:10 * staff ask to amend box 1 to 10 sheets
+      0:00:10   batch 1 now has 10 sheets in place of 0
+      0:00:20 * staff ask to move box 6 to s1
+      0:00:20   box 6 goes to s1 on ticket 3, as staff asked
+      0:00:40   s1 reports 10 sheets in box 2 on ticket 1: accepted
+      0:00:50   s1 reports 10 sheets in box 3 on ticket 2: accepted
+      0:00:50   box 1 goes to s1 on ticket 4
+      0:01:00   s1 reports 10 sheets in box 6 on ticket 3: accepted
+      0:01:00   box 4 goes to s1 on ticket 5
+      0:01:30   s1 reports 10 sheets in box 1 on ticket 4: accepted
+      0:01:30   box 5 goes to s1 on ticket 6
+      0:01:40   s1 reports 10 sheets in box 4 on ticket 5: accepted
+      0:02:10   s1 reports 10 sheets in box 5 on ticket 6: accepted
+      """,
+    amendments: [
+      "0:00:00 batch 1: 0 sheets in place of 10",
+      "0:00:10 batch 1: 10 sheets in place of 0",
+    ],
+    end: "ended at 0:02:11, with 60 of 60",
+    totals: [32, 27, 1],
+  })
+}
+
+test "a box that's out makes its scanner as busy as its amended size says" with scenarios {
+  lines = """
+    {two_scanners}
+    scanner s3 60 town
+    batch 1 town 60
+    batch 2 town 40 actual 90
+    batch 3 town 80
+    at 10s amend 2 90
+    at 20s jam s1 1h
+    """
+  expect_report(lines, Report {
+    log: """
+      0:00:00   box 1 goes to s1 on ticket 1
+      0:00:00   box 2 goes to s2 on ticket 2
+      0:00:00   box 3 goes to s3 on ticket 3
+      0:00:10 * staff ask to amend box 2 to 90 sheets
+      0:00:10   batch 2 now has 90 sheets in place of 40
+      0:00:20 * s1 jams for 1:00:00
+      0:00:31   s1 is jammed
+      0:00:31   box 1 is taken back from s1
+      0:00:31   box 1 goes to s3 on ticket 4, since s1 is jammed
+      0:01:50   s3 reports 80 sheets in box 3 on ticket 3: accepted
+      0:02:00   s2 reports 90 sheets in box 2 on ticket 2: accepted
+      0:02:50   s3 reports 60 sheets in box 1 on ticket 4: accepted
+      """,
+    amendments: ["0:00:10 batch 2: 90 sheets in place of 40"],
+    end: "ended at 0:02:51, with 230 of 230",
+    totals: [102, 122, 6],
+  })
+}
+
 test "an amendment ends a review, which leaves nothing to sign off" with scenarios {
   lines = """
     {two_scanners}
@@ -145,6 +220,46 @@ test "a sign-off moves a batch's lines, until a new result comes" with scenarios
     ],
     end: "ended at 0:12:01, with 90 of 90",
     totals: [38, 50, 2],
+  })
+}
+
+test "an amendment ends a sign-off, and undoing it doesn't bring the sign-off back" with scenarios {
+  lines = """
+    {two_scanners}
+    batch 1 town 60
+    at 0s misfeed s1
+    at 5m sign 1
+    at 6m amend 1 59
+    at 7m amend 1 60
+    """
+  expect_report(lines, Report {
+    log: """
+      0:00:00 * s1 will skip a sheet in its next scan
+      0:00:00   box 1 goes to s1 on ticket 1
+      0:01:30   s1 reports 59 sheets in box 1 on ticket 1: held for review
+      0:01:30   box 1 goes to s2 on ticket 2, since its count was wrong
+      0:03:00   s2 reports 60 sheets in box 1 on ticket 2: accepted
+      0:05:00 * staff ask to sign off batch 1
+      0:05:00   batch 1 is signed off
+      0:06:00 * staff ask to amend box 1 to 59 sheets
+      0:06:00   batch 1 now has 59 sheets in place of 60
+      0:06:00   the sign-off of batch 1 lapses
+      0:06:00   s1's result of 59 sheets in box 1 on ticket 1 is judged again: accepted
+      0:06:00   s2's result of 60 sheets in box 1 on ticket 2 is judged again: held for review
+      0:07:00 * staff ask to amend box 1 to 60 sheets
+      0:07:00   batch 1 now has 60 sheets in place of 59
+      0:07:00   s1's result of 59 sheets in box 1 on ticket 1 is judged again: held for review
+      0:07:00   s2's result of 60 sheets in box 1 on ticket 2 is judged again: accepted
+      """,
+    for_review: [
+      "Box 1, ticket 1 on s1: held, with 59 sheets in place of 60. Its sheets count by another scan.",
+    ],
+    amendments: [
+      "0:06:00 batch 1: 59 sheets in place of 60",
+      "0:07:00 batch 1: 60 sheets in place of 59",
+    ],
+    end: "ended at 0:07:00, with 60 of 60",
+    totals: [26, 34, 0],
   })
 }
 

@@ -31,7 +31,7 @@ pub fn expect_complaint(lines: Str, complaint: Str) {
   expect_run(lines, "", CommandResult { exit_code: 2, stderr: "ballots: {complaint}\n" })
 }
 
-pub fn expect_run(lines: Str, options: Str, expected: CommandResult) {
+fn expect_run(lines: Str, options: Str, expected: CommandResult) {
   input = "contest mayor ada bo\nlayout town mayor\ndelay 1s 1s\n{lines}\n"
   with_tool(() => {
     expect run_command("run - {options}", input: input) == expected
