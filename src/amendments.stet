@@ -134,7 +134,7 @@ fn Central.send_outstanding(edit self, batch: Size) {
     invariant @has_no_new_strays(old self)
     invariant every earlier in parts[..done] { not @is_stray(Int(earlier)) }
 
-    if @places[part] is not :returned or @book.is_read(part) { continue }
+    if @places[part] is not :returned or @book.has_good_scan_in_lineage(part) { continue }
     held = @book.boxes[part].scans.held
     if held.size >= max_wrong_counts { continue }
 

@@ -46,7 +46,7 @@ fn results_heard(night: Night, sizes: [Int]) -> List<Heard> {
   heard
 }
 
-fn is_read_by(result: Heard, batch: Int, sheet: Int) -> Bool {
+fn includes_sheet(result: Heard, batch: Int, sheet: Int) -> Bool {
   result.label.batch == batch and result.label.first <= sheet <= result.last
 }
 
@@ -58,20 +58,20 @@ fn check_tally(night: Night, sizes: [Int]) {
   tickets = Tally.of(book).counted.filter_map(id => book.boxes[id].scans.accepted?.ticket)
   counted = heard.filter(result => tickets.has(result.ticket))
 
-  // A sheet counts once if any good scan has read it, and otherwise not at all.
+  // A sheet counts once if it's in any good scan, and otherwise not at all.
   for at, size in sizes {
     for sheet in 1..=size {
-      expect counted.count(result => is_read_by(result, at, sheet))
-        == if good.any(result => is_read_by(result, at, sheet)) { 1 } else { 0 }
+      expect counted.count(result => includes_sheet(result, at, sheet))
+        == if good.any(result => includes_sheet(result, at, sheet)) { 1 } else { 0 }
     }
   }
 
-  // No scan counts once later ones have read all of its sheets.
+  // No scan counts once later ones include all of its sheets.
   for result in counted {
     expect result.is_good
     expect any sheet in result.label.first..=result.last {
       not good.any(
-        later => later.ticket > result.ticket and is_read_by(later, result.label.batch, sheet)
+        later => later.ticket > result.ticket and includes_sheet(later, result.label.batch, sheet)
       )
     }
   }
@@ -114,7 +114,7 @@ fn check_doubts(night: Night, sizes: [Int]) {
     line = "Box {result.label.name} counts by ticket {result.ticket} on {name}."
     others = good.filter(other => other.scanner != result.scanner)
     expect report.contains(line) or every sheet in result.label.first..=result.last {
-      others.any(other => is_read_by(other, result.label.batch, sheet))
+      others.any(other => includes_sheet(other, result.label.batch, sheet))
     }
 
     if not others.any(other => is_within(result.label, other.label.name)) { expected.push(line) }
@@ -128,7 +128,7 @@ fn check_doubts(night: Night, sizes: [Int]) {
 fn check_empty_boxes(night: Night, sizes: [Int]) {
   labels = night.central.book.boxes.map(box => copy box.label)
   heard = results_heard(night, sizes)
-  dropped = labels
+  unscanned = labels
     .filter(label => label.first > sizes[label.batch])
     .filter(label => not labels.any(part => part.name == "{label.name}.1"))
     .filter(label => not heard.any(result => is_within(label, result.label.name)))
@@ -148,7 +148,7 @@ fn check_empty_boxes(night: Night, sizes: [Int]) {
             or (line.starts_with("Box {batch.number}.") and line.contains(", ticket "))
         )
       )
-      for label in dropped.filter(label => label.batch == at) {
+      for label in unscanned.filter(label => label.batch == at) {
         expected.push("Box {label.name}: emptied by an amendment, and never scanned.")
       }
     }

@@ -138,7 +138,7 @@ pub type Central {
     @book.has_same_scans_as(old @book)
   }
   // A sheet that has been counted stays counted, unless its batch is amended.
-  claim every method { @book.has_read_as_much_as(old @book) }
+  claim every method { @book.has_kept_counted_sheets(old @book) }
   // A sign-off never covers a result or an amendment that came after it.
   claim every method except [take_order, obey, sign_off] {
     @book.has_nothing_new_signed_off(old @book)
@@ -370,12 +370,12 @@ fn restock(
     }
   }
 
-  readers = register.scanners_for(layout)
-  for done, reader in readers {
+  configured = register.scanners_for(layout)
+  for done, scanner in configured {
     invariant every id: ScannerId {
       every other: Text {
         has_stock(stocked.items, id, other)
-          == if other == layout and readers[..done].has(id) {
+          == if other == layout and configured[..done].has(id) {
             is_stocked
           } else {
             has_stock(old stocked.items, id, other)
@@ -383,7 +383,7 @@ fn restock(
       }
     }
 
-    if is_stocked { stocked[reader].add(layout) } else { stocked[reader].swap_remove(layout) }
+    if is_stocked { stocked[scanner].add(layout) } else { stocked[scanner].swap_remove(layout) }
   }
 }
 

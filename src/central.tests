@@ -549,7 +549,7 @@ test "a doubted scan counts while its recheck is held, and a sign-off lasts unti
   expect Tally.of(central.book) == before
 }
 
-fn Central.in_doubt(self) -> Text {
+fn Central.names_not_rechecked(self) -> Text {
   @not_rechecked().map(id => copy @book.boxes[id].label.name).join(" ")
 }
 
@@ -558,7 +558,7 @@ test "a refused recheck casts no doubt" {
   expect central.order_recheck(ash, birch) == "no_counted_scans"
   central.count_on("1", ash)
   expect central.order_recheck(ash, birch) == "wrong_layout"
-  expect central.in_doubt() == ""
+  expect central.names_not_rechecked() == ""
 }
 
 test "another scanner's good scan of a box clears its parts, but one of a part doesn't clear it" {
@@ -569,22 +569,22 @@ test "another scanner's good scan of a box clears its parts, but one of a part d
   for part in ["1.1", "1.2"] { central.count_on(part, ash) }
   _ = central.order_recheck(ash, cedar)
   central.count_on("2.1", cedar)
-  expect central.in_doubt() == "2"
+  expect central.names_not_rechecked() == "2"
   central.count_on("2.2", ash)
-  expect central.in_doubt() == "2.2"
+  expect central.names_not_rechecked() == "2.2"
 }
 
 test "another scanner's scan clears a box only while the record makes it good" {
   var central = rescan_at_birch(10)
   _ = central.hear_result(2, 10)
   _ = central.order_recheck(birch, cedar)
-  expect central.in_doubt() == "1"
+  expect central.names_not_rechecked() == "1"
   _ = central.hear_result(3, 10)
   central.count_on("1", birch)
-  expect central.in_doubt() == ""
+  expect central.names_not_rechecked() == ""
   _ = central.order("1", :amend(8))
   central.count_on("1", birch)
-  expect central.in_doubt() == "1"
+  expect central.names_not_rechecked() == "1"
 }
 
 type Which = Int where 0 <= it <= 8

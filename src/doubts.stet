@@ -1,6 +1,6 @@
 part of central
 
-// A recheck doesn't promise that another scanner reads a box, and the doubted one carries on
+// A recheck doesn't promise that another scanner scans a box, and the doubted one carries on
 // working. So what's still in doubt is worked out from the scans, and not from where boxes went.
 
 // Returns the boxes that count on a doubted scanner's word alone, in the order of the record.
@@ -9,28 +9,28 @@ pub fn Central.not_rechecked(self) -> List<BoxId> {
     result.has(box) == (Tally.of(@book).counted.has(box) and @lacks_second_scan(box))
   }
 
-  // No sheet counts by a doubted scanner's scan, unlisted, unless another scanner has read it too.
+  // No sheet counts by a doubted scanner's scan, unlisted, unless it's in another's good scan too.
   claim every box in Tally.of(@book).counted {
     if @counter_of(box) is some(scanner) and @doubted.has(scanner) and not result.has(box) {
       every sheet: Size {
         batch = @book.boxes[box].label.batch
         if @book.boxes[box].holds(batch, sheet) {
           any entry in @book.boxes {
-            entry.holds(batch, sheet) and @is_read_by_other(entry, scanner)
+            entry.holds(batch, sheet) and @any_good_scan_from_other(entry, scanner)
           }
         }
       }
     }
   }
 
-  Tally.of(@book).counted.filter(box => @is_in_doubt(box))
+  Tally.of(@book).counted.filter(box => @is_not_rechecked(box))
 }
 
 // A doubted scanner made the box's accepted scan, and no other has a good scan of it or of a box
 // that it came from.
 spec fn Central.lacks_second_scan(self, box: BoxId) -> Bool {
   @counter_of(box) is some(scanner) and @doubted.has(scanner) and every at, entry in @book.boxes {
-    not (@book.is_in_lineage(at, box) and @is_read_by_other(entry, scanner))
+    not (@book.is_in_lineage(at, box) and @any_good_scan_from_other(entry, scanner))
   }
 }
 
@@ -39,21 +39,21 @@ spec fn Central.counter_of(self, box: BoxId) -> ScannerId? {
   (try @register.issued.get(scan.ticket - 1)).scanner
 }
 
-spec fn Central.is_read_by_other(self, entry: ledger.Entry, scanner: ScannerId) -> Bool {
+spec fn Central.any_good_scan_from_other(self, entry: ledger.Entry, scanner: ScannerId) -> Bool {
   any scan in entry.scans.good() {
     @register.issued.get(scan.ticket - 1) is some(ticket) and ticket.scanner != scanner
   }
 }
 
-fn Central.is_in_doubt(self, box: BoxId) -> Bool {
+fn Central.is_not_rechecked(self, box: BoxId) -> Bool {
   claim result == @lacks_second_scan(box)
 
   scanner = @accepted_scanner(box) else return false
-  @doubted.has(scanner) and not @book.lineage(box).any(id => @has_other_good_scan(id, scanner))
+  @doubted.has(scanner) and not @book.lineage(box).any(id => @has_good_scan_from_other(id, scanner))
 }
 
-fn Central.has_other_good_scan(self, box: BoxId, scanner: ScannerId) -> Bool {
-  claim result == @is_read_by_other(@book.boxes[box], scanner)
+fn Central.has_good_scan_from_other(self, box: BoxId, scanner: ScannerId) -> Bool {
+  claim result == @any_good_scan_from_other(@book.boxes[box], scanner)
 
   scans = @book.boxes[box].scans
   accepted = scans.accepted else return false

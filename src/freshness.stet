@@ -45,34 +45,33 @@ spec fn Central.is_ready(self, scanner: ScannerId) -> Bool {
   @stations.items.get(Int(scanner)) is some(station) and station.watch.health is :ready
 }
 
-// Returns the scanners that aren't fresh for a box.
-fn Central.readers_of(self, box: BoxId) -> Set<ScannerId> {
+fn Central.not_fresh_for(self, box: BoxId) -> Set<ScannerId> {
   claim every scanner: ScannerId { result.has(scanner) == not @is_fresh(scanner, box) }
 
-  var readers = Set<ScannerId>()
+  var not_fresh = Set<ScannerId>()
   lineage = @book.lineage(box)
   for at, id in lineage {
-    invariant every scanner in readers { not @is_fresh(scanner, box) }
+    invariant every scanner in not_fresh { not @is_fresh(scanner, box) }
     invariant every ticket in @register.issued {
-      if lineage[..at].has(ticket.box) and @has_heard(ticket, box) { readers.has(ticket.scanner) }
+      if lineage[..at].has(ticket.box) and @has_heard(ticket, box) { not_fresh.has(ticket.scanner) }
     }
 
     numbers = @book.boxes[id].scans.tickets()
     for done, number in numbers {
-      invariant every scanner in readers { not @is_fresh(scanner, box) }
+      invariant every scanner in not_fresh { not @is_fresh(scanner, box) }
       invariant every ticket in @register.issued {
         if (lineage[..at].has(ticket.box) and @has_heard(ticket, box))
             or numbers[..done].has(ticket.number) {
-          readers.has(ticket.scanner)
+          not_fresh.has(ticket.scanner)
         }
       }
 
       prove @has_heard(@register.issued[number - 1], box)
-      readers.add(@register.ticket(number).scanner)
+      not_fresh.add(@register.ticket(number).scanner)
     }
   }
 
-  readers
+  not_fresh
 }
 
 // Keeps the scanners that are ready and fresh. If there's none, it keeps them all, so that the box
@@ -83,8 +82,8 @@ fn Central.prefer_fresh(self, box: BoxId, scanners: [ScannerId]) -> List<Scanner
     every id in result { @is_ready(id) and @is_fresh(id, box) }
   }
 
-  readers = @readers_of(box)
-  fresh = scanners.filter(id => @health(id) is :ready and not readers.has(id))
+  not_fresh = @not_fresh_for(box)
+  fresh = scanners.filter(id => @health(id) is :ready and not not_fresh.has(id))
   if fresh.is_empty() { copy scanners } else { fresh }
 }
 
@@ -92,10 +91,10 @@ fn Central.prefer_fresh(self, box: BoxId, scanners: [ScannerId]) -> List<Scanner
 fn Central.first_two_fresh(self, box: BoxId, scanners: [ScannerId]) -> List<ScannerId> {
   claim every id in result { scanners.has(id) and @is_fresh(id, box) }
 
-  readers = @readers_of(box)
+  not_fresh = @not_fresh_for(box)
   var fresh = List<ScannerId>()
   for id in scanners {
-    if not readers.has(id) { fresh.push(id) }
+    if not not_fresh.has(id) { fresh.push(id) }
     if fresh.size == 2 { break }
   }
 

@@ -61,7 +61,7 @@ pub type Ledger {
     }
   }
   // A sheet that has been counted stays counted, unless its batch is amended.
-  claim every method { @has_read_as_much_as(old self) }
+  claim every method { @has_kept_counted_sheets(old self) }
   // A sign-off never covers a result or an amendment that came after it.
   claim every method except [sign_off] { @has_nothing_new_signed_off(old self) }
 
@@ -80,7 +80,7 @@ fn Entry.new(label: Label, batch_size: Size) -> Entry {
 pub fn Ledger.new(intake: [Batch]) -> Ledger {
   claim result.intake == intake and result.boxes.size == intake.size
   claim every box in result.boxes {
-    box.parts is none and box.scans.is_empty() and not box.is_empty()
+    box.parts is none and box.scans.has_no_results() and not box.is_empty()
   }
 
   claim every record in result.records { record.times_amended == 0 }
@@ -106,7 +106,7 @@ pub fn Ledger.divide(edit self, id: BoxId) -> (BoxId, BoxId) {
   claim Int(result.0) == old @boxes.size and Int(result.1) == old @boxes.size + 1
   claim @boxes.size == old @boxes.size + 2 and @boxes[id].parts == result
   claim every part in @boxes[old @boxes.size..] {
-    part.parts is none and part.scans.is_empty() and not part.is_empty()
+    part.parts is none and part.scans.has_no_results() and not part.is_empty()
   }
 
   // Every box keeps its label and its scans, and no other is divided.
@@ -205,7 +205,7 @@ pub spec fn Ledger.has_nothing_new_signed_off(self, before: Ledger) -> Bool {
         if before.boxes.get(at) is some(was) {
           identical(box.scans, was.scans)
         } else {
-          box.scans.is_empty()
+          box.scans.has_no_results()
         }
       }
     }
@@ -232,7 +232,7 @@ pub spec fn Ledger.has_same_scans_as(self, before: Ledger) -> Bool {
       if at < before.boxes.size {
         box.label == before.boxes[at].label and identical(box.scans, before.boxes[at].scans)
       } else {
-        box.scans.is_empty()
+        box.scans.has_no_results()
       }
     }
 }
@@ -305,16 +305,17 @@ pub spec fn Ledger.is_in_lineage(self, at: Int, id: BoxId) -> Bool {
     and share_a_sheet(earlier.label, box.label)
 }
 
-pub fn Ledger.is_scanned(self, id: BoxId) -> Bool { @boxes[id].scans.accepted is not none }
+pub fn Ledger.has_good_scan(self, id: BoxId) -> Bool { @boxes[id].scans.accepted is not none }
 
 // Says whether this box, or one that it came from, has a good scan. Its sheets then count.
-pub fn Ledger.is_read(self, id: BoxId) -> Bool {
-  claim result == @has_good_lineage(Int(id))
+pub fn Ledger.has_good_scan_in_lineage(self, id: BoxId) -> Bool {
+  claim result == @any_good_scan_in_lineage(Int(id))
 
-  @lineage(id).any(box => @is_scanned(box))
+  @lineage(id).any(box => @has_good_scan(box))
 }
 
-pub spec fn Ledger.has_good_lineage(self, at: Int) -> Bool {
+// What `has_good_scan_in_lineage` means, for claims.
+pub spec fn Ledger.any_good_scan_in_lineage(self, at: Int) -> Bool {
   @boxes.get(at) is some(box) and any earlier_at, earlier in @boxes {
     earlier_at <= at
       and share_a_sheet(earlier.label, box.label)
@@ -329,7 +330,7 @@ pub fn Ledger.is_covered(self, id: BoxId) -> Bool {
   claim terminates
   decreases @boxes.size - Int(id)
 
-  @is_scanned(id)
+  @has_good_scan(id)
     or @boxes[id].is_empty()
     or (@boxes[id].parts is some((front, back)) and @is_covered(front) and @is_covered(back))
 }
@@ -359,29 +360,29 @@ pub fn Ledger.standing_for(self, id: BoxId) -> List<BoxId> {
   // covered has no sheet left outstanding.
   claim result.has(id)
     == if @boxes[id].parts is some((front, back)) {
-      @is_scanned(id) and not (@has_cover(front) and @has_cover(back))
+      @has_good_scan(id) and not (@has_cover(front) and @has_cover(back))
     } else {
       not whole.is_empty()
     }
 
-  claim @has_cover(id) == result.all(box => @is_scanned(box))
+  claim @has_cover(id) == result.all(box => @has_good_scan(box))
   claim every box in result { not @has_given_way(box) }
-  claim every box in result { @is_scanned(box) or @boxes[box].parts is none }
+  claim every box in result { @has_good_scan(box) or @boxes[box].parts is none }
   claim if @has_cover(id) {
     every choice: Choice {
       result.sum(box => @accepted_votes(box, choice)) == @latest_votes(id, choice)
     }
   }
 
-  // A box is outstanding only if no good scan of this box or its parts has read any of its sheets.
+  // A box is outstanding only if none of its sheets is in a good scan of this box or its parts.
   claim every box in result {
     is_within(@boxes[box].label, whole.label)
-      and (@is_scanned(box) or @is_unread(box, from: Int(id)))
+      and (@has_good_scan(box) or @overlaps_no_good_scan(box, from: Int(id)))
   }
 
   if @boxes[id].is_empty() { return [] }
   (front, back) = @boxes[id].parts else return [id]
-  if @is_scanned(id) and not (@is_covered(front) and @is_covered(back)) { return [id] }
+  if @has_good_scan(id) and not (@is_covered(front) and @is_covered(back)) { return [id] }
 
   @standing_for(front) + @standing_for(back)
 }
@@ -402,11 +403,11 @@ pub fn Ledger.standing(self) -> List<BoxId> {
     every part in result { not @is_subdivision(part, whole) }
   }
 
-  // None has been replaced by its parts, and none is outstanding while a good scan has read any of
-  // it.
+  // None has been replaced by its parts, and none is outstanding while any of it is in a good
+  // scan.
   claim every box in result { not @has_given_way(box) }
-  claim every box in result { @is_scanned(box) or @boxes[box].parts is none }
-  claim every box in result { @is_scanned(box) or @is_unread(box, from: 0) }
+  claim every box in result { @has_good_scan(box) or @boxes[box].parts is none }
+  claim every box in result { @has_good_scan(box) or @overlaps_no_good_scan(box, from: 0) }
 
   var boxes = List<BoxId>()
   for next in 0..@intake.size {
@@ -439,26 +440,26 @@ pub spec fn Ledger.times_listed(self, ids: [BoxId], batch: Int, sheet: Size) -> 
   ids.count(id => @boxes.get(Int(id)) is some(box) and box.holds(batch, sheet))
 }
 
-// Says whether any scan with the right count has read this sheet, with no regard to the ancestry.
-pub spec fn Ledger.has_read(self, batch: Int, sheet: Size) -> Bool {
+// Says whether any box's good scan includes this sheet, with no regard to the ancestry.
+pub spec fn Ledger.is_in_good_scan(self, batch: Int, sheet: Size) -> Bool {
   any box in @boxes { box.scans.accepted is not none and box.holds(batch, sheet) }
 }
 
-// Each batch has been amended since `before`, or else has every sheet read that it had then.
-pub spec fn Ledger.has_read_as_much_as(self, before: Ledger) -> Bool {
+// Each batch has been amended since `before`, or else has no sheet that's no longer in a good scan.
+pub spec fn Ledger.has_kept_counted_sheets(self, before: Ledger) -> Bool {
   every batch, was in before.records {
     @records.get(batch) is some(record)
       and record.times_amended >= was.times_amended
       and if record.times_amended == was.times_amended {
         every sheet: Size {
-          if before.has_read(batch, sheet) { @has_read(batch, sheet) }
+          if before.is_in_good_scan(batch, sheet) { @is_in_good_scan(batch, sheet) }
         }
       }
   }
 }
 
-// Says whether none of this box's sheets has been read by a good scan of a box at `from` or later.
-pub spec fn Ledger.is_unread(self, id: BoxId, from: Int) -> Bool {
+// Says whether none of this box's sheets is in a good scan of a box at `from` or later.
+pub spec fn Ledger.overlaps_no_good_scan(self, id: BoxId, from: Int) -> Bool {
   @boxes.get(Int(id)) is some(box) and every at, other in @boxes {
     if at >= from and share_a_sheet(box.label, other.label) { other.scans.accepted is none }
   }

@@ -8,7 +8,7 @@ fn Ledger.scan(edit self, id: BoxId, ticket: Int, missed: Int = 0) {
 
 // Names the boxes that stand, with a question mark after each that's outstanding.
 fn Ledger.summary(self) -> Text {
-  @standing().map(id => @boxes[id].label.name + if @is_scanned(id) { "" } else { "?" }).join(" ")
+  @standing().map(id => @boxes[id].label.name + if @has_good_scan(id) { "" } else { "?" }).join(" ")
 }
 
 const whole = BoxId(0)
@@ -131,7 +131,7 @@ test "a counted sheet stays counted, and the order of results doesn't matter" (s
     }
 
     var now_counted = Set<Int>()
-    for id in ledger.standing().filter(id => ledger.is_scanned(id)) {
+    for id in ledger.standing().filter(id => ledger.has_good_scan(id)) {
       box = ledger.boxes[id]
       for at in 0..box.sheets() { expect now_counted.add(box.label.first + at) }
     }

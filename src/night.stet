@@ -31,7 +31,7 @@ pub type Night {
   claim @central.book.intake == @setup.intake and @central.register.scanners == @setup.scanners
   claim @central.has_no_strays()
   claim every method { identical(@setup, old @setup) }
-  claim every method { @central.book.has_read_as_much_as(old @central.book) }
+  claim every method { @central.book.has_kept_counted_sheets(old @central.book) }
 
 // Runs until the count is over, or through the second `until` if that comes first.
 pub fn simulate_night(scenario: Scenario, seed: Int, until: Duration) -> Night {

@@ -111,7 +111,7 @@ fn Central.recheck(edit self, doubted: ScannerId, other: ScannerId) {
 
   boxes = @boxes_counted_by(doubted)
   if boxes.is_empty() { fail Refusal.no_counted_scans }
-  readable = boxes.filter(box => @register.can_scan(other, @book.boxes[box].label.layout))
+  readable = boxes.filter(box => @register.is_configured_for(other, @book.boxes[box].label.layout))
   if readable.is_empty() { fail Refusal.wrong_layout }
   @move_all(readable, other)
   @doubted.add(doubted)
@@ -186,7 +186,7 @@ fn Central.move_all(edit self, boxes: [BoxId], scanner: ScannerId) {
     }
   }
 
-  if not boxes.all(box => @register.can_scan(scanner, @book.boxes[box].label.layout)) {
+  if not boxes.all(box => @register.is_configured_for(scanner, @book.boxes[box].label.layout)) {
     fail Refusal.wrong_layout
   }
 

@@ -161,7 +161,7 @@ fn Model.sign(edit self, whole: Label, is_refused: Bool) -> List<Text> {
   results = @results.filter(result => result.ticket.label.batch == whole.batch)
   has_lines = results.any(result => not @is_good(result))
     or (results.size >= 2 and not is_refused)
-    or @boxes.any((_, label) => label.batch == whole.batch and @is_dropped_unread(label))
+    or @boxes.any((_, label) => label.batch == whole.batch and @is_emptied_unscanned(label))
   if not has_lines or not @signed_off.add(whole.batch) { return [refused(:nothing_to_review)] }
   ["sign {whole.batch}"]
 }
@@ -183,7 +183,7 @@ fn Model.recheck(self, doubted: ScannerId, other: ScannerId) -> List<Text> {
   if actions.is_empty() { [refused(:wrong_layout)] } else { actions }
 }
 
-// A sheet counts by the earliest of its good scans that later ones haven't wholly read again.
+// A sheet counts by the earliest of its good scans that later ones haven't wholly scanned again.
 fn Model.counter_of(self, batch: Int, sheet: Int) -> ScannerId? {
   good = @results
     .filter(result => result.ticket.label.batch == batch and @is_good(result))
@@ -192,8 +192,8 @@ fn Model.counter_of(self, batch: Int, sheet: Int) -> ScannerId? {
   for at, ticket in good {
     sheets = Set.of(@sheets_in(ticket.label))
     if not sheets.has(sheet) { continue }
-    read_again = Set.of(good[at + 1..].flat_map(later => @sheets_in(later.label)))
-    if not read_again.has_all(sheets) { return ticket.scanner }
+    scanned_again = Set.of(good[at + 1..].flat_map(later => @sheets_in(later.label)))
+    if not scanned_again.has_all(sheets) { return ticket.scanner }
   }
 
   none
@@ -215,7 +215,7 @@ fn Model.is_good(self, result: Result) -> Bool {
   result.sheets == @sheets_in(result.ticket.label).size
 }
 
-fn Model.is_dropped_unread(self, label: Label) -> Bool {
+fn Model.is_emptied_unscanned(self, label: Label) -> Bool {
   @sheets_in(label).is_empty()
     and not @boxes.has("{label.name}.1")
     and not @results.any(result => "{label.name}.".starts_with("{result.ticket.label.name}."))

@@ -5,7 +5,7 @@ import ./county { County, blank_name }
 import ./ledger { BoxId }
 import ./night { Night }
 import ./scans { Choice, Scan, Votes, votes_for }
-import ./tally { Discrepancy, Tally, discrepancies, dropped_unread }
+import ./tally { Discrepancy, Tally, discrepancies, emptied_unscanned }
 
 pub fn summary(night: Night) -> Text {
   book = night.central.book
@@ -127,7 +127,7 @@ fn reviews(night: Night, count: Tally) -> List<Review> {
     Review { batch: label.batch, text: "Box {label.name}, {finding(night, found, has_uncounted)}" }
   })
 
-  for id in dropped_unread(book) {
+  for id in emptied_unscanned(book) {
     label = book.boxes[id].label
     text = "Box {label.name}: emptied by an amendment, and never scanned."
     lines.push(Review { batch: label.batch, text })

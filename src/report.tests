@@ -45,7 +45,7 @@ fn check_reviews(night: Night) {
   lines = lines_under(summary(night), "For review")
   for_review = lines.filter(line => not line.ends_with("never scanned."))
   expect for_review.size == discrepancies(book).size
-  expect lines.size == for_review.size + dropped_unread(book).size
+  expect lines.size == for_review.size + emptied_unscanned(book).size
   for at, found in discrepancies(book) {
     label = book.boxes[found.box].label
     recorded = book.boxes[found.box].sheets()

@@ -1,4 +1,6 @@
-// The results that have come in for one box, and which of them stands.
+// The results that have come in for one box, and which of them stands. Any scan that's been heard
+// of is a result. It's a good scan if its sheet count matches the intake record, and is held if
+// not.
 
 // A line of the totals: a candidate in a contest, or with none, that contest's blank ballots.
 pub data Choice { contest: Int, candidate: Int? }
@@ -43,7 +45,7 @@ pub spec fn times_in(scans: [Scan], ticket: Int) -> Int {
 
 pub fn Scans.new(expected_sheets: Size) -> Scans { Scans { expected_sheets } }
 
-pub fn Scans.is_empty(self) -> Bool {
+pub fn Scans.has_no_results(self) -> Bool {
   @accepted is none and @replaced.is_empty() and @held.is_empty()
 }
 

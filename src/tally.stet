@@ -14,11 +14,11 @@ pub fn Tally.of(book: Ledger) -> Tally {
     }
   }
 
-  // A sheet counts if any good scan has read it, and not otherwise.
+  // A sheet counts if it's in any good scan, and not otherwise.
   claim every batch: Int {
     every sheet: Size {
       book.times_listed(result.counted, batch, sheet)
-        == if book.has_read(batch, sheet) { 1 } else { 0 }
+        == if book.is_in_good_scan(batch, sheet) { 1 } else { 0 }
     }
   }
 
@@ -66,7 +66,7 @@ pub fn Tally.of(book: Ledger) -> Tally {
       }
     }
 
-    if book.is_scanned(id) { counted.push(id) } else { outstanding.push(id) }
+    if book.has_good_scan(id) { counted.push(id) } else { outstanding.push(id) }
   }
 
   Tally { counted, outstanding, votes: add_up(book, counted) }
@@ -79,7 +79,7 @@ fn add_up(book: Ledger, boxes: [BoxId]) -> Votes {
 
   var total = Votes()
   for id in boxes {
-    scan = book.boxes[id].scans.accepted else panic("only scanned boxes are added up")
+    scan = book.boxes[id].scans.accepted else panic("only boxes with a good scan are added up")
     add_votes(edit total, scan.votes)
   }
 
@@ -121,31 +121,33 @@ pub fn discrepancies(book: Ledger) -> List<Discrepancy> {
 
 // Lists the boxes whose paper an amendment took out of the count before any scanner had reported on
 // it, by batch and then in the order of their sheets.
-pub fn dropped_unread(book: Ledger) -> List<BoxId> {
+pub fn emptied_unscanned(book: Ledger) -> List<BoxId> {
   claim every id: BoxId, box in book.boxes {
-    result.has(id) == (box.is_empty() and box.parts is none and is_unheard_of(book, id))
+    result.has(id) == (box.is_empty() and box.parts is none and has_no_result_in_lineage(book, id))
   }
 
   List
     .filled_by(book.boxes.size, at => BoxId(at))
-    .filter(id => is_dropped_unread(book, id))
+    .filter(id => is_emptied_unscanned(book, id))
     .sorted_by(id => (book.boxes[id].label.batch, book.boxes[id].label.first))
 }
 
 // No result has been heard for this box, or for any box that it came from.
-spec fn is_unheard_of(book: Ledger, id: BoxId) -> Bool {
+spec fn has_no_result_in_lineage(book: Ledger, id: BoxId) -> Bool {
   every at, box in book.boxes {
     if book.is_in_lineage(at, id) { box.scans.good().is_empty() and box.scans.held.is_empty() }
   }
 }
 
-fn is_dropped_unread(book: Ledger, id: BoxId) -> Bool {
+fn is_emptied_unscanned(book: Ledger, id: BoxId) -> Bool {
   claim result
-    == (book.boxes[id].is_empty() and book.boxes[id].parts is none and is_unheard_of(book, id))
+    == (book.boxes[id].is_empty()
+      and book.boxes[id].parts is none
+      and has_no_result_in_lineage(book, id))
 
   book.boxes[id].is_empty()
     and book.boxes[id].parts is none
-    and book.lineage(id).all(box => book.boxes[box].scans.is_empty())
+    and book.lineage(id).all(box => book.boxes[box].scans.has_no_results())
 }
 
 // Says whether this box, or any that came from it, has something that a person should look at.
@@ -153,7 +155,7 @@ pub fn needs_review(book: Ledger, id: BoxId) -> Bool {
   claim terminates
   decreases book.boxes.size - Int(id)
 
-  if not discrepancies_in(book, id).is_empty() or is_dropped_unread(book, id) { return true }
+  if not discrepancies_in(book, id).is_empty() or is_emptied_unscanned(book, id) { return true }
   (front, back) = book.boxes[id].parts else return false
   needs_review(book, front) or needs_review(book, back)
 }

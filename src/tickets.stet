@@ -74,7 +74,7 @@ pub fn Register.scanners_for(self, layout: Str) -> [ScannerId] {
   @by_layout.get(layout) else return []
 }
 
-pub fn Register.can_scan(self, scanner: ScannerId, layout: Str) -> Bool {
+pub fn Register.is_configured_for(self, scanner: ScannerId, layout: Str) -> Bool {
   claim result == is_configured(@scanners, scanner, layout)
 
   @scanners[Int(scanner)].layouts.any(configured => configured == layout)

@@ -84,8 +84,8 @@ spec fn has_stock(stocked: [Set<Text>], scanner: ScannerId, layout: Text) -> Boo
   stocked.get(Int(scanner)) is some(layouts) and layouts.has(layout)
 }
 
-// A stray box is off the shelf and at no scanner, though it's neither scanned, excused nor left
-// for a person.
+// A stray box is off the shelf and at no scanner, though it has no good scan, and is neither
+// excused nor left for a person.
 pub spec fn Central.is_stray(self, at: Int) -> Bool {
   @places.items.get(at) == :returned
     and @book.boxes.get(at) is some(box)
@@ -99,7 +99,7 @@ spec fn is_excused(book: Ledger, at: Int) -> Bool {
   book.boxes.get(at) is some(box)
     and book.records.get(box.label.batch) is some(record)
     and record.times_amended > 0
-    and (box.is_empty() or book.has_good_lineage(at))
+    and (box.is_empty() or book.any_good_scan_in_lineage(at))
 }
 
 pub spec fn Central.has_no_strays(self) -> Bool {
