@@ -75,45 +75,16 @@ fn Central.correct_record(edit self, batch: Size, sheets: Size) {
   whole = BoxId(batch)
   if @places[whole] is :shelf {
     layout = @book.boxes[whole].label.layout
-    reshelve(edit @shelves[layout], whole, is_waiting: sheets > 0)
-    restock(edit @stocked, @register, layout, is_stocked: not @shelves[layout].is_empty())
-  }
-
-  prove every at, box in @book.boxes {
-    if @places.items[at] is :shelf and not box.is_empty() {
-      @shelves.get(box.label.layout) is some(shelf) and any waiting in shelf { Int(waiting) == at }
+    if sheets > 0 {
+      @shelf.put(whole, layout, @register)
+    } else {
+      @shelf.remove(whole, layout, @register)
     }
   }
 }
 
 fn sheets_on(numbers: Deque<Int>, register: Register, book: Ledger) -> Int {
   numbers.map(number => book.boxes[register.ticket(number).box].sheets()).sum()
-}
-
-fn reshelve(edit shelf: Deque<BoxId>, box: BoxId, is_waiting: Bool) {
-  claim every other in old shelf {
-    other == box or any waiting in shelf { waiting == other }
-  }
-
-  claim every waiting in shelf {
-    if waiting == box {
-      is_waiting
-    } else {
-      any other in old shelf { other == waiting }
-    }
-  }
-
-  claim if is_waiting {
-    any waiting in shelf { waiting == box }
-  }
-
-  claim every other: BoxId {
-    shelf.items().count_of(other)
-      == if other != box { (old shelf).items().count_of(other) } else if is_waiting { 1 } else { 0 }
-  }
-
-  shelf.retain(waiting => waiting != box)
-  if is_waiting { shelf.insert(shelf.count(waiting => waiting < box), box) }
 }
 
 // Treats each box that an amendment has left outstanding as if its count had just come in wrong.

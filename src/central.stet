@@ -7,6 +7,7 @@ import ./ledger { BoxId, Ledger }
 import ./messages { Forecast, Report, time_to_scan }
 import ./queues { find_from_ends }
 import ./scans { Scan, Verdict }
+import ./shelf { Shelf }
 import ./tally { Tally, needs_review }
 import ./tickets { Register, Ticket }
 import ./watch { Health, Watch }
@@ -63,19 +64,13 @@ pub type Central {
   pub readonly book: Ledger,
   pub readonly register: Register,
   pub readonly places: SideTable<BoxId, Place>,
-  shelves: Map<Text, Deque<BoxId>>,          // by layout, in intake order, without empty batches
-  stocked: SideTable<ScannerId, Set<Text>>,  // each scanner's layouts that have a box on the shelf
+  shelf: Shelf,  // the boxes whose place is the shelf, except empty ones
   stations: SideTable<ScannerId, Station>,
   doubted: Set<ScannerId> = Set(),  // A recheck of each has been carried out.
   outlooks: List<Outlook> = [],  // by scanner, as of the last search for boxes to relieve them of
   may_need_rescue: Bool = false,  // or else each box at a scanner in trouble is stranded there
   actions: List<Action> = [],
 }
-  claim every layout, shelf in @shelves {
-    every box in shelf {
-      Int(box) < @book.boxes.size and @book.boxes[box].label.layout == layout
-    }
-  }
   // Staff and scanners go by a ticket's label, and its result is filed under the box with that
   // label.
   claim every ticket in @register.issued {
@@ -105,8 +100,8 @@ pub type Central {
   claim places_match_ledger(@places.items, @book)
   claim trips_are_open(@places.items, @stations.items, @register.issued, @book)
   claim open_tickets_are_out(@places.items, @stations.items, @register.issued)
-  claim shelves_match_places(@places.items, @shelves, @book)
-  claim stock_matches_shelves(@stocked.items, @shelves, @register.scanners)
+  claim shelf_matches_places(@places.items, @shelf, @book)
+  claim @shelf.is_stocked_for(@register.scanners)
   // No box is taken back and then forgotten. The exceptions are the steps that take one back
   // or judge its results again, so their callers have to send it on.
   claim every method except [
@@ -162,32 +157,25 @@ pub fn Central.new(setup: County) -> Central {
   claim result.register.issued.is_empty() and result.has_no_strays()
 
   book = Ledger.new(setup.intake)
-  var shelves = Map<Text, Deque<BoxId>>()
+  register = Register.new(setup.scanners)
+  var shelf = Shelf.new(register)
   for id: BoxId, box in book.boxes {
-    invariant every _, shelf in shelves { not shelf.is_empty() }
-    invariant every _, shelf in shelves {
-      every waiting in shelf {
-        Int(waiting) < Int(id) and shelf.items().count_of(waiting) == 1
+    invariant shelf.is_stocked_for(register.scanners)
+    invariant every other: BoxId {
+      every layout: Text {
+        shelf.has(other, layout)
+          == (Int(other) < Int(id) and book.boxes[other].label.layout == layout)
       }
     }
 
-    invariant every at, earlier in book.boxes[..Int(id)] {
-      shelves.get(earlier.label.layout) is some(shelf)
-        and any waiting in shelf { Int(waiting) == at }
-    }
-
-    shelves.get_or_insert(box.label.layout, Deque()).push_back(id)
+    shelf.put(id, box.label.layout, register)
   }
 
   Central {
     book,
-    register: Register.new(setup.scanners),
+    register,
     places: SideTable.filled(book.boxes, Place.shelf),
-    stocked: SideTable.filled_by(
-      setup.scanners,
-      scanner => Set.of(scanner.layouts).filter(layout => shelves.has(layout)),
-    ),
-    shelves,
+    shelf,
     stations: SideTable.filled_by(setup.scanners, scanner => Station {
       watch: Watch.new(scanner.speed),
     }),
@@ -217,7 +205,7 @@ pub fn Central.tick(edit self, now: Duration) -> List<Action> {
   }
 
   @rescue_boxes()
-  @fill_from_shelves()
+  @fill_from_shelf()
   @relieve_slow_scanners(now)
   replace(edit @actions, [])
 }
@@ -328,7 +316,7 @@ fn Central.hand_over(edit self, ticket: Ticket, takers: [ScannerId], reason: Rea
 }
 
 // Every scanner gets its first box before any gets a second.
-fn Central.fill_from_shelves(edit self) {
+fn Central.fill_from_shelf(edit self) {
   for boxes in 1..=boxes_per_scanner {
     for scanner in @scanners() {
       if @health(scanner) is not :ready or @stations[scanner].open_tickets.size >= boxes {
@@ -343,64 +331,20 @@ fn Central.fill_from_shelves(edit self) {
 }
 
 fn Central.take_from_shelf(edit self, box: BoxId) {
-  proved require @is_first_on_shelf(box)
+  proved require @places.get(box) == :shelf
   claim @has_taken_back(box, old self)
 
-  layout = @book.boxes[box].label.layout
-  @shelves[layout].pop_front()
-  if @shelves[layout].is_empty() { restock(edit @stocked, @register, layout, is_stocked: false) }
+  @shelf.remove(box, @book.boxes[box].label.layout, @register)
   @places[box] = :returned
 }
 
-fn restock(
-  edit stocked: SideTable<ScannerId, Set<Text>>,
-  register: Register,
-  layout: Str,
-  is_stocked: Bool,
-) {
-  claim stocked.items.size == old stocked.items.size
-  claim every id: ScannerId {
-    every other: Text {
-      has_stock(stocked.items, id, other)
-        == if other == layout and tickets.is_configured(register.scanners, id, layout) {
-          is_stocked
-        } else {
-          has_stock(old stocked.items, id, other)
-        }
-    }
-  }
-
-  configured = register.scanners_for(layout)
-  for done, scanner in configured {
-    invariant every id: ScannerId {
-      every other: Text {
-        has_stock(stocked.items, id, other)
-          == if other == layout and configured[..done].has(id) {
-            is_stocked
-          } else {
-            has_stock(old stocked.items, id, other)
-          }
-      }
-    }
-
-    if is_stocked { stocked[scanner].add(layout) } else { stocked[scanner].swap_remove(layout) }
-  }
-}
-
 fn Central.next_on_shelf(self, scanner: ScannerId) -> BoxId? {
-  claim match result {
-    some(box) => @is_first_on_shelf(box) and @may_send(box, scanner)
-    none => every box: BoxId, entry in @book.boxes {
-      not (@places[box] is :shelf and not entry.is_empty() and @may_send(box, scanner))
-    }
+  claim if result is some(next) { @is_waiting_for(next, scanner) }
+  claim every box: BoxId {
+    if @is_waiting_for(box, scanner) { result is some(next) and next <= box }
   }
 
-  layouts = @stocked[scanner]
-  prove every layout: Text {
-    layouts.has(layout) == has_stock(@stocked.items, scanner, layout)
-  }
-
-  layouts.filter_map(layout => (try @shelves.get(layout)).first()).min()
+  @shelf.next_for(scanner)
 }
 
 // Returns the best two of these scanners: the ready and least busy, and of equals, the earlier.

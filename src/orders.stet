@@ -224,15 +224,7 @@ fn Central.recall(edit self, box: BoxId) {
   claim @has_taken_back(box, old self)
 
   match @places[box] {
-    :shelf => {
-      layout = @book.boxes[box].label.layout
-      @shelves[layout].retain(waiting => waiting != box)
-      if @shelves[layout].is_empty() {
-        restock(edit @stocked, @register, layout, is_stocked: false)
-      }
-
-      @places[box] = :returned
-    }
+    :shelf => @take_from_shelf(box)
     :out(number) => @withdraw(copy @register.ticket(number))
     :returned => {}
     :divided => panic("a divided box has no paper of its own")

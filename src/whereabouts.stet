@@ -1,7 +1,7 @@
 part of central
 
-// The central node keeps three records of where the paper is: each box's place, the shelves and
-// each scanner's open tickets. These say, for claims, that they agree and that no box is forgotten.
+// `places` says where each box's paper is. The shelf and the scanners' open tickets list the same
+// boxes by place. These say, for claims, that they all agree and that no box is forgotten.
 
 // A box's place says that it's divided just when the ledger does.
 spec fn places_match_ledger(places: [Place], book: Ledger) -> Bool {
@@ -42,46 +42,18 @@ spec fn open_tickets_are_out(places: [Place], stations: [Station], issued: [Tick
   }
 }
 
-spec fn shelves_match_places(
-  places: [Place],
-  shelves: Map<Text, Deque<BoxId>>,
-  book: Ledger,
-) -> Bool {
-  (every at, place in places {
-    if place is :shelf {
-      at < book.intake.size
-        and book.boxes.get(at) is some(box)
-        and shelves.get(box.label.layout) is some(shelf)
-        and (box.is_empty() or any waiting in shelf { Int(waiting) == at })
-    }
-  })
-    and every _, shelf in shelves {
-      every box in shelf {
-        places.get(Int(box)) == :shelf
-          and book.boxes.get(Int(box)) is some(entry)
-          and not entry.is_empty()
-          and shelf.items().count_of(box) == 1
+// Only a whole batch's place can be the shelf, and it's there, under its layout, unless it's empty.
+spec fn shelf_matches_places(places: [Place], shelf: Shelf, book: Ledger) -> Bool {
+  (every at, place in places { place is not :shelf or at < book.intake.size })
+    and every box: BoxId {
+      every layout: Text {
+        shelf.has(box, layout)
+          == (places.get(Int(box)) == :shelf
+            and book.boxes.get(Int(box)) is some(entry)
+            and not entry.is_empty()
+            and entry.label.layout == layout)
       }
     }
-}
-
-spec fn stock_matches_shelves(
-  stocked: [Set<Text>],
-  shelves: Map<Text, Deque<BoxId>>,
-  scanners: [ScannerSetup],
-) -> Bool {
-  stocked.size == scanners.size and every id: ScannerId {
-    every layout: Text {
-      has_stock(stocked, id, layout)
-        == (tickets.is_configured(scanners, id, layout)
-          and shelves.get(layout) is some(shelf)
-          and not shelf.is_empty())
-    }
-  }
-}
-
-spec fn has_stock(stocked: [Set<Text>], scanner: ScannerId, layout: Text) -> Bool {
-  stocked.get(Int(scanner)) is some(layouts) and layouts.has(layout)
 }
 
 // A stray box is off the shelf and at no scanner, though it has no good scan, and is neither
@@ -171,10 +143,11 @@ spec fn Central.has_taken_back(self, box: BoxId, before: Central) -> Bool {
   @places.get(box) == :returned and @has_moved_only(box, before) and identical(@book, before.book)
 }
 
-spec fn Central.is_first_on_shelf(self, box: BoxId) -> Bool {
-  @book.boxes.get(Int(box)) is some(entry)
-    and @shelves.get(entry.label.layout) is some(shelf)
-    and shelf.items().first() == box
+spec fn Central.is_waiting_for(self, box: BoxId, scanner: ScannerId) -> Bool {
+  @places.get(box) == :shelf
+    and @book.boxes.get(Int(box)) is some(entry)
+    and not entry.is_empty()
+    and @may_send(box, scanner)
 }
 
 spec fn Central.are_open(self, numbers: [Int]) -> Bool {
