@@ -26,7 +26,10 @@ fn Central.amend(edit self, box: BoxId, sheets: u32) {
   if size == was { fail Refusal.same_size }
 
   @take_back_past(label.batch, size)
-  @correct_record(label.batch, size)
+  was_signed_off = @book.signed_off.has(label.batch)
+  reversals = @correct_record(label.batch, size)
+  @log_amendment(label.batch, was, was_signed_off, reversals)
+  @recount_stations()
   @send_outstanding(label.batch)
 }
 
@@ -49,21 +52,13 @@ fn Central.take_back_past(edit self, batch: Size, last: Size) {
   }
 }
 
-fn Central.correct_record(edit self, batch: Size, sheets: Size) {
+// Returns the results that are now judged differently.
+fn Central.correct_record(edit self, batch: Size, sheets: Size) -> List<Reversal> {
   proved require batch < @book.records.size
   proved require @has_nothing_out_past(batch, sheets)
   claim @book.is_amended_from(old @book, batch, sheets) and @places.items == old @places.items
 
-  @actions.push(:amend(batch, @book.records[batch].sheets, sheets))
-  if @book.signed_off.has(batch) { @actions.push(:lapse(batch)) }
-  for reversal in @book.amend(batch, sheets) {
-    @actions.push(:rejudge(@register.ticket(reversal.ticket), reversal.sheets, reversal.verdict))
-  }
-
-  // A box that's out carries on, at its new size.
-  for edit station in @stations.items {
-    station.sheets = sheets_on(station.open_tickets, @register, @book)
-  }
+  reversals = @book.amend(batch, sheets)
 
   // Of this batch's boxes, only the whole can be on the shelf, so the others there keep their
   // sizes.
@@ -81,10 +76,29 @@ fn Central.correct_record(edit self, batch: Size, sheets: Size) {
       @shelf.remove(whole, layout, @register)
     }
   }
+
+  reversals
 }
 
-fn sheets_on(numbers: Deque<Int>, register: Register, book: Ledger) -> Int {
-  numbers.map(number => book.boxes[register.ticket(number).box].sheets()).sum()
+fn Central.log_amendment(
+  edit self,
+  batch: Size,
+  was: Size,
+  was_signed_off: Bool,
+  reversals: [Reversal],
+) {
+  @actions.push(:amend(batch, was, @book.records[batch].sheets))
+  if was_signed_off { @actions.push(:lapse(batch)) }
+  for reversal in reversals {
+    @actions.push(:rejudge(@register.ticket(reversal.ticket), reversal.sheets, reversal.verdict))
+  }
+}
+
+// A box that's out carries on, at its new size.
+fn Central.recount_stations(edit self) {
+  for edit station in @stations.items {
+    station.recount(number => @book.boxes[@register.ticket(number).box].sheets())
+  }
 }
 
 // Treats each box that an amendment has left outstanding as if its count had just come in wrong.

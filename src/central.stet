@@ -5,9 +5,9 @@ part amendments, doubts, freshness, orders, relief, whereabouts
 import ./county { County, Positive, ScannerId, ScannerSetup }
 import ./ledger { BoxId, Ledger }
 import ./messages { Forecast, Report, time_to_scan }
-import ./queues { find_from_ends }
-import ./scans { Scan, Verdict }
+import ./scans { Reversal, Scan, Verdict }
 import ./shelf { Shelf }
+import ./station { Station }
 import ./tally { Tally, needs_review }
 import ./tickets { Register, Ticket }
 import ./watch { Health, Watch }
@@ -52,13 +52,6 @@ pub type Place =
   | out(ticket: Int)
   | returned
   | divided
-
-// What the central node knows of one scanner.
-data Station {
-  watch: Watch,
-  open_tickets: Deque<Int> = Deque(),
-  sheets: Int = 0,  // in the boxes on those tickets, by the record
-}
 
 pub type Central {
   pub readonly book: Ledger,
@@ -176,9 +169,7 @@ pub fn Central.new(setup: County) -> Central {
     register,
     places: SideTable.filled(book.boxes, Place.shelf),
     shelf,
-    stations: SideTable.filled_by(setup.scanners, scanner => Station {
-      watch: Watch.new(scanner.speed),
-    }),
+    stations: SideTable.filled_by(setup.scanners, scanner => Station.new(scanner.speed)),
   }
 }
 
@@ -351,7 +342,7 @@ fn Central.next_on_shelf(self, scanner: ScannerId) -> BoxId? {
 fn Central.best_two(self, scanners: [ScannerId], avoid: ScannerId? = none) -> List<ScannerId> {
   claim result.size == min(scanners.size, 2) and every id in result { scanners.has(id) }
 
-  ranks = scanners.map(id => (@health(id) is not :ready, id == avoid, @workload(id)))
+  ranks = scanners.map(id => (@health(id) is not :ready, id == avoid, @stations[id].workload()))
   var best = List<Size>()
   for at, rank in ranks {
     invariant best.size == min(at, 2)
@@ -363,12 +354,6 @@ fn Central.best_two(self, scanners: [ScannerId], avoid: ScannerId? = none) -> Li
 
   best.map(at => scanners[at])
 }
-
-fn Central.workload(self, scanner: ScannerId) -> Duration {
-  time_to_scan(@stations[scanner].sheets, @speed(scanner))
-}
-
-fn Central.speed(self, scanner: ScannerId) -> Positive { @stations[scanner].watch.latest.speed }
 
 fn Central.scanners(self) -> List<ScannerId> {
   claim result.size == @stations.items.size and every at, scanner in result { Int(scanner) == at }
@@ -405,8 +390,7 @@ fn Central.send(edit self, box: BoxId, scanner: ScannerId, reason: Reason) {
   is_pinned = reason is :ordered(:move(_) | :rescan)
   ticket = @register.issue(@book, box, scanner, is_pinned)
   @places[box] = :out(ticket.number)
-  @stations[scanner].open_tickets.push_back(ticket.number)
-  @stations[scanner].sheets += @book.boxes[box].sheets()
+  @stations[scanner].open(ticket.number, @book.boxes[box].sheets())
   if @health(scanner) is not :ready { @may_need_rescue = true }
   @actions.push(:deliver(ticket, reason))
 }
@@ -439,16 +423,5 @@ fn Central.close(edit self, ticket: Ticket) {
   proved require @is_open(ticket)
 
   @places[ticket.box] = :returned
-  edit station = @stations[ticket.scanner]
-  at = find_from_ends(station.open_tickets, number => number == ticket.number)
-    else panic("an open ticket is listed at its scanner")
-  station.open_tickets.remove(at)
-
-  // It was listed only once, so what's left is other boxes' tickets.
-  prove station.open_tickets.items().count_of(ticket.number) == 0
-  prove every number in station.open_tickets {
-    number != ticket.number and (old @stations[ticket.scanner].open_tickets).items().has(number)
-  }
-
-  station.sheets -= @book.boxes[ticket.box].sheets()
+  @stations[ticket.scanner].close(ticket.number, @book.boxes[ticket.box].sheets())
 }

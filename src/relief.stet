@@ -42,11 +42,11 @@ fn Central.relieve_slow_scanners(edit self, now: Duration) {
       // Most boxes stop here, which saves looking up their ancestry.
       fastest = fastest_first.first() else continue
       forecast = @stations[from].watch.forecast(now, number) else continue
-      if not is_worth_moving(forecast, @speed(fastest)) { continue }
+      if not is_worth_moving(forecast, @stations[fastest].speed()) { continue }
 
       // A box goes to two scanners at most. If these aren't worth it, no slower one is.
       takers = @first_two_fresh(@register.ticket(number).box, fastest_first)
-        .filter(id => is_worth_moving(forecast, @speed(id)))
+        .filter(id => is_worth_moving(forecast, @stations[id].speed()))
       if takers.is_empty() { continue }
       prove every id in fastest_first { @may_send(@register.issued[number - 1].box, id) }
       prove every id in takers {
@@ -71,7 +71,7 @@ fn Central.idle_scanners(self, layout: Str) -> List<ScannerId> {
 
   @register.scanners_for(layout)
     .filter(id => @outlooks[Int(id)] is :idle(_))
-    .sorted_by(id => -Int(@speed(id)))
+    .sorted_by(id => -Int(@stations[id].speed()))
 }
 
 spec fn are_configured(by_layout: Map<Text, List<ScannerId>>, setups: [ScannerSetup]) -> Bool {
