@@ -1,6 +1,6 @@
 // The rules that the central node follows. It knows only the county's setup and what scanners
 // report, and it acts only by the actions that it returns.
-part amendments, doubts, freshness, orders, relief, whereabouts
+part amendments, doubts, freshness, orders, relief, rescue, whereabouts
 
 import ./county { County, Positive, ScannerId, ScannerSetup }
 import ./ledger { BoxId, Ledger }
@@ -61,7 +61,7 @@ pub type Central {
   stations: SideTable<ScannerId, Station>,
   doubted: Set<ScannerId> = Set(),  // A recheck of each has been carried out.
   outlooks: List<Outlook> = [],  // by scanner, as of the last search for boxes to relieve them of
-  may_need_rescue: Bool = false,  // or else each box at a scanner in trouble is stranded there
+  troubles_at_last_rescue: List<Trouble> = [],
   actions: List<Action> = [],
 }
   // Staff and scanners go by a ticket's label, and its result is filed under the box with that
@@ -220,9 +220,7 @@ pub fn Central.health(self, scanner: ScannerId) -> Health { @stations[scanner].w
 fn Central.update_watch(edit self, scanner: ScannerId, update: fn(edit Watch)) {
   before = @health(scanner)
   update(edit @stations[scanner].watch)
-  if @health(scanner) == before { return }
-  @actions.push(:notice(scanner, @health(scanner)))
-  @may_need_rescue = true
+  if @health(scanner) != before { @actions.push(:notice(scanner, @health(scanner))) }
 }
 
 // A result is recorded whether or not its ticket is still open. The ledger decides what counts.
@@ -258,33 +256,6 @@ spec fn Central.confirms(self, actions: [Action], scan: Scan, before: Ledger) ->
       and sheets == scan.sheets
       and before.boxes.get(Int(ticket.box)) is some(box)
       and scans.is_verdict_on(scan, box.scans, verdict)
-  }
-}
-
-// A box stays at a jammed or silent scanner only while no ready one can read it.
-fn Central.rescue_boxes(edit self) {
-  if not replace(edit @may_need_rescue, false) { return }
-
-  // Thousands of boxes may be stranded, so each such layout is only searched for once.
-  var stranded_layouts = Set<Text>()
-  for from in @scanners() {
-    if @health(from) is :ready { continue }
-    numbers = @stations[from].open_tickets.into_list()
-    for at, number in numbers {
-      invariant @are_open(numbers[at..])
-
-      if stranded_layouts.has(@register.ticket(number).label.layout) { continue }
-      ticket = copy @register.ticket(number)
-      ready = @register.scanners_for(@book.boxes[ticket.box].label.layout)
-        .filter(id => @health(id) is :ready)
-      prove every id: ScannerId {
-        ready.has(id) == (@is_ready(id) and @may_send(ticket.box, id))
-      }
-
-      if ready.is_empty() { stranded_layouts.add(ticket.label.layout) }
-      takers = @best_two(@prefer_fresh(ticket.box, ready))
-      @hand_over(ticket, takers, :taken_from_trouble(from, @health(from)))
-    }
   }
 }
 
@@ -391,7 +362,6 @@ fn Central.send(edit self, box: BoxId, scanner: ScannerId, reason: Reason) {
   ticket = @register.issue(@book, box, scanner, is_pinned)
   @places[box] = :out(ticket.number)
   @stations[scanner].open(ticket.number, @book.boxes[box].sheets())
-  if @health(scanner) is not :ready { @may_need_rescue = true }
   @actions.push(:deliver(ticket, reason))
 }
 

@@ -686,7 +686,7 @@ test "what the central node remembers to save time never changes what it does" (
         == out.sum(ticket => central.book.boxes[ticket.box].sheets())
     }
 
-    var forgetful = Central { ..central, outlooks: [], may_need_rescue: true }
+    var forgetful = Central { ..central, outlooks: [], troubles_at_last_rescue: [] }
     expect central.plan(now) == forgetful.plan(now)
   }
 }

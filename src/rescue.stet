@@ -1,0 +1,47 @@
+part of central
+
+// A box stays at a jammed or silent scanner only while no ready one can read it.
+//
+// A search leaves only such stranded boxes. So another is needed only once a scanner has got into
+// trouble or out of it, or one that's in trouble has been sent a box. Each of those changes
+// `troubles()`, so no other code has to ask for a search.
+
+data Trouble { scanner: ScannerId, newest_ticket: Int? }
+
+fn Central.troubles(self) -> List<Trouble> {
+  var troubles = List<Trouble>()
+  for at, station in @stations.items {
+    if station.watch.health is :ready { continue }
+    troubles.push(Trouble { scanner: ScannerId(at), newest_ticket: station.open_tickets.last() })
+  }
+
+  troubles
+}
+
+fn Central.rescue_boxes(edit self) {
+  if @troubles() == @troubles_at_last_rescue { return }
+
+  // Thousands of boxes may be stranded, so each such layout is only searched for once.
+  var stranded_layouts = Set<Text>()
+  for from in @scanners() {
+    if @health(from) is :ready { continue }
+    numbers = @stations[from].open_tickets.into_list()
+    for at, number in numbers {
+      invariant @are_open(numbers[at..])
+
+      if stranded_layouts.has(@register.ticket(number).label.layout) { continue }
+      ticket = copy @register.ticket(number)
+      ready = @register.scanners_for(@book.boxes[ticket.box].label.layout)
+        .filter(id => @health(id) is :ready)
+      prove every id: ScannerId {
+        ready.has(id) == (@is_ready(id) and @may_send(ticket.box, id))
+      }
+
+      if ready.is_empty() { stranded_layouts.add(ticket.label.layout) }
+      takers = @best_two(@prefer_fresh(ticket.box, ready))
+      @hand_over(ticket, takers, :taken_from_trouble(from, @health(from)))
+    }
+  }
+
+  @troubles_at_last_rescue = @troubles()
+}
