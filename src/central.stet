@@ -8,6 +8,7 @@ import ./messages { Forecast, Report, time_to_scan }
 import ./scans { Reversal, Scan, Verdict }
 import ./shelf { Shelf }
 import ./station { Station }
+import ./survey { Outlook, Survey }
 import ./tally { Tally, needs_review }
 import ./tickets { Register, Ticket }
 import ./watch { Health, Watch }
