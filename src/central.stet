@@ -34,7 +34,10 @@ pub type Reason =
   | amended
   | taken_from_trouble(ScannerId, Health)
   | taken_from_behind(ScannerId)
-  | ordered(Task)
+  | ordered(Trip)
+
+// The trips that staff can order. A recheck's are moves.
+pub type Trip = rescan | move(ScannerId) | divide
 
 pub type Action =
   | deliver(Ticket, Reason)  // Staff carry a box to a scanner.
@@ -112,6 +115,9 @@ pub type Central {
   claim every method except [
     take_order,
     obey,
+    rescan,
+    move,
+    divide_and_send,
     recheck,
     move_all,
     amend,

@@ -33,7 +33,6 @@ spec fn Central.suits(self, scanner: ScannerId, box: BoxId, reason: Reason) -> B
     ) or every other: ScannerId { not @is_second_opinion(other, box) }
     :ordered(:move(named)) => scanner == named
     :ordered(:divide) | :next_on_shelf => true
-    :ordered(:amend(_) | :sign) => false
   }
 }
 

@@ -70,34 +70,58 @@ spec fn Central.has_pinned_new_tickets(self, before: Central, is_pinned: Bool) -
   }
 }
 
-// Every refusal comes before the first change.
+// Each task makes all of its refusals before its first change.
 fn Central.obey(edit self, name: Str, task: Task) {
   claim @has_pinned_new_tickets(old self, task is :move(_) | :rescan)
 
   box = @book.find(name) else fail Refusal.no_such_box
-  if task is :rescan | :move(_) | :divide {
-    if @book.boxes[box].is_empty() { fail Refusal.empty }
-    if not @register.has_scanner_for(@book.boxes[box].label.layout) { fail Refusal.no_scanner }
-  }
-
   match task {
-    :rescan => for part in @book.undivided_parts(box) {
-      avoid = @last_scanner(part)
-      @recall(part)
-      @send_to_best(part, :ordered(:rescan), avoid)
-    }
-    :move(scanner) => @move_all(@book.undivided_parts(box), scanner)
-    :divide => {
-      if @places[box] is :divided { fail Refusal.already_divided }
-      if @book.boxes[box].sheets() < 2 { fail Refusal.single_sheet }
-      @recall(box)
-      (front, back) = @divide(box)
-      @send_to_best(front, :ordered(:divide))
-      @send_to_best(back, :ordered(:divide), avoid: @last_scanner(front))
-    }
+    :rescan => @rescan(box)
+    :move(scanner) => @move(box, scanner)
+    :divide => @divide_and_send(box)
     :amend(sheets) => @amend(box, sheets)
     :sign => @sign_off(@book.boxes[box].label.batch)
   }
+}
+
+fn Central.rescan(edit self, box: BoxId) {
+  claim @has_pinned_new_tickets(old self, true)
+
+  @check_can_go_out(box)
+  for part in @book.undivided_parts(box) {
+    avoid = @last_scanner(part)
+    @recall(part)
+    @send_to_best(part, :ordered(:rescan), avoid)
+  }
+}
+
+fn Central.move(edit self, box: BoxId, scanner: ScannerId) {
+  claim @has_pinned_new_tickets(old self, true)
+
+  @check_can_go_out(box)
+  if not @register.is_configured_for(scanner, @book.boxes[box].label.layout) {
+    fail Refusal.wrong_layout
+  }
+
+  @move_all(@book.undivided_parts(box), scanner)
+}
+
+fn Central.divide_and_send(edit self, box: BoxId) {
+  claim @has_pinned_new_tickets(old self, false)
+
+  @check_can_go_out(box)
+  if @places[box] is :divided { fail Refusal.already_divided }
+  if @book.boxes[box].sheets() < 2 { fail Refusal.single_sheet }
+
+  @recall(box)
+  (front, back) = @divide(box)
+  @send_to_best(front, :ordered(:divide))
+  @send_to_best(back, :ordered(:divide), avoid: @last_scanner(front))
+}
+
+fn Central.check_can_go_out(self, box: BoxId) {
+  if @book.boxes[box].is_empty() { fail Refusal.empty }
+  if not @register.has_scanner_for(@book.boxes[box].label.layout) { fail Refusal.no_scanner }
 }
 
 // The ledger isn't told of the doubt, so each scan counts until new results replace it.
@@ -170,24 +194,19 @@ spec fn Central.has_sent(self, box: BoxId, scanner: ScannerId, before: Central) 
     and ticket.scanner == scanner
 }
 
-// Sends each of these undivided boxes to a scanner, or else none of them.
+// Sends each of these undivided boxes to a scanner, from wherever it is.
 fn Central.move_all(edit self, boxes: [BoxId], scanner: ScannerId) {
   proved require every box in boxes {
-    @book.boxes.get(Int(box)) is some(entry) and not entry.is_empty()
+    @book.boxes.get(Int(box)) is some(entry) and not entry.is_empty() and @may_send(box, scanner)
   }
 
   claim identical(@book, old @book) and @has_pinned_new_tickets(old self, true)
-  claim succeeds == every box in boxes { (old self).may_send(box, scanner) }
   claim every box: BoxId, _ in @book.boxes {
-    if succeeds and boxes.has(box) {
+    if boxes.has(box) {
       @has_sent(box, scanner, old self)
     } else {
       @places.get(box) == (old self).places.get(box)
     }
-  }
-
-  if not boxes.all(box => @register.is_configured_for(scanner, @book.boxes[box].label.layout)) {
-    fail Refusal.wrong_layout
   }
 
   for done, box in boxes {

@@ -77,7 +77,7 @@ pub fn Register.scanners_for(self, layout: Str) -> [ScannerId] {
 pub fn Register.is_configured_for(self, scanner: ScannerId, layout: Str) -> Bool {
   claim result == is_configured(@scanners, scanner, layout)
 
-  @scanners[Int(scanner)].layouts.any(configured => configured == layout)
+  @scanners_for(layout).has(scanner)
 }
 
 pub fn Register.issue(
