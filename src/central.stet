@@ -1,6 +1,6 @@
 // The rules that the central node follows. It knows only the county's setup and what scanners
 // report, and it acts only by the actions that it returns.
-part amendments, doubts, freshness, orders, relief, rescue, whereabouts
+part amendments, freshness, orders, rechecks, relief, rescue, whereabouts
 
 import ./county { County, Positive, ScannerId, ScannerSetup }
 import ./ledger { BoxId, Ledger }
@@ -386,6 +386,18 @@ fn Central.divide(edit self, box: BoxId) -> (BoxId, BoxId) {
   @places.items.grow_to(@book.boxes.size, :returned)
   @actions.push(:divide(box))
   parts
+}
+
+// Takes back an undivided box, wherever it is.
+fn Central.recall(edit self, box: BoxId) {
+  claim @has_taken_back(box, old self)
+
+  match @places[box] {
+    :shelf => @take_from_shelf(box)
+    :out(number) => @withdraw(copy @register.ticket(number))
+    :returned => {}
+    :divided => panic("a divided box has no paper of its own")
+  }
 }
 
 fn Central.withdraw(edit self, ticket: Ticket) {

@@ -1,8 +1,8 @@
 part of central
 
 // Staff can have the central node rescan, move or divide a box, wherever it is. Such a box doesn't
-// wait on the shelf, but goes straight to a scanner. They can also amend the intake record, sign
-// off a batch's discrepancies, and have one scanner's work rechecked on another.
+// wait on the shelf, but goes straight to a scanner. They can also sign off a batch's
+// discrepancies. Their other two orders are carried out in amendments.stet and rechecks.stet.
 
 pub type Task = rescan | move(ScannerId) | divide | amend(sheets: u32) | sign
 pub type Order = for_box(name: Text, Task) | recheck(doubted: ScannerId, other: ScannerId)
@@ -124,76 +124,6 @@ fn Central.check_can_go_out(self, box: BoxId) {
   if not @register.has_scanner_for(@book.boxes[box].label.layout) { fail Refusal.no_scanner }
 }
 
-// The ledger isn't told of the doubt, so each scan counts until new results replace it.
-fn Central.recheck(edit self, doubted: ScannerId, other: ScannerId) {
-  claim identical(@book, old @book) and @has_pinned_new_tickets(old self, true)
-  claim @has_rechecked(old self, Tally.of(old @book).counted, doubted, other)
-  claim succeeds == (@register.issued.size > old @register.issued.size)
-  claim every scanner: ScannerId {
-    @doubted.has(scanner) == ((old @doubted).has(scanner) or (succeeds and scanner == doubted))
-  }
-
-  boxes = @boxes_counted_by(doubted)
-  if boxes.is_empty() { fail Refusal.no_counted_scans }
-  readable = boxes.filter(box => @register.is_configured_for(other, @book.boxes[box].label.layout))
-  if readable.is_empty() { fail Refusal.wrong_layout }
-  @move_all(readable, other)
-  @doubted.add(doubted)
-}
-
-// Returns the undivided boxes whose sheets count by this scanner's scans, in the record's order.
-fn Central.boxes_counted_by(self, scanner: ScannerId) -> List<BoxId> {
-  claim every box: BoxId {
-    result.has(box) == @counts_by(scanner, box, Tally.of(@book).counted)
-  }
-
-  counted = Tally.of(@book).counted
-  var boxes = List<BoxId>()
-  for done, whole in counted {
-    invariant every box: BoxId { boxes.has(box) == @counts_by(scanner, box, counted[..done]) }
-
-    if @accepted_scanner(whole) == scanner { boxes.append(@book.undivided_parts(whole)) }
-  }
-
-  boxes
-}
-
-// Each box whose sheets count by a scan from `doubted` has gone to `other`, if that can read it.
-// Every other box is where it was.
-spec fn Central.has_rechecked(
-  self,
-  before: Central,
-  counted: [BoxId],
-  doubted: ScannerId,
-  other: ScannerId,
-) -> Bool {
-  every box: BoxId, _ in before.book.boxes {
-    if before.counts_by(doubted, box, counted) and before.may_send(box, other) {
-      @has_sent(box, other, before)
-    } else {
-      @places.get(box) == before.places.get(box)
-    }
-  }
-}
-
-// This box holds the paper of a counted box, whose accepted scan was made on this scanner's ticket.
-spec fn Central.counts_by(self, scanner: ScannerId, box: BoxId, counted: [BoxId]) -> Bool {
-  any whole in counted {
-    @book.is_undivided_part(box, whole)
-      and @book.boxes[whole].scans.accepted is some(scan)
-      and @register.issued.get(scan.ticket - 1) is some(ticket)
-      and ticket.scanner == scanner
-  }
-}
-
-// The box is out at this scanner, on a ticket that's been issued since `before`.
-spec fn Central.has_sent(self, box: BoxId, scanner: ScannerId, before: Central) -> Bool {
-  @places.get(box) is some(:out(number))
-    and number > before.register.issued.size
-    and @register.issued.get(number - 1) is some(ticket)
-    and ticket.scanner == scanner
-}
-
 // Sends each of these undivided boxes to a scanner, from wherever it is.
 fn Central.move_all(edit self, boxes: [BoxId], scanner: ScannerId) {
   proved require every box in boxes {
@@ -237,17 +167,6 @@ fn Central.sign_off(edit self, batch: Size) {
 
   @book.sign_off(batch)
   @actions.push(:sign_off(batch))
-}
-
-fn Central.recall(edit self, box: BoxId) {
-  claim @has_taken_back(box, old self)
-
-  match @places[box] {
-    :shelf => @take_from_shelf(box)
-    :out(number) => @withdraw(copy @register.ticket(number))
-    :returned => {}
-    :divided => panic("a divided box has no paper of its own")
-  }
 }
 
 // Returns the scanner that has the box, or else the one that made its accepted scan.

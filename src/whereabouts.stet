@@ -121,6 +121,14 @@ spec fn Central.has_left_pinned_boxes(self, before: Central) -> Bool {
   }
 }
 
+// The box is out at this scanner, on a ticket that's been issued since `before`.
+spec fn Central.has_sent(self, box: BoxId, scanner: ScannerId, before: Central) -> Bool {
+  @places.get(box) is some(:out(number))
+    and number > before.register.issued.size
+    and @register.issued.get(number - 1) is some(ticket)
+    and ticket.scanner == scanner
+}
+
 spec fn Central.has_moved_only(self, box: BoxId, before: Central) -> Bool {
   every at, place in before.places.items { at == Int(box) or @places.items.get(at) == place }
 }
