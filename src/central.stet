@@ -65,7 +65,6 @@ pub type Central {
   stations: SideTable<ScannerId, Station>,
   doubted: Set<ScannerId> = Set(),  // A recheck of each has been carried out.
   outlooks: List<Outlook> = [],  // by scanner, as of the last search for boxes to relieve them of
-  troubles_at_last_rescue: List<Trouble> = [],
   actions: List<Action> = [],
 }
   // Staff and scanners go by a ticket's label, and its result is filed under the box with that
@@ -226,7 +225,7 @@ pub fn Central.health(self, scanner: ScannerId) -> Health { @stations[scanner].w
 
 fn Central.update_watch(edit self, scanner: ScannerId, update: fn(edit Watch)) {
   before = @health(scanner)
-  update(edit @stations[scanner].watch)
+  @stations[scanner].update_watch(update)
   if @health(scanner) != before { @actions.push(:notice(scanner, @health(scanner))) }
 }
 

@@ -1,6 +1,7 @@
 import ./county { Positive }
 import ./messages { Status }
 import ./samples { ash, birch, cedar }
+import ./station { call_for_rescue }
 
 fn central_with(batches: [(Str, Positive)]) -> Central { Central.new(samples.county_with(batches)) }
 
@@ -686,7 +687,8 @@ test "what the central node remembers to save time never changes what it does" (
         == out.sum(ticket => central.book.boxes[ticket.box].sheets())
     }
 
-    var forgetful = Central { ..central, outlooks: [], troubles_at_last_rescue: [] }
+    var forgetful = Central { ..central, outlooks: [] }
+    for edit station in forgetful.stations.items { call_for_rescue(edit station) }
     expect central.plan(now) == forgetful.plan(now)
   }
 }

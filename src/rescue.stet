@@ -1,25 +1,9 @@
 part of central
 
 // A box stays at a jammed or silent scanner only while no ready one can read it.
-//
-// A search leaves only such stranded boxes. So another is needed only once a scanner has got into
-// trouble or out of it, or one that's in trouble has been sent a box. Each of those changes
-// `troubles()`, so no other code has to ask for a search.
-
-data Trouble { scanner: ScannerId, newest_ticket: Int? }
-
-fn Central.troubles(self) -> List<Trouble> {
-  var troubles = List<Trouble>()
-  for at, station in @stations.items {
-    if station.watch.health is :ready { continue }
-    troubles.push(Trouble { scanner: ScannerId(at), newest_ticket: station.open_tickets.last() })
-  }
-
-  troubles
-}
-
 fn Central.rescue_boxes(edit self) {
-  if @troubles() == @troubles_at_last_rescue { return }
+  if not @stations.items.any(station => station.calls_for_rescue) { return }
+  for edit station in @stations.items { station.answer_call_for_rescue() }
 
   // Thousands of boxes may be stranded, so each such layout is only searched for once.
   var stranded_layouts = Set<Text>()
@@ -42,6 +26,4 @@ fn Central.rescue_boxes(edit self) {
       @hand_over(ticket, takers, :taken_from_trouble(from, @health(from)))
     }
   }
-
-  @troubles_at_last_rescue = @troubles()
 }

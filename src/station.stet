@@ -5,9 +5,14 @@ import ./queues { find_from_ends }
 import ./watch { Watch }
 
 pub type Station {
-  pub watch: Watch,
+  pub readonly watch: Watch,
   pub readonly open_tickets: Deque<Int> = Deque(),  // oldest first
   pub readonly sheets: Int = 0,  // a running total for those tickets' boxes, by the record
+
+  // A search for boxes to rescue leaves only those that no ready scanner can read. So another is
+  // needed just when a scanner's health changes, or one that's in trouble is sent a box. Both set
+  // this, and neither can happen outside this module.
+  pub readonly calls_for_rescue: Bool = false,
 }
 
 pub fn Station.new(speed: Positive) -> Station { Station { watch: Watch.new(speed) } }
@@ -16,10 +21,19 @@ pub fn Station.speed(self) -> Positive { @watch.latest.speed }
 
 pub fn Station.workload(self) -> Duration { time_to_scan(@sheets, @speed()) }
 
+pub fn Station.update_watch(edit self, update: fn(edit Watch)) {
+  before = @watch.health
+  update(edit @watch)
+  if @watch.health != before { @calls_for_rescue = true }
+}
+
 pub fn Station.open(edit self, ticket: Int, sheets: Size) {
   @open_tickets.push_back(ticket)
   @sheets += sheets
+  if @watch.health is not :ready { @calls_for_rescue = true }
 }
+
+pub fn Station.answer_call_for_rescue(edit self) { @calls_for_rescue = false }
 
 pub fn Station.close(edit self, ticket: Int, sheets: Size) {
   claim every number: Int {

@@ -14,8 +14,8 @@ pub type Outlook = idle(speed: Positive) | occupied(latest_status: Int)
 pub type Survey {
   pub readonly outlooks: List<Outlook>,  // by scanner
   has_news: List<Bool>,                  // Its outlook isn't the one that the last search left.
-  idle_count: Int,
-  newly_idle_count: Int,
+  idle_count: Int = 0,
+  newly_idle_count: Int = 0,
   by_layout: Map<Text, List<ScannerId>> = Map(),  // for the layouts that have been asked about
 }
 
@@ -34,16 +34,19 @@ pub spec fn Survey.lists_only_configured(self, scanners: [ScannerSetup]) -> Bool
 }
 
 pub fn Survey.new(stations: [Station], last_outlooks: [Outlook]) -> Survey {
-  outlooks = stations.map(station => outlook_of(station))
-  has_news = List.filled_by(outlooks.size, at => last_outlooks.get(at) != outlooks[at])
-  var idle_count = 0, newly_idle_count = 0
-  for at, outlook in outlooks {
-    if outlook is not :idle(_) { continue }
-    idle_count += 1
-    if has_news[at] { newly_idle_count += 1 }
+  var survey = Survey {
+    outlooks: stations.map(station => outlook_of(station)),
+    has_news: List.filled(stations.size, false),
   }
 
-  Survey { outlooks, has_news, idle_count, newly_idle_count }
+  for at, outlook in survey.outlooks {
+    survey.has_news[at] = last_outlooks.get(at) != outlook
+    if outlook is not :idle(_) { continue }
+    survey.idle_count += 1
+    if survey.has_news[at] { survey.newly_idle_count += 1 }
+  }
+
+  survey
 }
 
 pub fn Survey.is_worth_a_look(self, scanner: ScannerId) -> Bool {
