@@ -44,7 +44,11 @@ spec fn open_tickets_are_out(places: [Place], stations: [Station], issued: [Tick
 
 // Only a whole batch's place can be the shelf, and it's there, under its layout, unless it's empty.
 spec fn shelf_matches_places(places: [Place], shelf: Shelf, book: Ledger) -> Bool {
-  (every at, place in places { place is not :shelf or at < book.intake.size })
+  (every at, place in places {
+    if place is :shelf {
+      at < book.intake.size and any box: BoxId { Int(box) == at }
+    }
+  })
     and every box: BoxId {
       every layout: Text {
         shelf.has(box, layout)
