@@ -1,8 +1,9 @@
-// Checks a night against the rules in NOTES.md, by its scenario, its journal and its paper.
+// Checks a night against the rules in README.md and NOTES.md, by its scenario, its journal and its
+// paper.
 import ./central { Task }
 import ./county { ScannerId }
 import ./labels { Label }
-import ./night { Night, simulate_night }
+import ./night { Happening, Night, simulate_night }
 import ./paper { Paper }
 import ./replay
 import ./report { summary }
@@ -194,28 +195,38 @@ fn is_fresh(scanner: ScannerId, label: Label, heard: [Ticket]) -> Bool {
   not heard.any(ticket => ticket.scanner == scanner and is_within(label, ticket.label.name))
 }
 
+// What the journal has said so far: the latest order's task, and which scanners are ready.
+data Situation { task: Task? = none, ready: Set<ScannerId> }
+
+fn Situation.new(scenario: Scenario) -> Situation {
+  Situation { ready: Set.of(List.filled_by(scenario.setup.scanners.size, at => ScannerId(at))) }
+}
+
+fn Situation.follow(edit self, happening: Happening) {
+  match happening {
+    :scripted(:order(:for_box(_, task))) => @task = task
+    :scripted(:order(:recheck(_, other))) => @task = :move(other)
+    :acted(:notice(scanner, :ready)) => @ready.add(scanner)
+    :acted(:notice(scanner, :jammed | :silent)) => @ready.swap_remove(scanner)
+    else => {}
+  }
+}
+
 // A box goes to a scanner that has reported on it only if staff or the shelf send it there, or if
 // it needs a scanner and no fresh one is ready.
 fn check_second_opinions(night: Night, scenario: Scenario) {
-  var heard = List<Ticket>(), task: Task? = none
-  var is_ready = List.filled(scenario.setup.scanners.size, true)
+  var heard = List<Ticket>(), situation = Situation.new(scenario)
   for entry in night.journal {
+    situation.follow(entry.happening)
     match entry.happening {
-      :scripted(:order(:for_box(_, asked))) => task = asked
-      :scripted(:order(:recheck(_, other))) => task = :move(other)
-      :acted(:notice(scanner, health)) => is_ready[Int(scanner)] = health is :ready
       :acted(:confirm(ticket, _, _)) => heard.push_unique(ticket)
       :acted(:deliver(ticket, reason)) => {
-        fresh = List
-          .filled_by(is_ready.size, at => ScannerId(at))
-          .filter(
-            id => is_ready[Int(id)]
-              and has_layout(scenario, id, ticket.label)
-              and is_fresh(id, ticket.label, heard)
-          )
+        fresh = situation.ready.filter(
+          id => has_layout(scenario, id, ticket.label) and is_fresh(id, ticket.label, heard)
+        )
         match reason {
           :next_on_shelf => {}
-          :ordered(_) if task != :rescan => {}
+          :ordered(_) if situation.task != :rescan => {}
           :taken_from_behind(_) => expect fresh.has(ticket.scanner)
           :ordered(_) | :wrong_count | :amended | :taken_from_trouble(_, _) =>
             expect fresh.has(ticket.scanner) or fresh.is_empty()
@@ -229,14 +240,12 @@ fn check_second_opinions(night: Night, scenario: Scenario) {
 // A box that staff moved, or had rescanned or rechecked, is taken back only from a scanner in
 // trouble, or by another order for it.
 fn check_orders_stand(night: Night, scenario: Scenario) {
-  var placed_by_staff = List<Ticket>(), task: Task? = none
-  var is_ready = List.filled(scenario.setup.scanners.size, true)
+  var placed_by_staff = List<Ticket>(), situation = Situation.new(scenario)
   for at, entry in night.journal {
+    situation.follow(entry.happening)
     match entry.happening {
-      :scripted(:order(:for_box(_, asked))) => task = asked
-      :scripted(:order(:recheck(_, other))) => task = :move(other)
-      :acted(:notice(scanner, health)) => is_ready[Int(scanner)] = health is :ready
-      :acted(:deliver(ticket, :ordered(_))) if task != :divide => placed_by_staff.push(ticket)
+      :acted(:deliver(ticket, :ordered(_))) if situation.task != :divide =>
+        placed_by_staff.push(ticket)
       :acted(:fetch(ticket)) if placed_by_staff.has(ticket) => {
         is_ordered = scenario.script.any(
           scripted => scripted.at == entry.at
@@ -251,7 +260,7 @@ fn check_orders_stand(night: Night, scenario: Scenario) {
         )
           and night.journal[at + 1].happening is :acted(:deliver(next, :ordered(:move(_))))
           and next.box == ticket.box
-        expect is_ordered or is_rechecked or not is_ready[Int(ticket.scanner)]
+        expect is_ordered or is_rechecked or not situation.ready.has(ticket.scanner)
       }
       else => {}
     }

@@ -115,19 +115,22 @@ test "a late result for a divided box is filed under that box, however far off i
     == [[sheets], [], []]
 }
 
-type Box = Int where 0 <= it <= 11
-type Scanner = Int where 0 <= it <= 2
-type Pace = Int where 0 <= it <= 3
+type ScannerPosition = Int where 0 <= it <= 2
+type BoxPosition = Int where 0 <= it <= 11  // It wraps around, if there are fewer boxes.
+
+// Each chooses from a list of that many values, so that some can be likelier than others.
+type OneOfThree = Int where 0 <= it <= 2
+type OneOfFour = Int where 0 <= it <= 3
 
 type News =
-  | status(Scanner, speed: Pace, delay: Pace)
-  | jam(Scanner)
-  | result(Box, short_by: Scanner)
-  | rescan(Box)
-  | move(Box, Scanner)
-  | divide(Box)
-  | amend(Box, Pace)
-  | wait(Pace)
+  | status(ScannerPosition, speed: OneOfFour, delay: OneOfFour)
+  | jam(ScannerPosition)
+  | result(BoxPosition, shortfall: OneOfThree)
+  | rescan(BoxPosition)
+  | move(BoxPosition, ScannerPosition)
+  | divide(BoxPosition)
+  | amend(BoxPosition, size: OneOfFour)
+  | wait(length: OneOfFour)
 
 type Story = List<News> where 30 <= it.size <= 60
 
@@ -150,8 +153,8 @@ fn Central.hear_news(edit self, now: Duration, news: News) {
       status = Status { ..latest, sequence: latest.sequence + 1, is_jammed: true }
       _ = @receive(now, ScannerId(at), :status(status))
     }
-    :result(which, short_by) => if @places.items[which % names.size] is :out(number) {
-      _ = @hear_result(number, @book.boxes[which % names.size].sheets() - short_by / 2)
+    :result(which, shortfall) => if @places.items[which % names.size] is :out(number) {
+      _ = @hear_result(number, @book.boxes[which % names.size].sheets() - [0, 0, 1][shortfall])
     }
     :rescan(which) => _ = @order(names[which % names.size], :rescan)
     :move(which, at) => _ = @order(names[which % names.size], :move(ScannerId(at)))
@@ -165,7 +168,7 @@ test "what the central node remembers to save time never changes what it does" (
   var central = central_with([("town", 200), ("rural", 60), ("town", 60), ("town", 10)]), now = 0s
   for news in story {
     central.hear_news(now, news)
-    if news is :wait(pace) { now += [0s, 1s, 15s, 90s][pace] }
+    if news is :wait(length) { now += [0s, 1s, 15s, 90s][length] }
     if news is :rescan(_) | :move(_, _) { continue }
 
     for id in central.scanners() {
@@ -182,12 +185,14 @@ test "what the central node remembers to save time never changes what it does" (
   }
 }
 
-type Loads = List<Pace> where it.size == 3
+type BoxCount = Int where 0 <= it <= 3
+type Loads = List<BoxCount> where it.size == 3
+type ScannerOrNone = Int where 0 <= it <= 3  // There's no scanner at 3.
 
 test "the best two scanners are those that a sort would put first" (
   loads: Loads,
-  jammed: Pace,
-  avoided: Pace,
+  jammed: ScannerOrNone,
+  avoided: ScannerOrNone,
 ) {
   var central = central_with([("town", 10); 9])
   for at, load in loads {

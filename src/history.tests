@@ -1,19 +1,20 @@
 import ./night { simulate_night }
 import ./parser
 
+// The scanners are Ash, Birch and Cedar, or as many of them as are given a speed.
+fn night_with(speeds: [Int], lines: Str, until: Duration = 1h) -> Night {
+  var county = "contest Levy Yes No\nlayout town Levy\ndelay 1s 1s\n"
+  for at, speed in speeds {
+    name = ["Ash", "Birch", "Cedar"][at]
+    county.add("scanner {name} {speed} town\n")
+  }
+
+  simulate_night(parser.parse("{county}{lines}"), 1, until)
+}
+
 // Ash finishes at 2:30, but nobody hears of it until 3:00.
 fn delayed_result(until: Duration) -> Night {
-  text = """
-    contest Levy Yes No
-    layout town Levy
-    scanner Ash 60 town
-    scanner Birch 60 town
-    scanner Cedar 120 town
-    batch 7 town 120
-    delay 1s 1s
-    at 80s stall Ash 100s
-    """
-  simulate_night(parser.parse(text), 1, until)
+  night_with([60, 60, 120], "batch 7 town 120\nat 80s stall Ash 100s", until)
 }
 
 test "the log tells a delayed result's story" {
@@ -54,45 +55,20 @@ test "a half is spare until the other half joins it" {
 }
 
 test "the log says why a box is moved" {
-  text = """
-    contest Levy Yes No
-    layout town Levy
-    scanner Ash 6 town
-    scanner Birch 60 town
-    batch 7 town 40
-    delay 1s 1s
-    """
-  expect log(simulate_night(parser.parse(text), 1, 1h))
-    .contains("0:00:31   box 7 goes to Birch on ticket 2, since Ash is behind\n")
+  night = night_with([6, 60], "batch 7 town 40")
+  expect log(night).contains("0:00:31   box 7 goes to Birch on ticket 2, since Ash is behind\n")
 }
 
 test "the log says when a first scan arrives after its rescan" {
-  text = """
-    contest Levy Yes No
-    layout town Levy
-    scanner Ash 60 town
-    scanner Birch 60 town
-    batch 7 town 10
-    delay 1s 1s
-    at 35s stall Ash 5m
-    """
-  expect log(simulate_night(parser.parse(text), 1, 1h)).contains(
+  night = night_with([60, 60], "batch 7 town 10\nat 35s stall Ash 5m")
+  expect log(night).contains(
     "0:05:35   Ash reports 10 sheets in box 7 on ticket 1: already replaced by a rescan\n"
   )
 }
 
 test "the log shows an amendment, and each result that it judges differently" {
-  text = """
-    contest Levy Yes No
-    layout town Levy
-    scanner Ash 60 town
-    scanner Birch 60 town
-    batch 7 town 10 actual 11
-    delay 1s 1s
-    at 5m amend 7 11
-    at 6m amend 7 12
-    """
-  expect log(simulate_night(parser.parse(text), 1, 1h)).ends_with("""
+  night = night_with([60, 60], "batch 7 town 10 actual 11\nat 5m amend 7 11\nat 6m amend 7 12")
+  expect log(night).ends_with("""
     0:05:00 * staff ask to amend box 7 to 11 sheets
     0:05:00   batch 7 now has 11 sheets in place of 10
     0:05:00   Ash's result of 11 sheets in box 7 on ticket 1 is judged again: already replaced by a rescan
@@ -106,24 +82,14 @@ test "the log shows an amendment, and each result that it judges differently" {
 }
 
 test "the log says when a box goes out because of an amendment" {
-  text =
-    "contest Levy Yes No\nlayout town Levy\nscanner Ash 60 town\nbatch 7 town 10\nat 5m amend 7 9"
-  expect log(simulate_night(parser.parse(text), 1, 1h))
+  night = night_with([60], "delay 1s 5s\nbatch 7 town 10\nat 5m amend 7 9")
+  expect log(night)
     .contains("0:05:00   box 7 goes to Ash on ticket 2, since its batch was amended\n")
 }
 
 test "the log shows each sign-off, and each lapse" {
-  text = """
-    contest Levy Yes No
-    layout town Levy
-    scanner Ash 60 town
-    batch 7 town 10
-    delay 1s 1s
-    at 0s misfeed Ash
-    at 5m sign 7
-    at 6m rescan 7
-    """
-  expect log(simulate_night(parser.parse(text), 1, 1h)).ends_with("""
+  night = night_with([60], "batch 7 town 10\nat 0s misfeed Ash\nat 5m sign 7\nat 6m rescan 7")
+  expect log(night).ends_with("""
     0:05:00 * staff ask to sign off batch 7
     0:05:00   batch 7 is signed off
     0:06:00 * staff ask to rescan box 7

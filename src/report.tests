@@ -160,7 +160,7 @@ test "amendments are listed in the order that they were made" {
     == ["0:00:01 batch 3: 0 sheets in place of 5", "0:00:02 batch 7: 1 sheet in place of 1,200"]
 }
 
-test "the new sections come between the review list and the refused orders" {
+test "sign-offs and amendments are listed between the lines for review and the refused orders" {
   report = report_of("batch 1 town 5\nat 5m amend 1 0\nat 6m sign 1\nat 7m sign 1")
   expect report.contains("""
     For review
