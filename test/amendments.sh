@@ -18,14 +18,14 @@ run_night "wrong records are corrected" 30 --until 24h --log --ancestry
 expect_night ".*" "$sheets of $sheets"
 expect_true_totals
 expect_lines 1000 '^  [0-9]' Amendments
-expect_lines 0 '^  Box' "For review"
+expect_lines 1 '^  None\.$' "For review"
 
 # Staff also empty 1,000 other batches once they're counted, and sign off the results that are then
 # held.
 awk '$1 == "batch" && $2 % 20 == 1 { print "at 10h amend", $2, 0; print "at 11h sign", $2 }' county >> night
 run_night "emptied batches are signed off" 30 --until 24h --log --ancestry
 expect_lines 2000 '^  [0-9]' Amendments
-expect_lines 0 '^  Box' "For review"
+expect_lines 1 '^  None\.$' "For review"
 expect_lines 1000 ' is signed off$'
 
 # These mustn't be looked over every second.
