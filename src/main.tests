@@ -2,6 +2,8 @@
 // rules of the count.
 import server/scenarios { CommandResult, run_command }
 
+const readme: [u8] = embed "../README.md"
+const first_night: [u8] = embed "../scenarios/first-night.txt"
 const stormy_night: [u8] = embed "../scenarios/stormy-night.txt"
 const stormy_report: [u8] = embed "../test/stormy-night.report"
 const staff_orders: [u8] = embed "../scenarios/staff-orders.txt"
@@ -17,6 +19,22 @@ const one_batch = """
 
 pub fn with_tool(scene: fn()) {
   scenarios.run(main, autostart: false, files: [("stormy", stormy_night.utf8_lossy())], scene)
+}
+
+fn as_code_block(text: Str) -> Text {
+  text.lines().map(line => if line.is_empty() { "\n" } else { "    {line}\n" }).join("")
+}
+
+test "README.md's first night runs as it's shown" with scenarios {
+  scenario = first_night.utf8_lossy()
+  with_tool(() => {
+    for shown in [scenario, run_command("run -", input: scenario).stdout] {
+      expect readme.contains("\n\n{as_code_block(shown)}\n")
+    }
+
+    expect run_command("run -", input: "{scenario}at 10m amend 2 79").stdout
+      .contains("with 199 of 199 sheets counted.")
+  })
 }
 
 test "the stormy night's report" with scenarios {
