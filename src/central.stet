@@ -25,9 +25,6 @@ const min_sheets_to_divide = 100
 // How long staff take to bring a box to a scanner.
 pub const carry_time = 30s
 
-// A scanner has fallen behind if an idle one would finish one of its boxes this much sooner.
-const min_time_saved = 1m
-
 pub type Reason =
   | next_on_shelf
   | wrong_count
@@ -61,7 +58,7 @@ pub type Central {
   pub readonly book: Ledger,
   pub readonly register: Register,
   pub readonly places: SideTable<BoxId, Place>,
-  shelf: Shelf,  // the boxes whose place is the shelf, except empty ones
+  shelf: Shelf,  // an index of the boxes whose place is the shelf, except empty ones
   stations: SideTable<ScannerId, Station>,
   doubted: Set<ScannerId> = Set(),  // A recheck of each has been carried out.
   outlooks: List<Outlook> = [],  // by scanner, as of the last search for boxes to relieve them of

@@ -2,6 +2,9 @@ part of central
 
 // Only a fresh scanner with nothing else to do takes a box from a working one.
 
+// A scanner has fallen behind if an idle one would finish one of its boxes this much sooner.
+const min_time_saved = 1m
+
 fn Central.relieve_slow_scanners(edit self, now: Duration) {
   var survey = Survey.new(@stations.items, @outlooks)
   for scanner in @scanners() {
