@@ -97,6 +97,9 @@ fn Central.rescan(edit self, box: BoxId) {
 
 fn Central.move(edit self, box: BoxId, scanner: ScannerId) {
   claim @has_pinned_new_tickets(old self, true)
+  claim succeeds
+    == (not (old self).book.boxes[box].is_empty() and (old self).may_send(box, scanner))
+  claim if fails { identical(self, old self) }
 
   @check_can_go_out(box)
   if not @register.is_configured_for(scanner, @book.boxes[box].label.layout) {
