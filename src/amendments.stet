@@ -41,6 +41,7 @@ fn Central.take_back_past(edit self, batch: Size, last: Size) {
 
   parts = @book.undivided_parts(BoxId(batch))
   for done, part in parts {
+    // Taking a box back changes no record, and moves no box of another batch.
     invariant identical(@book, old @book) and @has_moved_only_batch(batch, old self)
     invariant every earlier in parts[..done] {
       @book.boxes[earlier].label.first <= last or @places[earlier] is not :out(_)

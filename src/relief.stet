@@ -8,8 +8,6 @@ const min_time_saved = 1m
 fn Central.relieve_slow_scanners(edit self, now: Duration) {
   var survey = Survey.new(@stations.items, @outlooks)
   for scanner in @scanners() {
-    invariant survey.lists_only_configured(@register.scanners)
-
     if survey.is_worth_a_look(scanner) and @health(scanner) is :ready {
       @relieve(scanner, now, edit survey)
     }

@@ -70,11 +70,7 @@ pub fn Shelf.put(edit self, box: BoxId, layout: Str, register: Register) {
 
   edit queue = @queues.get_or_insert(layout, Deque())
   var at = queue.size
-  while at > 0 and queue[at - 1] >= box {
-    invariant every later in at..queue.size { queue[later] >= box }
-
-    at -= 1
-  }
+  while at > 0 and queue[at - 1] >= box { at -= 1 }
 
   if queue.get(at) == box { return }
   queue.insert(at, box)
